@@ -1,0 +1,86 @@
+fn texts(text: Str) -> List<Text> { split(text).map(paragraph => paragraph.text()) }
+
+fn reads_the_same(one: Str, other: Str) -> Bool {
+  (ours, theirs) = (split(one), split(other))
+  if ours.size != theirs.size { return false }
+  for at, paragraph in ours {
+    if not paragraph.reads_as(theirs[at]) { return false }
+  }
+
+  true
+}
+
+test "blank lines part paragraphs, whatever ends a line" {
+  text = "\n  One\ntwo. \n \t\n\nThree\t four.".replace("\n", each("\n", "\r\n", "\r"))
+  expect texts(text) == ["One two.", "Three four."]
+  expect split(text).map(paragraph => paragraph.line) == [2, 6]
+  expect texts(each("", " \n\n")).is_empty()
+}
+
+test "an indent after a sentence starts a paragraph" {
+  expect texts("It was\nlate.\n\t“Go.”\n\tShe went\nout.")
+    == ["It was late.", "“Go.”", "She went out."]
+  expect texts("  An extract.\n  It goes on.") == ["An extract. It goes on."]
+  expect texts("It ended. \n It began.") == ["It ended. It began."]
+  expect texts("- An item that\n  hangs.") == ["- An item that hangs."]
+}
+
+test "text that isn't wrapped has a paragraph on each line" {
+  long = "on and ".repeat(30) + "on."
+  expect texts("{long}\n“Stop!”\nHe did.") == [long, "“Stop!”", "He did."]
+  expect texts("It went\n{long}") == ["It went {long}"]
+}
+
+test "a line may break at a dash, or between Chinese characters" {
+  expect reads_the_same("a well-\nknown man", "a well-known man")
+  expect reads_the_same("pre-\nand post-war", "pre- and post-war")
+  expect reads_the_same(each("then—\nnow", "then\n—now"), "then—now")
+  expect reads_the_same("春眠不\n觉晓", "春眠不觉晓")
+  expect texts("then –\nnow") == ["then – now"]
+}
+
+test "punctuation, case, word breaks and paragraph breaks are edits" {
+  edited = each(
+    "Well any one's well-known.",
+    "Well; any one's well-known.",
+    "Well, any one’s well-known.",
+    "well, any one's well-known.",
+    "Well, anyone's well-known.",
+    "Well , any one's well-known.",
+    "Well, any one's well- known.",
+    "Well, any one's well\nknown.",
+    "Well, any\u{a0}one's well-known.",
+    "Well,\n\nany one's well-known.",
+  )
+  expect not reads_the_same(edited, "Well, any one's well-known.")
+  expect not reads_the_same("any\none", "anyone")
+}
+
+table Word | text: Str {
+  plain    | "rain"
+  stop     | "fell."
+  hanging  | "pre-"
+  dash     | "—"
+  leading  | "—and"
+  chinese  | "雨"
+}
+
+table Space | text: Str {
+  one       | " "
+  two       | "  "
+  line      | "\n"
+  windows   | " \r\n"
+}
+
+test "no wrapping of the same words is an edit" (words: List<(Word, Space, Space)>) {
+  // Thirty words are too few for a line that counts as a paragraph by its length.
+  few = words.first_items(30)
+  one = few.map(((word, space, _)) => "{word.text}{space.text}").join("")
+  other = few.map(((word, _, space)) => "{word.text}{space.text}").join("")
+  expect reads_the_same(one, other)
+}
+
+test "any text can be split, and reads as itself" (text: Text) {
+  expect reads_the_same(text, text)
+  expect texts(text).all(paragraph => not paragraph.is_blank())
+}
