@@ -1,0 +1,36 @@
+// A manuscript file's contents, and the rule that says whether it has wording of its own. A
+// Document holds no timestamp, so no decision can depend on one.
+import ./paragraphs { Paragraph }
+
+// `contents` is the file as it was read. `by_letters` lists the paragraphs that have given letters.
+pub type Document {
+  pub readonly file_name: Text,
+  pub readonly contents: Text,
+  pub readonly paragraphs: List<Paragraph>,
+  by_letters: Map<List<u8>, List<Size>>,
+}
+
+pub fn Document.new(file_name: Str, contents: Str) -> Document {
+  found = paragraphs.split(contents.trim_prefix("\u{feff}"))
+  var by_letters = Map<List<u8>, List<Size>>()
+  for at, paragraph in found { by_letters.get_or_insert(paragraph.letters, []).push(at) }
+  Document { file_name, contents, paragraphs: found, by_letters }
+}
+
+pub fn Document.has(self, paragraph: Paragraph) -> Bool {
+  positions = @by_letters.get(paragraph.letters) else return false
+  positions.any(at => paragraph.reads_as(@paragraphs[at]))
+}
+
+// The files that stay in the chapter folder, and so keep their wording safe.
+pub data Kept { working: Frozen<Document>, originals: List<Frozen<Document>> }
+
+pub fn Kept.all(self) -> List<Frozen<Document>> { [@working] + @originals }
+
+pub fn Kept.has(self, paragraph: Paragraph) -> Bool {
+  @working.has(paragraph) or @originals.any(original => original.has(paragraph))
+}
+
+pub fn Document.adds_nothing_to(self, kept: Kept) -> Bool {
+  @paragraphs.all(paragraph => kept.has(paragraph))
+}
