@@ -1,0 +1,70 @@
+// Finds the paragraph that another is an edited version of, by the pairs of words that they share.
+// It only groups files and lays out notes. Whether a variant may be swept never rests on it.
+import fnv
+import unicode
+import ./paragraphs { Paragraph }
+
+// The hash of two neighboring words, whatever their case and punctuation.
+type Pair = u32
+
+// `pairs` has each paragraph's pairs, and `places` has each pair with its paragraph, in order.
+pub type Index { pairs: List<List<Pair>>, places: List<(Pair, Size)> }
+
+pub fn Index.new(found: [Paragraph]) -> Index {
+  pairs = found.map(paragraph => pairs_of(paragraph.text()))
+  var places = List<(Pair, Size)>()
+  for at, held in pairs {
+    for pair in held { places.push((pair, at)) }
+  }
+
+  places.sort_by_int(place => Int(place.0))
+  Index { pairs, places }
+}
+
+// Finds the paragraph in `other` that's most like this one's paragraph `at`, if a third of their
+// pairs are shared. Of several that are equally alike, it's the one closest to `near`.
+pub fn Index.counterpart(self, at: Size, other: Index, near: Int) -> Size? {
+  var shared = Map<Size, Int>()
+  for pair in @pairs[at] {
+    for (next, holder) in other.places[other.places.partition_point(place => place.0 < pair)..] {
+      if next != pair { break }
+      shared.increment(holder)
+    }
+  }
+
+  alike = shared.filter_map((holder, count) => {
+    likeness = F64(2 * count) / F64(@pairs[at].size + other.pairs[holder].size)
+    if likeness >= 1.0 / 3.0 { some((holder, likeness)) } else { none }
+  })
+
+  (try alike.min_by(((holder, likeness)) => (-likeness, (holder - near).abs()))).0
+}
+
+// The first and last words are also paired with nothing, so that even one word can be matched.
+fn pairs_of(text: Str) -> List<Pair> {
+  words = unicode.split_where(spaced(unicode.lower(text)), is_between_words)
+  var pairs = List<Pair>(), previous: u32 = 0
+  for word in words.filter(word => not word.is_empty()) {
+    hash = fnv.hash_32(word)
+    pairs.push((previous *% 31) +% hash)
+    previous = hash
+  }
+
+  pairs.push(previous *% 31)
+  pairs.sort()
+  pairs.dedup()
+  pairs
+}
+
+fn is_between_words(c: Char) -> Bool { not unicode.is_letter(c) and not unicode.is_digit(c) }
+
+// Makes a word of each Chinese or Japanese character.
+fn spaced(text: Str) -> Text {
+  var apart = ""
+  for c in text.chars {
+    apart.push_char(c)
+    if paragraphs.is_unspaced(c) { apart.push(' ') }
+  }
+
+  apart
+}
