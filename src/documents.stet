@@ -1,25 +1,35 @@
 // A manuscript file's contents, and the rule that says whether it has wording of its own. A
 // Document holds no timestamp, so no decision can depend on one.
+import ./likeness
+import ./names
 import ./paragraphs { Paragraph }
 
 // `contents` is the file as it was read. `by_letters` lists the paragraphs that have given letters.
 pub type Document {
   pub readonly file_name: Text,
+  pub readonly name: names.Name,
   pub readonly contents: Text,
   pub readonly paragraphs: List<Paragraph>,
   by_letters: Map<List<u8>, List<Size>>,
+  index: likeness.Index,
 }
 
 pub fn Document.new(file_name: Str, contents: Str) -> Document {
   found = paragraphs.split(contents.trim_prefix("\u{feff}"))
   var by_letters = Map<List<u8>, List<Size>>()
   for at, paragraph in found { by_letters.get_or_insert(paragraph.letters, []).push(at) }
-  Document { file_name, contents, paragraphs: found, by_letters }
+  name = names.parse(file_name.cut_last('/').1 else file_name)
+  Document { file_name, name, contents, index: likeness.Index(found), paragraphs: found, by_letters }
 }
 
 pub fn Document.has(self, paragraph: Paragraph) -> Bool {
   positions = @by_letters.get(paragraph.letters) else return false
   positions.any(at => paragraph.reads_as(@paragraphs[at]))
+}
+
+// Finds the paragraph of `other` that's most like this one's paragraph `at`.
+pub fn Document.counterpart(self, at: Size, other: Document, near: Int) -> Size? {
+  @index.counterpart(at, other.index, near)
 }
 
 // The files that stay in the chapter folder, and so keep their wording safe.

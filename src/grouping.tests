@@ -1,0 +1,82 @@
+const rain = "The rain fell on the harbour all night.\n\nMara counted the lamps along the quay."
+const edited_rain = "The rain fell on the harbor all night.\n\nMara counted lamps along the quay."
+const ferry = "By morning a ferry had gone.\n\nNobody would say who paid its crew."
+
+// Describes each chapter as "working [originals] <- variants", and then each unplaced file.
+fn outline(files: [(Str, Str)], choices: Choices = Choices {}, unread: [Text] = []) -> List<Text> {
+  plan = group(files.map(((name, text)) => Frozen.of(Document(name, text))), unread, choices)
+  placed = plan.chapters.map(chapter => {
+    (originals, variants) = (listed(chapter.kept.originals), listed(chapter.variants))
+    "{chapter.kept.working.file_name} [{originals}] <- {variants}"
+  })
+
+  placed + plan.unplaced.map(file => match file.doubt {
+    :no_chapter => "{file.file_name}: no chapter"
+    :several(working) => "{file.file_name}: {working.join(" or ")}"
+    :unread(source) => "{file.file_name}: unread {source}"
+  })
+}
+
+fn listed(files: [Frozen<Document>]) -> Text { files.map(file => file.file_name).join(", ") }
+
+test "variants join the plainly named chapter of their title" {
+  expect outline([
+    ("1", rain),
+    ("1 copy", ""),
+    ("1 final", edited_rain),
+    ("1 original", rain),
+    ("1 original copy", rain),
+    ("2", ferry),
+    ("2 copy", ferry),
+  ]) == ["1 [1 original] <- 1 copy, 1 final, 1 original copy", "2 [] <- 2 copy"]
+}
+
+test "paragraphs place a variant whose name says nothing, or the wrong thing" {
+  stray = each("final", "one final", "2 copy")
+  expect outline([("1", rain), ("2", ferry), (stray, edited_rain)]) == ["1 [] <- {stray}"]
+}
+
+test "a variant may resemble only the original" {
+  expect outline([("1", ferry), ("1 copy", rain), ("1 original", rain)])
+    == ["1 [1 original] <- 1 copy"]
+}
+
+test "a shared title or a place in the book doesn't make a variant" {
+  expect outline([("part", rain), ("part (2)", ferry)]) == ["part (2): no chapter"]
+  expect outline([("book", "{rain}\n\n{ferry}"), ("2 final", ferry)]) == ["2 final: no chapter"]
+  expect outline([("1", ""), ("1 copy", rain)]) == ["1 copy: no chapter"]
+}
+
+test "a file with no mark is never a variant" {
+  expect outline([("1", rain), ("1 for Ann", rain)]).is_empty()
+}
+
+test "an original of the whole book serves each chapter" {
+  expect outline([("1", rain), ("1 copy", rain), ("book original", "{rain}\n\n{ferry}")])
+    == ["1 [book original] <- 1 copy"]
+}
+
+test "with no plain name, the file that the others were copied from is the working chapter" {
+  expect outline([("1 final copy", rain), ("1 final", rain)]) == ["1 final [] <- 1 final copy"]
+}
+
+test "a tie is left for the editor to settle" {
+  rivals: List<(Str, Str)> = [("1 copy", rain), ("1 final", rain)]
+  expect outline(rivals) == ["1 copy: 1 copy or 1 final", "1 final: 1 copy or 1 final"]
+  expect outline(rivals, Choices { working: ["1 final"] }) == ["1 final [] <- 1 copy"]
+
+  twins: List<(Str, Str)> = [("1.md", rain), ("1.txt", rain), ("1 copy.txt", rain)]
+  expect outline(twins) == ["1 copy.txt: 1.md or 1.txt"]
+  expect outline(twins, Choices { working: ["1.txt"] }) == ["1.txt [] <- 1 copy.txt"]
+}
+
+test "the editor may say that the plain name is the original" {
+  choices = Choices { working: ["1 final"], originals: ["1"] }
+  expect outline([("1", rain), ("1 copy", rain), ("1 final", edited_rain)], choices)
+    == ["1 final [1] <- 1 copy"]
+}
+
+test "no copy stands in for a chapter that couldn't be read" {
+  expect outline([("1 copy", rain), ("1 copy 2", rain)], unread: ["1"])
+    == ["1 copy: unread 1", "1 copy 2: unread 1"]
+}
