@@ -19,7 +19,14 @@ pub fn Document.new(file_name: Str, contents: Str) -> Document {
   var by_letters = Map<List<u8>, List<Size>>()
   for at, paragraph in found { by_letters.get_or_insert(paragraph.letters, []).push(at) }
   name = names.parse(file_name.cut_last('/').1 else file_name)
-  Document { file_name, name, contents, index: likeness.Index(found), paragraphs: found, by_letters }
+  Document {
+    file_name,
+    name,
+    contents,
+    index: likeness.Index(found),
+    paragraphs: found,
+    by_letters,
+  }
 }
 
 pub fn Document.has(self, paragraph: Paragraph) -> Bool {

@@ -1,0 +1,44 @@
+// Reads the manuscript files in a chapter folder.
+import io
+import ./documents { Document }
+import ./names
+
+pub data Unread { file_name: Text, reason: Text }
+pub data Found { files: List<Frozen<Document>> = [], unread: List<Unread> = [] }
+
+// Reads the plain text files that are directly in the folder, and the `named` ones. It fails if one
+// of those can't be read, since the editor is relying on it.
+pub fn read_all(folder: io.Folder, named: [Text]) -> Found {
+  var found = Found {}
+  for file_name in Set.of(named) { found.files.push(read_document(folder, file_name)) }
+
+  for entry in folder.list() {
+    if entry.stat.kind is :folder or not names.is_manuscript(entry.name) { continue }
+    if named.has(entry.name) { continue }
+    file = read_document(folder, entry.name) catch e {
+      found.unread.push(Unread { file_name: entry.name, reason: describe(e) })
+      continue
+    }
+
+    found.files.push(file)
+  }
+
+  found
+}
+
+fn read_document(folder: io.Folder, file_name: Str) -> Frozen<Document> {
+  contents = folder.read_text(file_name)
+
+  // Zero bytes are valid UTF-8, but they mean UTF-16, a damaged file or no text at all.
+  if contents.has(0) { fail folder.error(file_name, :not_utf8) }
+  Frozen.of(Document(file_name, contents))
+}
+
+fn describe(failure: io.Error) -> Text {
+  match failure.reason {
+    :not_utf8 => "it isn't plain text in UTF-8"
+    :link => "it's a symbolic link"
+    :not_file => "it isn't a regular file"
+    else => "it can't be read ({failure.unquoted()})"
+  }
+}

@@ -1,0 +1,64 @@
+// Tells the editor what became of each file, as it happens.
+import printf
+import ./documents { Kept }
+import ./grouping { Unplaced }
+import ./names
+import ./reading { Unread }
+
+// `needs_attention` is whether a variant had to be left for a reason that the editor can mend.
+pub type Report {
+  is_dry_run: Bool,
+  swept_count: Int = 0,
+  gathered_count: Int = 0,
+  left_count: Int = 0,
+  pub readonly needs_attention: Bool = false,
+}
+
+pub fn Report.new(is_dry_run: Bool) -> Report { Report { is_dry_run } }
+
+pub fn print_heading(kept: Kept) {
+  originals = kept.originals.map(original => original.file_name).join(", ")
+  compared = if originals.is_empty() { "no original found" } else { "original: {originals}" }
+  print("{kept.working.file_name} ({compared})")
+}
+
+pub fn Report.swept(edit self, file_name: Str) {
+  @swept_count += 1
+  print("  {if @is_dry_run { "would sweep" } else { "swept" }} {file_name}")
+}
+
+pub fn Report.gathered(edit self, file_name: Str) {
+  @gathered_count += 1
+  print("  {if @is_dry_run { "would gather" } else { "gathered" }} {file_name}")
+}
+
+pub fn Report.unplaced(edit self, file: Unplaced) {
+  reason = match file.doubt {
+    :no_chapter => "it isn't a variant of any chapter here"
+    :several(working) => "choose its chapter with --working: {working.join(" or ")}"
+    :unread(source) => "its chapter may be {source}, which wasn't read"
+  }
+
+  @left_count += 1
+  if file.doubt is not :no_chapter { @needs_attention = true }
+  print("left {file.file_name}: {reason}")
+}
+
+pub fn Report.unread(edit self, file: Unread) {
+  @left_count += 1
+  if names.parse(file.file_name).is_marked() { @needs_attention = true }
+  print("left {file.file_name}: {file.reason}")
+}
+
+pub fn Report.print_totals(self) {
+  if @is_dry_run {
+    print(
+      "Dry run: {@swept_count} to sweep, {@gathered_count} to gather, {@left_count} left alone."
+    )
+  } else {
+    print("{@swept_count} swept, {@gathered_count} gathered for review, {@left_count} left alone.")
+  }
+}
+
+// A file's name may hold anything, including a terminal's escape codes.
+fn print(line: Str) { Console.print(printf.replace_control_chars(line)) }
