@@ -1,19 +1,29 @@
-// sweep FOLDER [--working NAME]... [--original NAME]...
+// sweep FOLDER [--dry-run] [--working NAME]... [--original NAME]...
 import cli
 import io
+import system
+import time
+import zone
 import ./grouping { Chapter, Choices }
+import ./moving
 import ./reading
 import ./report { Report }
 
 // Sweeps away the copies of a chapter that add nothing, and gathers the rest for review.
 data Options {
-  folder: cli.File,      // the folder of chapters
-  working: List<Text>,   // take this file in FOLDER as a working chapter
-  original: List<Text>,  // take this file in FOLDER, or below it, as an author's original
+  folder: cli.File,          // the folder of chapters
+  dry_run: Bool,             // say what would be moved, and move nothing
+  working: List<KeptName>,   // take this file in FOLDER as a working chapter
+  original: List<KeptName>,  // take this file in FOLDER, or below it, as an author's original
 } where not working.any(name => original.has(name)), "a file can't be both --working and --original"
 
+type KeptName = Text where not moving.is_set_aside(it), "can't be a file that was set aside"
+
 Options is cli.Cli {
-  folder as "FOLDER", working as "-w --working NAME", original as "-o --original NAME"
+  folder as "FOLDER",
+  dry_run as "-n --dry-run",
+  working as "-w --working NAME",
+  original as "-o --original NAME"
 }
 
 fn main() -> u8 {
@@ -24,23 +34,55 @@ fn main() -> u8 {
 }
 
 fn run(options: Options) -> Report {
-  folder = io.Folder.open_to_read(options.folder.path())
-  found = reading.read_all(folder, options.working + options.original)
-  choices = Choices { working: options.working, originals: options.original }
+  path = options.folder.path()
+  folder = if options.dry_run { io.Folder.open_to_read(path) } else { io.Folder.open_to_edit(path) }
+
+  // Runs take turns, or each could sweep the file that the other was told to keep.
+  _lock = folder.lock(shared: options.dry_run)
+  today = zone.local(system.time_zone()).to_local(Clock.now()).date
+
+  choices = Choices {
+    working: options.working.map(name => Text(name)),
+    originals: options.original.map(name => Text(name)),
+  }
+
+  found = reading.read_all(folder, choices.working + choices.originals)
   plan = grouping.group(found.files, found.unread.map(file => file.file_name), choices)
 
-  var outcome = Report(is_dry_run: true)
-  for chapter in plan.chapters { tidy(chapter, edit outcome) }
+  var outcome = Report(options.dry_run)
+  for chapter in plan.chapters {
+    report.print_heading(chapter.kept)
+    if options.dry_run {
+      preview(chapter, edit outcome)
+    } else {
+      tidy(folder, chapter, today, edit outcome)
+    }
+  }
+
   for file in plan.unplaced { outcome.unplaced(file) }
   for file in found.unread { outcome.unread(file) }
   outcome
 }
 
-fn tidy(chapter: Chapter, edit outcome: Report) {
-  report.print_heading(chapter.kept)
+fn preview(chapter: Chapter, edit outcome: Report) {
   for variant in chapter.variants {
     if variant.adds_nothing_to(chapter.kept) {
-      outcome.swept(variant.file_name)
+      outcome.swept(variant.file_name, to: none)
+    } else {
+      outcome.gathered(variant.file_name)
+    }
+  }
+}
+
+fn tidy(folder: io.Folder, chapter: Chapter, today: time.Date, edit outcome: Report) {
+  for variant in chapter.variants {
+    if variant.adds_nothing_to(chapter.kept) {
+      outcome.swept(
+        variant.file_name,
+        moving.sweep(folder, variant, chapter.kept, today),
+      ) catch obstacle {
+        outcome.stuck(variant.file_name, obstacle)
+      }
     } else {
       outcome.gathered(variant.file_name)
     }

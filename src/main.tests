@@ -1,5 +1,5 @@
 // These tests run the real main on a simulated machine.
-import server/scenarios { CommandResult, run_command, write_file }
+import server/scenarios { CommandResult, main_host, read_file, run_command, write_file }
 
 const original =
   "The rain fell on the harbour all nite.\n\nMara counted the lamps along the quay.\n"
@@ -12,6 +12,10 @@ const rewrapped =
 
 const edited =
   "The rain fell on the harbour all night.\n\nMara counted the lamps, along the quay.\n"
+
+const today = "2027-03-01"  // The simulated clock starts on this day.
+
+fn files() -> Map<Text, List<u8>> { main_host().edit_disk(disk => disk.files) }
 
 // Runs a scene on a machine with a folder, book, that has one chapter and two variants of it.
 fn with_book(scene: fn()) {
@@ -30,7 +34,8 @@ fn with_book(scene: fn()) {
 
 test "a dry run says what would become of each variant" with scenarios {
   with_book(() => {
-    expect run_command("book") == CommandResult {
+    before = files()
+    expect run_command("book --dry-run") == CommandResult {
       stdout: """
         one.txt (original: one original.txt)
           would sweep one copy.txt
@@ -39,6 +44,30 @@ test "a dry run says what would become of each variant" with scenarios {
 
         """,
     }
+
+    expect files() == before
+  })
+}
+
+test "a variant that adds nothing is moved to a dated folder, where it replaces nothing"
+    with scenarios {
+  with_book(() => {
+    expect run_command("book").stdout.contains("  swept one copy.txt to swept/{today}/\n")
+    write_file("book/one copy.txt", original)
+    expect run_command("book").exit_code == 0
+    expect read_file("book/one copy.txt") is none
+    expect read_file("book/swept/{today}/one copy.txt") == rewrapped
+    expect read_file("book/swept/{today}-2/one copy.txt") == original
+    expect run_command("book --original 'swept/{today}/one copy.txt'").exit_code == 2
+  })
+}
+
+test "a variant that can't be moved is reported" with scenarios {
+  with_book(() => {
+    write_file("book/swept", "A file is in the holding folder's place.")
+    ran = run_command("book")
+    expect ran.exit_code == 1 and ran.stdout.contains("  left one copy.txt: it can't be moved (")
+    expect read_file("book/one copy.txt") == rewrapped
   })
 }
 

@@ -2,6 +2,7 @@
 import printf
 import ./documents { Kept }
 import ./grouping { Unplaced }
+import ./moving { Obstacle }
 import ./names
 import ./reading { Unread }
 
@@ -22,14 +23,32 @@ pub fn print_heading(kept: Kept) {
   print("{kept.working.file_name} ({compared})")
 }
 
-pub fn Report.swept(edit self, file_name: Str) {
+// In a dry run, `to` is none.
+pub fn Report.swept(edit self, file_name: Str, to: Text?) {
   @swept_count += 1
-  print("  {if @is_dry_run { "would sweep" } else { "swept" }} {file_name}")
+  print(
+    if to is some(folder) {
+      "  swept {file_name} to {folder}/"
+    } else {
+      "  would sweep {file_name}"
+    }
+  )
 }
 
 pub fn Report.gathered(edit self, file_name: Str) {
   @gathered_count += 1
-  print("  {if @is_dry_run { "would gather" } else { "gathered" }} {file_name}")
+  print("  would gather {file_name}")
+}
+
+pub fn Report.stuck(edit self, file_name: Str, obstacle: Obstacle) {
+  reason = match obstacle {
+    :failed(e) => "it can't be moved ({e.unquoted()})"
+    :unconfirmed(to, e) => "the disk failed, so it may be here or in {to}/ ({e.unquoted()})"
+  }
+
+  @left_count += 1
+  @needs_attention = true
+  print("  left {file_name}: {reason}")
 }
 
 pub fn Report.unplaced(edit self, file: Unplaced) {

@@ -6,4 +6,4 @@ mkdir book
 printf 'The rain fell all night.\n' > book/one.txt
 printf 'The rain fell\nall night.\n' > 'book/one copy.txt'
 "$PROGRAM" book > out
-grep -q 'would sweep one copy.txt' out
+test -f book/swept/*/'one copy.txt'
