@@ -1,0 +1,53 @@
+const rain = "The rain fell on the harbour all night."
+const lamps = "Mara counted the lamps along the quay."
+const ferry = "By morning a ferry had gone."
+const crew = "Nobody would say who paid its crew."
+
+fn document(paragraphs: [Str]) -> Frozen<Document> {
+  Frozen.of(Document("a", paragraphs.join("\n\n")))
+}
+
+fn outline(variant: [Str], working: [Str], original: [Str] = []) -> List<Text> {
+  originals: List<Frozen<Document>> = if original.is_empty() { [] } else { [document(original)] }
+  find(document(variant), Kept { working: document(working), originals }).map(found => {
+    change = match found.change {
+      :wording(at, some(source)) => "wording {at} from {source.at}"
+      :wording(at, none) => "wording {at}"
+      :moved(at) => "moved {at}"
+      :cut(count) => "cut {count}"
+    }
+
+    match found.passage {
+      :at(at) => "at {at}: {change}"
+      :before(at) => "before {at}: {change}"
+    }
+  })
+}
+
+test "an edit belongs to the passage that it changes" {
+  expect outline([rain, "Mara counted the lamps."], [rain, lamps], original: [lamps])
+    == ["at 1: wording 1 from 0"]
+}
+
+test "a new paragraph belongs after the one that it follows" {
+  expect outline([ferry, rain, crew], [rain]) == ["before 0: wording 0", "before 1: wording 2"]
+  expect outline(["“No,” he said.", "“Yes,” he said."], ["“Yes,” he said."])
+    == ["before 0: wording 0"]
+}
+
+test "an edit to a paragraph that the working chapter dropped is traced to the original" {
+  expect outline([rain, "Mara counted the lamps."], [rain], original: [rain, lamps])
+    == ["before 1: wording 1 from 1"]
+}
+
+test "cuts and moves are edits" {
+  expect outline([rain, crew], [rain, lamps, ferry, crew]) == ["at 1: cut 2"]
+  expect outline([rain, ferry, crew, lamps], [rain, lamps, ferry, crew]) == ["before 4: moved 3"]
+}
+
+test "the working chapter's own changes aren't a variant's edits" {
+  original: List<Str> = [rain, lamps, ferry]
+  working: List<Str> = [ferry, "The rain fell on the harbor", "all night.", crew]
+  expect outline(original, working, original).is_empty()
+  expect outline(working, working, original).is_empty()
+}
