@@ -1,0 +1,59 @@
+// Marks a variant's own edits inside one paragraph, as [-taken out-] and {+put in+}.
+import diff
+import unicode
+
+// A change that leaves the bytes from `start` to `end` of the variant in place of `removed`.
+data Hunk { start: Size, end: Size, removed: Text }
+
+// Marks where `variant` differs from `base`, except where it just agrees with `other`. So a change
+// that the working chapter made to the original isn't shown as the variant's.
+pub fn mark(variant: Str, base: Str, other: Text?) -> Text {
+  var own = hunks(base, variant)
+  if other is some(text) {
+    theirs = hunks(text, variant)
+    own.retain(hunk => theirs.any(near => near.start <= hunk.end and hunk.start <= near.end))
+  }
+
+  var marked = "", done: Size = 0
+  for hunk in own {
+    marked.add(variant[done..hunk.start])
+    if not hunk.removed.is_empty() { marked.add("[-{visible(hunk.removed)}-]") }
+    if hunk.start < hunk.end { marked.add("\{+{visible(variant[hunk.start..hunk.end])}+}") }
+    done = hunk.end
+  }
+
+  marked + variant[done..]
+}
+
+fn hunks(base: Str, variant: Str) -> List<Hunk> {
+  var found = List<Hunk>(), at: Size = 0
+  for run in diff.words(base, variant).chunks_by(segment => segment.kind is :same) {
+    var hunk = Hunk { start: at, end: at, removed: "" }
+    for segment in run {
+      if segment.kind is :removed {
+        hunk.removed.add(segment.text)
+      } else {
+        hunk.end += segment.text.size
+      }
+    }
+
+    at = hunk.end
+    if run[0].kind is not :same { found.push(hunk) }
+  }
+
+  found
+}
+
+// Spells out what a reader couldn't see, such as a no-break space or a soft hyphen.
+fn visible(text: Str) -> Text {
+  var shown = ""
+  for c in text.chars {
+    if (c.is_space() and c != ' ') or c.is_unsafe_to_print() or unicode.is_default_ignorable(c) {
+      shown.add("<U+{Int(c).hex(4).upper_ascii()}>")
+    } else {
+      shown.push_char(c)
+    }
+  }
+
+  shown
+}

@@ -1,0 +1,33 @@
+test "words, punctuation and unseen characters are marked" {
+  expect mark("She left, at dawn.", "She left at dusk.", none)
+    == `She left{+,+} at [-dusk-]{+dawn+}.`
+  expect mark("She left.", "She left at dusk.", none) == "She left[- at dusk-]."
+  expect mark("Mr\u{a0}Lee", "Mr Lee", none) == `Mr[- -]{+<U+00A0>+}Lee`
+}
+
+test "only what's in neither kept file is marked" {
+  (original, working) = ("The nite was cold and very dark.", "The night was cold and dark.")
+  expect mark("The nite was warm and dark.", working, original)
+    == `The nite was [-cold-]{+warm+} and dark.`
+  expect mark("The nite was cold and dark.", working, original) == "The nite was cold and dark."
+}
+
+table Piece | text: Str {
+  word      | "rain"
+  accented  | "café"
+  space     | " "
+  comma     | ","
+}
+
+// Drops what's between each `open` and `close`, along with them.
+fn without(marked: Str, open: Str, close: Str) -> Text {
+  marked.split_text(open).map(part => Text(part.cut_text(close).1 else part)).join("")
+}
+
+test "both texts can be read back from the marks" (before: List<Piece>, after: List<Piece>) {
+  (base, variant) =
+    (before.map(piece => piece.text).join(""), after.map(piece => piece.text).join(""))
+  marked = mark(variant, base, none)
+  expect without(marked, "[-", "-]").replace(`{+`, "").replace(`+}`, "") == variant
+  expect without(marked, `{+`, `+}`).replace("[-", "").replace("-]", "") == base
+}
