@@ -4,6 +4,7 @@ import io
 import system
 import time
 import zone
+import ./documents { Document }
 import ./grouping { Chapter, Choices }
 import ./moving
 import ./reading
@@ -67,24 +68,38 @@ fn run(options: Options) -> Report {
 fn preview(chapter: Chapter, edit outcome: Report) {
   for variant in chapter.variants {
     if variant.adds_nothing_to(chapter.kept) {
-      outcome.swept(variant.file_name, to: none)
+      outcome.swept(variant, chapter.kept, to: none)
     } else {
-      outcome.gathered(variant.file_name)
+      outcome.gathered(variant, chapter.kept, to: none)
     }
   }
 }
 
 fn tidy(folder: io.Folder, chapter: Chapter, today: time.Date, edit outcome: Report) {
+  kept = chapter.kept
+  var to_review = List<Frozen<Document>>()
   for variant in chapter.variants {
-    if variant.adds_nothing_to(chapter.kept) {
-      outcome.swept(
-        variant.file_name,
-        moving.sweep(folder, variant, chapter.kept, today),
-      ) catch obstacle {
+    if variant.adds_nothing_to(kept) {
+      outcome.swept(variant, kept, moving.sweep(folder, variant, kept, today)) catch obstacle {
         outcome.stuck(variant.file_name, obstacle)
       }
     } else {
-      outcome.gathered(variant.file_name)
+      to_review.push(variant)
     }
+  }
+
+  if to_review.is_empty() { return }
+  review = moving.start_review(folder, to_review, kept, today) catch obstacle {
+    for variant in to_review { outcome.stuck(variant.file_name, obstacle) }
+    return
+  }
+
+  for variant in to_review {
+    moving.gather(folder, variant, review) catch obstacle {
+      outcome.stuck(variant.file_name, obstacle)
+      continue
+    }
+
+    outcome.gathered(variant, kept, review.path)
   }
 }

@@ -39,7 +39,7 @@ test "a dry run says what would become of each variant" with scenarios {
       stdout: """
         one.txt (original: one original.txt)
           would sweep one copy.txt
-          would gather one final.txt
+          would gather one final.txt (1 paragraph of its own)
         Dry run: 1 to sweep, 1 to gather, 0 left alone.
 
         """,
@@ -59,6 +59,47 @@ test "a variant that adds nothing is moved to a dated folder, where it replaces 
     expect read_file("book/swept/{today}/one copy.txt") == rewrapped
     expect read_file("book/swept/{today}-2/one copy.txt") == original
     expect run_command("book --original 'swept/{today}/one copy.txt'").exit_code == 2
+  })
+}
+
+test "a variant with wording of its own is gathered beside a note" with scenarios {
+  with_book(() => {
+    expect run_command("book") == CommandResult {
+      stdout: """
+        one.txt (original: one original.txt)
+          swept one copy.txt to swept/{today}/
+          gathered one final.txt to review/{today}/one/ (1 paragraph of its own)
+        1 swept, 1 gathered for review, 0 left alone.
+
+        """,
+    }
+
+    expect read_file("book/review/{today}/one/one final.txt") == edited
+    first_note = read_file("book/review/{today}/one/NOTE.txt") else panic("there's no note")
+    expect first_note.contains(`Mara counted the lamps{+,+} along the quay.`)
+    expect run_command("book").stdout == "0 swept, 0 gathered for review, 0 left alone.\n"
+
+    // A later variant gets a folder and a note of its own.
+    write_file("book/one (2).txt", working + "\nThe end.")
+    expect run_command("book").stdout.contains("gathered one (2).txt to review/{today}-2/one/")
+    expect read_file("book/review/{today}/one/NOTE.txt") == first_note
+  })
+}
+
+test "a variant stays if its note can't be saved" with scenarios {
+  with_book(() => {
+    write_file("book/review", "A file is in the review folder's place.")
+    ran = run_command("book")
+    expect ran.exit_code == 1 and ran.stdout.contains("  left one final.txt: it can't be moved (")
+    expect read_file("book/one final.txt") == edited
+  })
+}
+
+test "the report points out a swept variant that cuts a paragraph" with scenarios {
+  with_book(() => {
+    write_file("book/one copy.txt", "Mara counted the lamps along the quay.")
+    expect run_command("book").stdout
+      .contains("  swept one copy.txt to swept/{today}/ (it cuts or moves paragraphs)\n")
   })
 }
 
@@ -98,7 +139,7 @@ test "the original may be in a folder below" with scenarios {
     write_file("book/from author/first.txt", edited)
     ran = run_command("book --original 'from author/first.txt'")
     expect ran.stdout.starts_with("one.txt (original: from author/first.txt, one original.txt)\n")
-    expect ran.stdout.contains(" one final.txt") and not ran.stdout.contains("gather one final.txt")
+    expect ran.stdout.contains("  swept one final.txt")
   })
 }
 

@@ -1,6 +1,7 @@
 // Tells the editor what became of each file, as it happens.
 import printf
-import ./documents { Kept }
+import ./documents { Document, Kept }
+import ./edits
 import ./grouping { Unplaced }
 import ./moving { Obstacle }
 import ./names
@@ -24,20 +25,26 @@ pub fn print_heading(kept: Kept) {
 }
 
 // In a dry run, `to` is none.
-pub fn Report.swept(edit self, file_name: Str, to: Text?) {
+pub fn Report.swept(edit self, variant: Document, kept: Kept, to: Text?) {
   @swept_count += 1
+  remark = if edits.find(variant, kept).is_empty() { "" } else { " (it cuts or moves paragraphs)" }
+  print("  {moved("would sweep", "swept", variant, to)}{remark}")
+}
+
+pub fn Report.gathered(edit self, variant: Document, kept: Kept, to: Text?) {
+  @gathered_count += 1
+  own = variant.paragraphs.count(paragraph => not kept.has(paragraph))
   print(
-    if to is some(folder) {
-      "  swept {file_name} to {folder}/"
-    } else {
-      "  would sweep {file_name}"
-    }
+    "  {moved("would gather", "gathered", variant, to)} ({own.with_noun("paragraph", "paragraphs")} of its own)"
   )
 }
 
-pub fn Report.gathered(edit self, file_name: Str) {
-  @gathered_count += 1
-  print("  would gather {file_name}")
+fn moved(planned: Str, done: Str, variant: Document, to: Text?) -> Text {
+  if to is some(folder) {
+    "{done} {variant.file_name} to {folder}/"
+  } else {
+    "{planned} {variant.file_name}"
+  }
 }
 
 pub fn Report.stuck(edit self, file_name: Str, obstacle: Obstacle) {
