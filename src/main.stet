@@ -2,11 +2,10 @@
 import cli
 import io
 import system
-import time
 import zone
-import ./documents { Document }
+import ./documents { Document, Kept }
 import ./grouping { Chapter, Choices }
-import ./moving
+import ./moving { Mover }
 import ./reading
 import ./report { Report }
 
@@ -50,52 +49,46 @@ fn run(options: Options) -> Report {
   found = reading.read_all(folder, choices.working + choices.originals)
   plan = grouping.group(found.files, found.unread.map(file => file.file_name), choices)
 
+  mover = Mover(folder, today)
   var outcome = Report(options.dry_run)
-  for chapter in plan.chapters {
-    report.print_heading(chapter.kept)
-    if options.dry_run {
-      preview(chapter, edit outcome)
-    } else {
-      tidy(folder, chapter, today, edit outcome)
-    }
-  }
-
+  for chapter in plan.chapters { tidy(chapter, mover, options.dry_run, edit outcome) }
   for file in plan.unplaced { outcome.unplaced(file) }
   for file in found.unread { outcome.unread(file) }
   outcome
 }
 
-fn preview(chapter: Chapter, edit outcome: Report) {
+fn tidy(chapter: Chapter, mover: Mover, is_dry_run: Bool, edit outcome: Report) {
+  kept = chapter.kept
+  report.print_heading(kept)
+  var to_review = List<Frozen<Document>>()
   for variant in chapter.variants {
-    if variant.adds_nothing_to(chapter.kept) {
-      outcome.swept(variant, chapter.kept, to: none)
-    } else {
-      outcome.gathered(variant, chapter.kept, to: none)
+    {
+      mover.check(variant, kept)
+      if variant.adds_nothing_to(kept) {
+        outcome.swept(variant, kept, if is_dry_run { none } else { mover.sweep(variant, kept) })
+      } else {
+        to_review.push(variant)
+      }
+    } catch obstacle {
+      outcome.stuck(variant.file_name, obstacle)
     }
+  }
+
+  if is_dry_run {
+    for variant in to_review { outcome.gathered(variant, kept, to: none) }
+  } else if not to_review.is_empty() {
+    gather(to_review, kept, mover, edit outcome)
   }
 }
 
-fn tidy(folder: io.Folder, chapter: Chapter, today: time.Date, edit outcome: Report) {
-  kept = chapter.kept
-  var to_review = List<Frozen<Document>>()
-  for variant in chapter.variants {
-    if variant.adds_nothing_to(kept) {
-      outcome.swept(variant, kept, moving.sweep(folder, variant, kept, today)) catch obstacle {
-        outcome.stuck(variant.file_name, obstacle)
-      }
-    } else {
-      to_review.push(variant)
-    }
-  }
-
-  if to_review.is_empty() { return }
-  review = moving.start_review(folder, to_review, kept, today) catch obstacle {
-    for variant in to_review { outcome.stuck(variant.file_name, obstacle) }
+fn gather(variants: [Frozen<Document>], kept: Kept, mover: Mover, edit outcome: Report) {
+  review = mover.start_review(variants, kept) catch obstacle {
+    for variant in variants { outcome.stuck(variant.file_name, obstacle) }
     return
   }
 
-  for variant in to_review {
-    moving.gather(folder, variant, review) catch obstacle {
+  for variant in variants {
+    mover.gather(variant, kept, review) catch obstacle {
       outcome.stuck(variant.file_name, obstacle)
       continue
     }

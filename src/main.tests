@@ -1,4 +1,5 @@
 // These tests run the real main on a simulated machine.
+import sim
 import server/scenarios { CommandResult, main_host, read_file, run_command, write_file }
 
 const original =
@@ -149,5 +150,45 @@ test "a mistake in the command stops it" with scenarios {
       each("", "nowhere", "book -w two.txt", "book -o ../x", "book -w one.txt -o one.txt")
     )
     expect ran.exit_code == 2 and ran.stdout == "" and ran.stderr != ""
+  })
+}
+
+test "a variant that's open in an editor stays" with scenarios {
+  with_book(() => {
+    name = each("one copy.txt", "one final.txt")
+    marker = each(".{name}.swp", ".#{name}", ".~lock.{name}#", ".{name}.kate-swp")
+    write_file("book/{marker}", "")
+    ran = run_command("book")
+    expect ran.exit_code == 1 and read_file("book/{name}") is not none
+    expect ran.stdout.contains("  left {name}: it's open in an editor, going by {marker}\n")
+  })
+}
+
+const last_operation = 200
+
+// Runs the command, and `meanwhile` just before its nth file operation, for each n in turn.
+fn run_interrupted(meanwhile: concurrent fn()) {
+  operation = each(1..=last_operation)
+  (_, interrupted) =
+    sim.pause_at_file_operation(operation, 1m, () => run_command("book"), _ => meanwhile())
+  if operation == last_operation { expect interrupted is none }  // So no operation was left out.
+}
+
+test "wording that's saved to a variant during the run is never swept" with scenarios {
+  with_book(() => {
+    fresh = working + "\nThe end."
+    run_interrupted(() => write_file("book/one copy.txt", fresh))
+    expect read_file("book/swept/{today}/one copy.txt") != fresh
+  })
+}
+
+test "a variant stays if the working chapter loses its wording before the move" with scenarios {
+  with_book(() => {
+    run_interrupted(() => {
+      if read_file("book/one copy.txt") is not none { write_file("book/one.txt", original) }
+    })
+
+    expect read_file("book/one.txt") == working
+      or read_file("book/swept/{today}/one copy.txt") is none
   })
 }

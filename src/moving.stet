@@ -1,6 +1,7 @@
 // Moves variants out of the chapter folder. This is the only module that changes the disk.
 import file_details
 import io
+import system
 import time
 import ./documents { Document, Kept }
 import ./names
@@ -9,66 +10,120 @@ import ./note
 const holding_folder = "swept"
 const review_folder = "review"
 
-// Why a variant wasn't moved.
+// Why a variant wasn't moved, or was moved when it shouldn't have been.
 pub type Obstacle =
+  | being_written(file_name: Text)  // the variant, or a kept file
+  | changed(file_name: Text)        // the same
+  | in_editor(marker: Text)
+  | linked
   | failed(io.Error)
   | unconfirmed(to: Text, io.Error)  // the disk failed during the move, so it may have been made
+  | stranded(to: Text)               // a file changed during the move, which couldn't be undone
+
+// `linked` has the names that symbolic links in the folder point to.
+pub type Mover { folder: read io.Folder, today: time.Date, linked: Set<Text> }
+
+// A folder that holds a note on some variants. It comes first, so that no crash can leave a variant
+// there without its note.
+pub type Review { pub readonly path: Text, file_names: List<Text> }
 
 // What's been set aside may be thrown away, so it can't serve as a kept file.
 pub fn is_set_aside(path: Str) -> Bool {
   path.cut('/') is (top, some(_)) and (top == holding_folder or top == review_folder)
 }
 
-// Moves a variant that adds nothing to today's holding folder, and returns that folder.
-pub fn sweep(folder: io.Folder, variant: Document, kept: Kept, today: time.Date) -> Text {
-  proved require variant.adds_nothing_to(kept)
-
-  to = make_room(folder, [variant.file_name], batch => "{holding_folder}/{today}{batch}") catch e {
-    fail Obstacle.failed(e)
+pub fn Mover.new(folder: io.Folder, today: time.Date) -> Mover {
+  var linked = Set<Text>()
+  for entry in folder.list() {
+    if entry.stat.kind is not :link { continue }
+    target = file_details.link_target_in(folder, entry.name)
+    linked.add(system.decode_file_name(target.cut_last('/').1 else target))
   }
 
-  move(folder, variant, to)
-  to
+  Mover { folder, today, linked }
 }
 
-// A folder that holds a note on some variants. It comes first, so that no crash can leave a variant
-// there without its note.
-pub type Review { pub readonly path: Text, file_names: List<Text> }
+// Fails unless the variant can be moved now, on the strength of what was read earlier.
+pub fn Mover.check(self, variant: Document, kept: Kept) {
+  if @linked.has(variant.file_name) { fail Obstacle.linked }
+  for marker in editor_markers(variant.file_name) {
+    exists = @folder.exists(marker) catch e {
+      if e.reason is not :invalid { fail Obstacle.failed(e) }
+      false  // The marker's name would be too long.
+    }
 
-pub fn start_review(
-  folder: io.Folder,
-  variants: [Frozen<Document>],
-  kept: Kept,
-  today: time.Date,
-) -> Review {
-  file_names = variants.map(variant => variant.file_name)
-  chapter = names.stem(kept.working.file_name)
-  {
-    path = make_room(
-      folder,
-      file_names + [note.file_name],
-      batch => "{review_folder}/{today}{batch}/{chapter}",
-    )
-    mode = note_mode(folder, kept.all() + variants)
-    folder.save_new("{path}/{note.file_name}", note.write(kept, variants), mode: mode)
-    Review { path, file_names }
+    if exists { fail Obstacle.in_editor(marker) }
+  }
+
+  @check_unchanged(variant, variant.file_name, kept)
+}
+
+// Editors seldom keep a file open. Vim, Emacs, LibreOffice and Kate leave these beside it instead.
+fn editor_markers(file_name: Str) -> List<Text> {
+  [".{file_name}.swp", ".#{file_name}", ".~lock.{file_name}#", ".{file_name}.kate-swp"]
+}
+
+fn Mover.check_unchanged(self, variant: Document, path: Str, kept: Kept) {
+  @check_holds(path, variant)
+  for file in kept.all() { @check_holds(file.file_name, file) }
+}
+
+// Compares the bytes, since a sync service may change a file and put its timestamp back.
+fn Mover.check_holds(self, path: Str, file: Document) {
+  (is_open, contents) = (@folder.is_open_for_writing(path), @folder.read(path)) catch e {
+    fail if e.reason is :missing | :changed {
+      Obstacle.changed(file.file_name)
+    } else {
+      Obstacle.failed(e)
+    }
+  }
+
+  if is_open == true { fail Obstacle.being_written(file.file_name) }
+  if contents != file.contents.bytes { fail Obstacle.changed(file.file_name) }
+}
+
+// Moves a variant that adds nothing to today's holding folder, and returns that folder.
+pub fn Mover.sweep(self, variant: Document, kept: Kept) -> Text {
+  proved require variant.adds_nothing_to(kept)
+
+  to = {
+    // Otherwise a power cut could keep the move, and lose the wording that it relied on.
+    for file in kept.all() { @folder.sync(file.file_name) }
+    @make_room([variant.file_name], batch => "{holding_folder}/{@today}{batch}")
   } catch e {
     fail Obstacle.failed(e)
   }
+
+  @move(variant, kept, to)
+  to
 }
 
-pub fn gather(folder: io.Folder, variant: Document, review: Review) {
+pub fn Mover.start_review(self, variants: [Frozen<Document>], kept: Kept) -> Review {
+  @save_note(variants, kept) catch e { fail Obstacle.failed(e) }
+}
+
+fn Mover.save_note(self, variants: [Frozen<Document>], kept: Kept) -> Review {
+  file_names = variants.map(variant => variant.file_name)
+  chapter = names.stem(kept.working.file_name)
+  path =
+    @make_room(file_names + [note.file_name], batch => "{review_folder}/{@today}{batch}/{chapter}")
+  mode = @note_mode(kept.all() + variants)
+  @folder.save_new("{path}/{note.file_name}", note.write(kept, variants), mode: mode)
+  Review { path, file_names }
+}
+
+pub fn Mover.gather(self, variant: Document, kept: Kept, review: Review) {
   require review.file_names.has(variant.file_name)
 
-  move(folder, variant, review.path)
+  @move(variant, kept, review.path)
 }
 
 // The note quotes these files, so it's no more open to others than any of them.
-fn note_mode(folder: io.Folder, quoted: [Frozen<Document>]) -> Int {
+fn Mover.note_mode(self, quoted: [Frozen<Document>]) -> Int {
   var mode = 0o066
   for file in quoted {
-    found = file_details.metadata_in(folder, file.file_name)
-      else fail folder.error(file.file_name, :missing)
+    found = file_details.metadata_in(@folder, file.file_name)
+      else fail @folder.error(file.file_name, :missing)
     mode &= found.mode
   }
 
@@ -77,19 +132,28 @@ fn note_mode(folder: io.Folder, quoted: [Frozen<Document>]) -> Int {
 
 // Makes the first of today's folders in which none of these names is taken. Files keep their names,
 // so a second one of the same name goes to 2027-01-07-2.
-fn make_room(folder: io.Folder, file_names: [Text], path_of: fn(Str) -> Text) -> Text {
+fn Mover.make_room(self, file_names: [Text], path_of: fn(Str) -> Text) -> Text {
   var path = path_of(""), batch = 1
-  while file_names.any(name => folder.exists("{path}/{name}")) {
+  while file_names.any(name => @folder.exists("{path}/{name}")) {
     batch += 1
     path = path_of("-{batch}")
   }
 
-  folder.make_folders(path)
+  @folder.make_folders(path)
   path
 }
 
-fn move(folder: io.Folder, variant: Document, to: Str) {
-  folder.rename_new(variant.file_name, "{to}/{variant.file_name}") catch e {
+// Other programs ignore our lock, and can save a file between any check and the rename. So this
+// checks again afterward, when nothing can be saved to the variant by its name, and undoes the
+// move.
+fn Mover.move(self, variant: Document, kept: Kept, to: Str) {
+  moved = "{to}/{variant.file_name}"
+  @folder.rename_new(variant.file_name, moved) catch e {
     fail if e.reason is :other | :full { Obstacle.unconfirmed(to, e) } else { Obstacle.failed(e) }
+  }
+
+  @check_unchanged(variant, moved, kept) catch obstacle {
+    @folder.rename_new(moved, variant.file_name) catch _ { fail Obstacle.stranded(to) }
+    fail obstacle
   }
 }

@@ -49,6 +49,11 @@ fn moved(planned: Str, done: Str, variant: Document, to: Text?) -> Text {
 
 pub fn Report.stuck(edit self, file_name: Str, obstacle: Obstacle) {
   reason = match obstacle {
+    :being_written(name) => "another program is writing {name}"
+    :changed(name) => "{name} changed during this run"
+    :in_editor(marker) => "it's open in an editor, going by {marker}"
+    :linked => "a symbolic link points to it"
+    :stranded(to) => "it failed a last check, and couldn't be moved back from {to}/"
     :failed(e) => "it can't be moved ({e.unquoted()})"
     :unconfirmed(to, e) => "the disk failed, so it may be here or in {to}/ ({e.unquoted()})"
   }

@@ -1,9 +1,91 @@
 #!/bin/sh
-# Runs the built program, $PROGRAM, on a real folder.
+# Runs the built program, $PROGRAM, on a real disk: open files, links, modes, times and odd names.
 set -eu
 
-mkdir book
-printf 'The rain fell all night.\n' > book/one.txt
-printf 'The rain fell\nall night.\n' > 'book/one copy.txt'
-"$PROGRAM" book > out
-test -f book/swept/*/'one copy.txt'
+# Sweeps the folder book, saves the report in out, and checks the exit code.
+sweep() {
+  code=0
+  "$PROGRAM" book > out || code=$?
+  [ "$code" = "$1" ] || { echo "expected exit code $1, but got $code: $(cat out)"; exit 1; }
+}
+
+said() { grep -qF -- "$1" out || { echo "expected '$1', but got: $(cat out)"; exit 1; }; }
+
+new_book() {
+  rm -rf book
+  mkdir book
+  printf 'The rain fell on the well-known harbour all night.  Nobody slept.\n' > book/one.txt
+}
+
+# A later timestamp doesn't make a working chapter, and a moved file keeps its time.
+new_book
+fold -s -w 20 book/one.txt > 'book/one copy.txt'
+sed 's/night\./night!/' book/one.txt > 'book/one final.txt'
+touch -d 2001-01-01 book/one.txt
+touch -d 2037-01-01 'book/one copy.txt' 'book/one final.txt'
+chmod 600 'book/one final.txt'
+sweep 0
+said '1 swept, 1 gathered'
+test -f book/one.txt
+test "$(date -r book/swept/*/'one copy.txt' +%Y)" = 2037
+grep -qF 'night[-.-]{+!+}' book/review/*/one/NOTE.txt
+test "$(stat -c %a book/review/*/one/NOTE.txt)" = 600
+
+# Nor does one settle a tie.
+new_book
+mv book/one.txt 'book/one final.txt'
+cp 'book/one final.txt' 'book/one copy.txt'
+touch -d 2001-01-01 'book/one copy.txt'
+sweep 1
+said '0 swept, 0 gathered for review, 2 left alone'
+
+# Nothing moves while the variant or the working chapter is open for writing.
+for name in 'one copy.txt' one.txt; do
+  new_book
+  cp book/one.txt 'book/one copy.txt'
+  exec 3>> "book/$name"
+  sweep 1
+  said "left one copy.txt: another program is writing $name"
+  exec 3>&-
+  sweep 0
+  said '1 swept'
+done
+
+# Links aren't followed or broken, and a pipe isn't opened.
+new_book
+cp book/one.txt 'book/one final.txt'
+ln -s 'one final.txt' book/current
+ln -s one.txt 'book/one copy.txt'
+mkfifo 'book/one (2).txt'
+sweep 1
+said 'left one final.txt: a symbolic link points to it'
+said "left one copy.txt: it's a symbolic link"
+said "left one (2).txt: it isn't a regular file"
+
+# A link in the holding folder's place can't lead files away.
+new_book
+mkdir elsewhere
+ln -s ../elsewhere book/swept
+cp book/one.txt 'book/one copy.txt'
+sweep 1
+test -f 'book/one copy.txt'
+test -z "$(ls elsewhere)"
+
+# Names that aren't UTF-8, hold control characters or are as long as can be.
+new_book
+odd=$(printf 'one (\377\033\n conflicted copy).txt')
+long=$(printf '%0246d copy.txt' 0)
+cp book/one.txt "book/$odd"
+sed 's/rain/snow/' book/one.txt > "book/$long"
+sweep 0
+test -f book/swept/*/"$odd"
+test -f book/review/*/one/"$long"
+test "$(wc -l < out)" = 4
+
+# The folder has the local date, and these zones are never on the same day.
+new_book
+for zone in EAST-14 WEST+12; do
+  cp book/one.txt 'book/one copy.txt'
+  TZ=$zone "$PROGRAM" book > out
+done
+test "$(ls book/swept | grep -c '^....-..-..$')" = 2
