@@ -1,6 +1,8 @@
 // These tests run the real main on a simulated machine.
 import sim
-import server/scenarios { CommandResult, main_host, read_file, run_command, write_file }
+import server/scenarios {
+  CommandResult, check_concurrent, main_host, power_loss, read_file, run_command, write_file,
+}
 
 const original =
   "The rain fell on the harbour all nite.\n\nMara counted the lamps along the quay.\n"
@@ -190,5 +192,101 @@ test "a variant stays if the working chapter loses its wording before the move" 
 
     expect read_file("book/one.txt") == working
       or read_file("book/swept/{today}/one copy.txt") is none
+  })
+}
+
+table Concurrent | arguments: Str {
+  plain          | "book"
+  dry            | "book --dry-run"
+  reversed       | "book --working 'one copy.txt'"
+}
+
+test "two runs at once act as if one ran after the other" with scenarios {
+  with_book(() => check_concurrent(each(Concurrent.all).arguments, each(Concurrent.all).arguments))
+}
+
+// The folders that hold a file of this name and contents.
+fn folders_with(name: Str, contents: Str) -> List<Text> {
+  files().filter_map((path, bytes) => {
+    if bytes == contents.bytes { Text(try path.strip_suffix("/{name}")) } else { none }
+  })
+}
+
+fn expect_nothing_lost() {
+  expect read_file("book/one.txt") == working and read_file("book/one original.txt") == original
+  expect not folders_with("one copy.txt", rewrapped).is_empty()
+  homes = folders_with("one final.txt", edited)
+  expect not homes.is_empty()
+  for home in homes.filter(home => home != "book") {
+    expect home.starts_with("book/review/")
+    expect read_file("{home}/NOTE.txt") is some(text) and text.contains(`lamps{+,+} along`)
+  }
+}
+
+test "a crash or a failing disk loses nothing, and a later run finishes the work" with scenarios {
+  with_book(() => {
+    _ = simulate(() => run_command("book"))
+    expect_nothing_lost()
+
+    expect run_command("book").exit_code == 0
+    power_loss()
+    expect_nothing_lost()
+
+    // The power cut may undo a move whose sync had failed, and the report said as much.
+    expect run_command("book").exit_code == 0
+    expect_nothing_lost()
+    expect read_file("book/one copy.txt") is none and read_file("book/one final.txt") is none
+  })
+}
+
+// A variant in the model is a list of these. No kept file has those that are its own.
+table Line    | text: Str                                 | is_own: Bool {
+  as_working  | "The rain fell on the harbour all night." | false
+  as_original | "The rain fell on the harbour all nite."  | false
+  lamps       | "Mara counted the lamps along the quay."  | false
+  comma       | "Mara counted the lamps, along the quay." | true
+  joined      | "The rainfell on the harbour all night."  | true
+  added       | "Nobody slept."                           | true
+}
+
+// A note as it reads with all its marked edits made.
+fn with_edits_made(note: Str) -> Text {
+  parts = note.split_text("[-").map(part => Text(part.cut_text("-]").1 else part))
+  parts.join("").replace(`{+`, "").replace(`+}`, "")
+}
+
+table Variant | file_name: Str {
+  copied      | "one copy.txt"
+  final       | "one final.txt"
+  conflicted  | "one (Ann's conflicted copy).txt"
+}
+
+data Draft { lines: List<Line>, is_wrapped: Bool }
+
+// Each starts with a paragraph of the chapter, so that it's plainly a variant of it.
+fn Draft.text(self) -> Text {
+  text = ([Line.lamps] + @lines).map(line => line.text).join("\n\n")
+  if @is_wrapped { text.replace(" the ", " the\n") } else { text }
+}
+
+test "each variant ends up where a simple model says" (drafts: [Draft; 3]) with scenarios {
+  with_book(() => {
+    for at, variant in Variant.all { write_file("book/{variant.file_name}", drafts[at].text()) }
+    expect run_command("book").exit_code == 0
+    expect read_file("book/one.txt") == working and read_file("book/one original.txt") == original
+
+    note = with_edits_made(read_file("book/review/{today}/one/NOTE.txt") else "")
+    for at, variant in Variant.all {
+      own = drafts[at].lines.filter(line => line.is_own)
+      home = if own.is_empty() { "book/swept/{today}" } else { "book/review/{today}/one" }
+      expect folders_with(variant.file_name, drafts[at].text()) == [home]
+      for position, line in drafts[at].lines {
+        if line.is_own and not drafts[at].is_wrapped {
+          expect note.contains("{variant.file_name}, line {2 * position + 3}")
+        }
+      }
+
+      expect own.all(line => note.contains("\n    {line.text}\n"))
+    }
   })
 }

@@ -18,12 +18,14 @@ pub fn mark(variant: Str, base: Str, other: Text?) -> Text {
   for hunk in own {
     marked.add(variant[done..hunk.start])
     if not hunk.removed.is_empty() { marked.add("[-{visible(hunk.removed)}-]") }
-    if hunk.start < hunk.end { marked.add("\{+{visible(variant[hunk.start..hunk.end])}+}") }
+    if hunk.start < hunk.end { marked.add(put_in(variant[hunk.start..hunk.end])) }
     done = hunk.end
   }
 
   marked + variant[done..]
 }
+
+pub fn put_in(text: Str) -> Text { "\{+{visible(text)}+}" }
 
 fn hunks(base: Str, variant: Str) -> List<Hunk> {
   var found = List<Hunk>(), at: Size = 0

@@ -101,7 +101,7 @@ fn wording_entry(paragraph: Paragraph, working: Text?, source: Source?) -> Entry
   authors = source.map(found => found.file.paragraphs[found.at].text())
   base = working
     else authors
-    else return Entry { original: "", what: "new paragraph", quoted: quote("\{+{text}+}") }
+    else return Entry { original: "", what: "new paragraph", quoted: quote(marking.put_in(text)) }
 
   marked = marking.mark(text, base, authors)
   what = if marked == text { "a mix of the two, with no new words" } else { "edited" }

@@ -30,3 +30,8 @@ test "a note can be written for any texts" (working: Text, authors: Text, varian
   copied = file("a copy", variant)
   expect copied.adds_nothing_to(kept) or write(kept, [copied]).contains("\na copy, line ")
 }
+
+test "a paragraph that can't be seen is spelled out" {
+  kept = Kept { working: file("a", "Rain."), originals: [] }
+  expect write(kept, [file("a copy", "Rain.\n\n\u{b}")]).ends_with(`    {+<U+000B>+}` + "\n")
+}

@@ -82,5 +82,5 @@ test "no wrapping of the same words is an edit" (words: List<(Word, Space, Space
 
 test "any text can be split, and reads as itself" (text: Text) {
   expect reads_the_same(text, text)
-  expect texts(text).all(paragraph => not paragraph.is_blank())
+  expect texts(text).all(paragraph => not paragraph.trim().is_empty())
 }
