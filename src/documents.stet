@@ -13,11 +13,27 @@ pub type Document {
   by_letters: Map<List<u8>, List<Size>>,
   index: likeness.Index,
 }
+  claim is_indexed(@paragraphs, @by_letters)
+
+spec fn is_indexed(found: [Paragraph], by_letters: Map<List<u8>, List<Size>>) -> Bool {
+  every at in 0..found.size {
+    by_letters.get(found[at].letters) is some(positions) and positions.has(at)
+  }
+}
 
 pub fn Document.new(file_name: Str, contents: Str) -> Document {
+  claim result.file_name == file_name and result.contents == contents
+  claim paragraphs.all_letters(result.paragraphs)
+    == paragraphs.without_white_space(contents.trim_prefix("\u{feff}").bytes)
+
   found = paragraphs.split(contents.trim_prefix("\u{feff}"))
   var by_letters = Map<List<u8>, List<Size>>()
-  for at, paragraph in found { by_letters.get_or_insert(paragraph.letters, []).push(at) }
+  for at, paragraph in found {
+    invariant is_indexed(found[..at], by_letters)
+
+    by_letters.get_or_insert(paragraph.letters, []).push(at)
+  }
+
   name = names.parse(file_name.cut_last('/').1 else file_name)
   Document {
     file_name,
@@ -29,7 +45,13 @@ pub fn Document.new(file_name: Str, contents: Str) -> Document {
   }
 }
 
+spec fn is_found_in(paragraph: Paragraph, file: Document) -> Bool {
+  any other in file.paragraphs { paragraphs.same_wording(paragraph, other) }
+}
+
 pub fn Document.has(self, paragraph: Paragraph) -> Bool {
+  claim result == is_found_in(paragraph, self)
+
   positions = @by_letters.get(paragraph.letters) else return false
   positions.any(at => paragraph.reads_as(@paragraphs[at]))
 }
@@ -44,10 +66,23 @@ pub data Kept { working: Frozen<Document>, originals: List<Frozen<Document>> }
 
 pub fn Kept.all(self) -> List<Frozen<Document>> { [@working] + @originals }
 
+spec fn is_kept(paragraph: Paragraph, kept: Kept) -> Bool {
+  is_found_in(paragraph, kept.working)
+    or any original in kept.originals { is_found_in(paragraph, original) }
+}
+
+pub spec fn is_all_kept(variant: Document, kept: Kept) -> Bool {
+  every paragraph in variant.paragraphs { is_kept(paragraph, kept) }
+}
+
 pub fn Kept.has(self, paragraph: Paragraph) -> Bool {
+  claim result == is_kept(paragraph, self)
+
   @working.has(paragraph) or @originals.any(original => original.has(paragraph))
 }
 
 pub fn Document.adds_nothing_to(self, kept: Kept) -> Bool {
+  claim result == is_all_kept(self, kept)
+
   @paragraphs.all(paragraph => kept.has(paragraph))
 }

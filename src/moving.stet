@@ -84,7 +84,7 @@ fn Mover.check_holds(self, path: Str, file: Document) {
 
 // Moves a variant that adds nothing to today's holding folder, and returns that folder.
 pub fn Mover.sweep(self, variant: Document, kept: Kept) -> Text {
-  proved require variant.adds_nothing_to(kept)
+  proved require documents.is_all_kept(variant, kept)
 
   to = {
     // Otherwise a power cut could keep the move, and lose the wording that it relied on.

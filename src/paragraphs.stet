@@ -14,6 +14,7 @@ pub type Paragraph {
   pub readonly letters: List<u8>,
   pub readonly gaps: List<Gap>,
 }
+  claim @gaps.size == @letters.size
 
 // How a line is joined to the text before it.
 type Join = new_paragraph | wrapped(Gap)
@@ -24,8 +25,17 @@ table can_be_same(one: Gap, other: Gap) -> Bool {
   _        | _        => true
 }
 
+// Every letter and punctuation mark matches, and neither has a space where the other has none.
+pub spec fn same_wording(one: Paragraph, other: Paragraph) -> Bool {
+  one.letters == other.letters and every at in 0..one.gaps.size {
+    one.gaps[at] == other.gaps[at] or one.gaps[at] is :either or other.gaps[at] is :either
+  }
+}
+
 // Whether the two differ in nothing but wrapping and the width of their spaces.
 pub fn Paragraph.reads_as(self, other: Paragraph) -> Bool {
+  claim result == same_wording(self, other)
+
   if @letters != other.letters { return false }
   for at, gap in @gaps {
     if not can_be_same(gap, other.gaps[at]) { return false }
@@ -45,11 +55,25 @@ pub fn Paragraph.text(self) -> Text {
   bytes.into_text() else panic("a paragraph is only split at ASCII white space")
 }
 
+pub spec fn all_letters(found: [Paragraph]) -> [u8] {
+  found.flat_map(paragraph => paragraph.letters)
+}
+
+pub spec fn without_white_space(text: [u8]) -> [u8] {
+  text.filter(byte => not (byte is ' ' | '\t' | '\n' | '\r' | 12))
+}
+
 pub fn split(text: Str) -> List<Paragraph> {
+  // Nothing but white space is left out, so no edit can hide from the comparison.
+  claim all_letters(result) == without_white_space(text.bytes)
+
   joins = joins_of(text.replace("\r\n", "\n").replace("\r", "\n").split('\n').list())
   var found = List<Paragraph>(), letters = List<u8>(), gaps = List<Gap>()
   var line = 1, first_line = 1, join = Join.new_paragraph
   for at, byte in text.bytes {
+    invariant gaps.size == letters.size
+    invariant all_letters(found) + letters == without_white_space(text.bytes[..at])
+
     if byte == '\n' or (byte == '\r' and text.get(at + 1) != '\n') {
       join = joins[line]
       line += 1
