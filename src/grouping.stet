@@ -18,10 +18,27 @@ pub data Unplaced { file_name: Text, doubt: Doubt }
 // Only chapters that have variants are listed.
 pub data Plan { chapters: List<Chapter>, unplaced: List<Unplaced> }
 
+// Only a file whose name has a mark can be a variant, and never one that the editor has named.
+spec fn may_move(file: Document, choices: Choices) -> Bool {
+  file.name.marks.size > 0
+    and not choices.working.has(file.file_name)
+    and not choices.originals.has(file.file_name)
+}
+
+spec fn all_may_move(chapters: [Chapter], choices: Choices) -> Bool {
+  every chapter in chapters {
+    every variant in chapter.variants { may_move(variant, choices) }
+  }
+}
+
 pub fn group(files: [Frozen<Document>], unread: [Text], choices: Choices) -> Plan {
+  claim all_may_move(result.chapters, choices)
+
   var originals = List<Frozen<Document>>(), working = List<Frozen<Document>>()
   var strays = List<Frozen<Document>>(), unplaced = List<Unplaced>()
   for file in files {
+    invariant every stray in strays { may_move(stray, choices) }
+
     if choices.working.has(file.file_name) {
       working.push(file)
     } else if choices.originals.has(file.file_name) or is_named_original(file, files) {
@@ -91,8 +108,14 @@ fn place(
   edit unplaced: List<Unplaced>,
   choices: Choices,
 ) -> List<Frozen<Document>> {
+  proved require all_may_move(chapters, choices)
+    and every stray in strays { may_move(stray, choices) }
+  claim all_may_move(chapters, choices) and every stray in result { may_move(stray, choices) }
+
   var homeless = List<Frozen<Document>>()
   for stray in strays {
+    invariant all_may_move(chapters, choices) and every file in homeless { may_move(file, choices) }
+
     homes = homes_of(stray, chapters, choices)
     match homes {
       [] => homeless.push(stray)

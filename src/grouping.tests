@@ -80,3 +80,45 @@ test "no copy stands in for a chapter that couldn't be read" {
   expect outline([("1 copy", rain), ("1 copy 2", rain)], unread: ["1"])
     == ["1 copy: unread 1", "1 copy 2: unread 1"]
 }
+
+table FileName  | text: Str {
+  plain         | "1"
+  other_plain   | "2"
+  copied        | "1 copy"
+  final         | "1 final"
+  final_copy    | "1 final copy"
+  final_copy_2  | "1 final copy 2"
+  authors       | "1 original"
+  authors_copy  | "1 original copy"
+  nameless      | "final"
+  nameless_copy | "final copy"
+}
+
+table Contents | text: Str {
+  first        | rain
+  edited       | edited_rain
+  second       | ferry
+  empty        | ""
+}
+
+test "no file is both kept and moved, or moved twice, in any order of the files" (
+  drawn: List<(FileName, Contents)>,
+  chosen: FileName?,
+) {
+  files = Map.of_pairs(drawn).map((name, contents) => Frozen.of(Document(name.text, contents.text)))
+  choices = Choices { working: if chosen is some(name) { [name.text] } else { [] } }
+  plan = group(files, [], choices)
+
+  kept = plan.chapters.flat_map(chapter => chapter.kept.all()).map(file => file.file_name)
+  moved = moves(plan).keys()
+  expect moved.size == plan.chapters.sum(chapter => chapter.variants.size)
+  expect not moved.any(name => kept.has(name) or name == "1 original")
+  expect moves(group(files.reversed(), [], choices)) == moves(plan)
+}
+
+// Each variant's working chapter.
+fn moves(plan: Plan) -> Map<Text, Text> {
+  Map.of_pairs(plan.chapters.flat_map(chapter => {
+    chapter.variants.map(variant => (variant.file_name, chapter.kept.working.file_name))
+  }))
+}

@@ -26,6 +26,20 @@ Options is cli.Cli {
   original as "-o --original NAME"
 }
 
+// Nothing is deleted or overwritten, since these calls only read, or use a name that's free.
+claim never uses files except [
+  files.read,
+  io.Folder.open_to_edit,
+  io.Folder.lock,
+  io.Folder.sync,
+  io.Folder.make_folders,
+  io.Folder.save_new,
+  io.Folder.rename_new,
+]
+
+// A file only moves by these two, so `sweep`'s requirement covers all that aren't gathered.
+claim never uses io.Folder.rename_new except [Mover.sweep, Mover.gather]
+
 fn main() -> u8 {
   options = cli.read<Options>("sweep") catch e { return cli.report(e) }
   outcome = run(options) catch e { return io.report(2, "sweep: {e}") }
@@ -34,6 +48,12 @@ fn main() -> u8 {
 }
 
 fn run(options: Options) -> Report {
+  claim if options.dry_run {
+    io.Folder.make_folders never called
+      and io.Folder.save_new never called
+      and io.Folder.rename_new never called
+  }
+
   path = options.folder.path()
   folder = if options.dry_run { io.Folder.open_to_read(path) } else { io.Folder.open_to_edit(path) }
 
@@ -82,6 +102,8 @@ fn tidy(chapter: Chapter, mover: Mover, is_dry_run: Bool, edit outcome: Report) 
 }
 
 fn gather(variants: [Frozen<Document>], kept: Kept, mover: Mover, edit outcome: Report) {
+  claim before io.Folder.rename_new(_, _, _, _, _) { io.Folder.save_new returned _ }
+
   review = mover.start_review(variants, kept) catch obstacle {
     for variant in variants { outcome.stuck(variant.file_name, obstacle) }
     return
