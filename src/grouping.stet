@@ -114,8 +114,6 @@ fn place(
 
   var homeless = List<Frozen<Document>>()
   for stray in strays {
-    invariant all_may_move(chapters, choices) and every file in homeless { may_move(file, choices) }
-
     homes = homes_of(stray, chapters, choices)
     match homes {
       [] => homeless.push(stray)

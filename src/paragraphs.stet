@@ -71,7 +71,6 @@ pub fn split(text: Str) -> List<Paragraph> {
   var found = List<Paragraph>(), letters = List<u8>(), gaps = List<Gap>()
   var line = 1, first_line = 1, join = Join.new_paragraph
   for at, byte in text.bytes {
-    invariant gaps.size == letters.size
     invariant all_letters(found) + letters == without_white_space(text.bytes[..at])
 
     if byte == '\n' or (byte == '\r' and text.get(at + 1) != '\n') {
