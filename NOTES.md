@@ -9,6 +9,9 @@
 - **How are the working chapter and the original known?** The spec only rules out timestamps. They're
   known by name, or the editor names them. If that doesn't settle it, the variants stay where they are.
 - **Is a line break in verse an edit?** It can't be told from wrapping, so it isn't.
+- **Is a line break after a sentence wrapping, or a new paragraph?** Some manuscripts have no blank
+  lines. So it starts a paragraph if the next line is indented, or if a line between the same blank
+  lines has over 200 characters. Text wrapped that oddly may be gathered when it could have been swept.
 - **Is text in other encodings "plain text"?** Only UTF-8 is read, since a wrong guess would garble
   the very punctuation that's being compared. Other files are reported and left alone.
 
@@ -20,3 +23,42 @@
 5. No file is deleted, overwritten or changed, even if the run is cut short. A dry run moves nothing.
 6. A variant that's gathered has a note beside it, which shows every paragraph of its own.
 7. A file that's being edited, or that changes during the run, stays where it is.
+
+## Other rules
+**Files**
+- Only files directly in the folder are looked at, and only those that end in .txt, .text, .md or
+  .markdown or have no extension. Hidden files and editors' backups are ignored.
+- A file named by `--working` or `--original` may have any extension, and may be in a folder below, other
+  than swept/ and review/. If it can't be read, nothing is moved.
+- Symbolic links are never followed or moved, and a variant that one in the folder points to stays.
+- A variant is being edited if it's open for writing, or has a Vim, Emacs, LibreOffice or Kate marker.
+
+**Names**
+- A name is a title and its marks. Case, separators and the extension don't count.
+- The marks at a name's end are *final*, *copy*, *original*, *orig*, a counter such as (2), parentheses
+  with one of those words in them, and the conflict suffixes of Dropbox, Nextcloud, ownCloud, Syncthing
+  and Seafile. A number or a version may follow one. At its start, they're *final* and *copy of*.
+- A file with no mark is never moved. So "one v2.txt" and "one final JS.txt" are chapters of their own.
+- A copy of the original, such as "one original (2).txt", is a variant.
+
+**Grouping**
+- A paragraph is shared if the other file has it, or one with about a third of the same pairs of words.
+- A variant joins the chapter of its title if it's empty, or if shared paragraphs make up a quarter of
+  the shorter file. Otherwise it joins the chapter with which it shares most of both files.
+- If several chapters fit, it stays, unless `--working` names just one of them.
+- If no plainly named chapter fits, the file that the others' names extend is the working chapter, as
+  "one final.txt" is for "one final copy.txt".
+- A variant stays if its name extends that of a file that couldn't be read.
+- An original serves the chapter of its title. If there's none, it serves each that it overlaps.
+
+**Comparing**
+- Line endings, indents, a byte-order mark and the number of spaces between words aren't edits. Case,
+  curly quotes, no-break spaces, and splitting or joining words or paragraphs are.
+- A line may be wrapped after a hyphen, at a dash, or between Chinese or Japanese characters.
+
+**Moving**
+- DATE is the local date. A file keeps its name, so if that's taken it goes to DATE-2, and so on. A
+  chapter's second review of the day does too.
+- A note is written once, before its variants are moved. It may list one that then had to stay.
+- A note is no more readable to others than the files that it quotes.
+- Runs on the same folder wait their turn.
