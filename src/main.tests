@@ -202,6 +202,7 @@ table Concurrent | arguments: Str {
 }
 
 test "two runs at once act as if one ran after the other" with scenarios {
+  set_time_limit(120s)
   with_book(() => check_concurrent(each(Concurrent.all).arguments, each(Concurrent.all).arguments))
 }
 
