@@ -184,14 +184,31 @@ test "wording that's saved to a variant during the run is never swept" with scen
   })
 }
 
-test "a variant stays if the working chapter loses its wording before the move" with scenarios {
+test "a variant stays if any kept file loses its wording before the move" with scenarios {
+  set_time_limit(120s)
+  kept = each("book/one.txt", "book/one original.txt", "book/one.orig.txt")
   with_book(() => {
+    ending = working + "\nThe end."
+    write_file(kept, ending)
+    write_file("book/one copy.txt", ending)
     run_interrupted(() => {
-      if read_file("book/one copy.txt") is not none { write_file("book/one.txt", original) }
+      if read_file("book/one copy.txt") is not none { write_file(kept, working) }
     })
 
-    expect read_file("book/one.txt") == working
-      or read_file("book/swept/{today}/one copy.txt") is none
+    is_swept = read_file("book/swept/{today}/one copy.txt") is not none
+    expect is_swept == (read_file(kept) == ending)
+  })
+}
+
+test "a variant stays if it's opened in an editor before the move" with scenarios {
+  set_time_limit(120s)
+  name = each("one copy.txt", "one final.txt")
+  with_book(() => {
+    run_interrupted(() => {
+      if read_file("book/{name}") is not none { write_file("book/.{name}.swp", "") }
+    })
+
+    expect (read_file("book/{name}") is none) == (read_file("book/.{name}.swp") is none)
   })
 }
 

@@ -45,6 +45,11 @@ pub fn Mover.new(folder: io.Folder, today: time.Date) -> Mover {
 
 // Fails unless the variant can be moved now, on the strength of what was read earlier.
 pub fn Mover.check(self, variant: Document, kept: Kept) {
+  @check_at(variant.file_name, variant, kept)
+}
+
+// `path` is where the variant is now.
+fn Mover.check_at(self, path: Str, variant: Document, kept: Kept) {
   if @linked.has(variant.file_name) { fail Obstacle.linked }
   for marker in editor_markers(variant.file_name) {
     exists = @folder.exists(marker) catch e {
@@ -55,17 +60,13 @@ pub fn Mover.check(self, variant: Document, kept: Kept) {
     if exists { fail Obstacle.in_editor(marker) }
   }
 
-  @check_unchanged(variant, variant.file_name, kept)
+  @check_holds(path, variant)
+  for file in kept.all() { @check_holds(file.file_name, file) }
 }
 
 // Editors seldom keep a file open. Vim, Emacs, LibreOffice and Kate leave these beside it instead.
 fn editor_markers(file_name: Str) -> List<Text> {
   [".{file_name}.swp", ".#{file_name}", ".~lock.{file_name}#", ".{file_name}.kate-swp"]
-}
-
-fn Mover.check_unchanged(self, variant: Document, path: Str, kept: Kept) {
-  @check_holds(path, variant)
-  for file in kept.all() { @check_holds(file.file_name, file) }
 }
 
 // Compares the bytes, since a sync service may change a file and put its timestamp back.
@@ -147,12 +148,13 @@ fn Mover.make_room(self, file_names: [Text], path_of: fn(Str) -> Text) -> Text {
 // checks again afterward, when nothing can be saved to the variant by its name, and undoes the
 // move.
 fn Mover.move(self, variant: Document, kept: Kept, to: Str) {
+  @check(variant, kept)
   moved = "{to}/{variant.file_name}"
   @folder.rename_new(variant.file_name, moved) catch e {
     fail if e.reason is :other | :full { Obstacle.unconfirmed(to, e) } else { Obstacle.failed(e) }
   }
 
-  @check_unchanged(variant, moved, kept) catch obstacle {
+  @check_at(moved, variant, kept) catch obstacle {
     @folder.rename_new(moved, variant.file_name) catch _ { fail Obstacle.stranded(to) }
     fail obstacle
   }

@@ -39,9 +39,11 @@ touch -d 2001-01-01 'book/one copy.txt'
 sweep 1
 said '0 swept, 0 gathered for review, 2 left alone'
 
-# Nothing moves while the variant or the working chapter is open for writing.
-for name in 'one copy.txt' one.txt; do
+# Nothing moves while the variant, the working chapter or an original is open for writing.
+for name in 'one copy.txt' one.txt 'one original.txt' one.orig.txt; do
   new_book
+  cp book/one.txt 'book/one original.txt'
+  cp book/one.txt book/one.orig.txt
   cp book/one.txt 'book/one copy.txt'
   exec 3>> "book/$name"
   sweep 1
