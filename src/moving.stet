@@ -48,8 +48,27 @@ pub fn Mover.check(self, variant: Document, kept: Kept) {
   @check_at(variant.file_name, variant, kept)
 }
 
+// The file at `path` was found not to be open for writing, and to hold the bytes that were
+// compared.
+spec fn was_intact(path: Str, file: Document) -> Bool {
+  (any io.Folder.is_open_for_writing(_, asked) returned is_open {
+    asked == path and is_open != true
+  })
+    and any io.Folder.read(_, asked, _) returned contents {
+      asked == path and contents == file.contents.bytes
+    }
+}
+
+spec fn were_all_intact(path: Str, variant: Document, kept: Kept) -> Bool {
+  was_intact(path, variant)
+    and was_intact(kept.working.file_name, kept.working)
+    and every original in kept.originals { was_intact(original.file_name, original) }
+}
+
 // `path` is where the variant is now.
 fn Mover.check_at(self, path: Str, variant: Document, kept: Kept) {
+  claim if succeeds { were_all_intact(path, variant, kept) }
+
   if @linked.has(variant.file_name) { fail Obstacle.linked }
   for marker in editor_markers(variant.file_name) {
     exists = @folder.exists(marker) catch e {
@@ -61,7 +80,12 @@ fn Mover.check_at(self, path: Str, variant: Document, kept: Kept) {
   }
 
   @check_holds(path, variant)
-  for file in kept.all() { @check_holds(file.file_name, file) }
+  @check_holds(kept.working.file_name, kept.working)
+  for at, original in kept.originals {
+    invariant every done in kept.originals[..at] { was_intact(done.file_name, done) }
+
+    @check_holds(original.file_name, original)
+  }
 }
 
 // Editors seldom keep a file open. Vim, Emacs, LibreOffice and Kate leave these beside it instead.
@@ -71,6 +95,8 @@ fn editor_markers(file_name: Str) -> List<Text> {
 
 // Compares the bytes, since a sync service may change a file and put its timestamp back.
 fn Mover.check_holds(self, path: Str, file: Document) {
+  claim if succeeds { was_intact(path, file) }
+
   (is_open, contents) = (@folder.is_open_for_writing(path), @folder.read(path)) catch e {
     fail if e.reason is :missing | :changed {
       Obstacle.changed(file.file_name)
@@ -148,6 +174,23 @@ fn Mover.make_room(self, file_names: [Text], path_of: fn(Str) -> Text) -> Text {
 // checks again afterward, when nothing can be saved to the variant by its name, and undoes the
 // move.
 fn Mover.move(self, variant: Document, kept: Kept, to: Str) {
+  // Only the variant is renamed: into `to`, once the files have been checked, or else back again.
+  claim before io.Folder.rename_new(_, from, onto, _, _) {
+    if from == variant.file_name {
+      onto == "{to}/{from}" and were_all_intact(from, variant, kept)
+    } else {
+      from == "{to}/{onto}" and onto == variant.file_name
+    }
+  }
+
+  // Unless they pass again afterward, it tries to undo the move.
+  claim if succeeds { io.Folder.rename_new returned _ }
+  claim after io.Folder.rename_new(_, from, onto, _, _) returned _ {
+    from != variant.file_name
+      or (succeeds and were_all_intact(onto, variant, kept))
+      or (fails and io.Folder.rename_new(from: onto, to: from) called)
+  }
+
   @check(variant, kept)
   moved = "{to}/{variant.file_name}"
   @folder.rename_new(variant.file_name, moved) catch e {
