@@ -113,9 +113,19 @@ fn Mover.check_holds(self, path: Str, file: Document) {
 pub fn Mover.sweep(self, variant: Document, kept: Kept) -> Text {
   proved require documents.is_all_kept(variant, kept)
 
+  // Otherwise a power cut could keep the move, and lose the wording that it relied on.
+  claim before io.Folder.rename_new(_, _, _, _, _) {
+    was_synced(kept.working) and every original in kept.originals { was_synced(original) }
+  }
+
   to = {
-    // Otherwise a power cut could keep the move, and lose the wording that it relied on.
-    for file in kept.all() { @folder.sync(file.file_name) }
+    @sync(kept.working)
+    for at, original in kept.originals {
+      invariant every done in kept.originals[..at] { was_synced(done) }
+
+      @sync(original)
+    }
+
     @make_room([variant.file_name], batch => "{holding_folder}/{@today}{batch}")
   } catch e {
     fail Obstacle.failed(e)
@@ -123,6 +133,27 @@ pub fn Mover.sweep(self, variant: Document, kept: Kept) -> Text {
 
   @move(variant, kept, to)
   to
+}
+
+spec fn was_synced(file: Document) -> Bool { io.Folder.sync(path: file.file_name) returned _ }
+
+// A file that was just saved is only safe once its name is too, and those of the folders above it.
+fn Mover.sync(self, file: Document) {
+  claim if succeeds { was_synced(file) }
+
+  @folder.sync(file.file_name)
+  for path in folders_above(file.file_name) { @folder.sync(path) }
+  @folder.sync()
+}
+
+// For "a/b/c.txt", these are "a" and "a/b".
+fn folders_above(path: Str) -> List<Str> {
+  var folders = List<Str>()
+  for at, byte in path.bytes {
+    if byte == '/' { folders.push(path[..at]) }
+  }
+
+  folders
 }
 
 pub fn Mover.start_review(self, variants: [Frozen<Document>], kept: Kept) -> Review {

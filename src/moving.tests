@@ -1,0 +1,62 @@
+// These tests move one variant on a fake disk, where the test decides what's been synced.
+import system { FakeDisk }
+
+with Fs, Disk, FileInfo, FileControl = FakeDisk.new()
+
+const rain = "The rain fell."
+const holding = "swept/1970-01-01"
+
+fn mover_in(folder: io.Folder) -> Mover { Mover(folder, time.date(Moment.epoch())) }
+
+// Saves a file, and any folder above it, as most editors do: without waiting for the disk.
+fn save_unsynced(folder: io.Folder, path: Str, text: Str) -> Frozen<Document> {
+  if path.cut_last('/') is (above, some(_)) { folder.make_folders(above, durable: false) }
+  folder.save(path, text, durable: false)
+  Frozen.of(Document(path, text))
+}
+
+fn holds(path: Str, text: Str) -> Bool { Fs.files.get("book/{path}") == text.bytes }
+
+const last_change = 20
+
+test "no power cut keeps a sweep but loses a kept file that was just saved" {
+  folder = io.Folder.open_or_create("book")
+  if each(false, true) { folder.make_folders(holding) }
+  folder.save("one copy.txt", rain)
+  kept = Kept {
+    working: save_unsynced(folder, "one.txt", rain),
+    originals: [
+      save_unsynced(folder, "one original.txt", rain),
+      save_unsynced(folder, "from author/2026/one.txt", rain),
+    ],
+  }
+
+  change = each(0..=last_change)
+  Disk.power_loss_after = change
+  _ = mover_in(folder).sweep(Document("one copy.txt", rain), kept) catch _ {
+    expect change < last_change  // So no change was left out.
+    ""
+  }
+
+  Disk.restart(each(0..20))
+  is_swept = holds("{holding}/one copy.txt", rain)
+  expect is_swept or holds("one copy.txt", rain)
+  if is_swept { expect kept.all().all(file => holds(file.file_name, rain)) }
+}
+
+test "a variant stays if a kept file can't be synced" {
+  folder = io.Folder.open_or_create("book")
+  folder.save("one copy.txt", rain)
+  kept = Kept { working: save_unsynced(folder, "one.txt", rain), originals: [] }
+  Fs.failing_syncs = 1
+  expect mover_in(folder).sweep(Document("one copy.txt", rain), kept) fails :failed(_)
+  expect holds("one copy.txt", rain)
+}
+
+test "a disk that can't sync folders can still be swept" {
+  Fs.can_sync_folders = false
+  folder = io.Folder.open_or_create("book")
+  folder.save("one copy.txt", rain)
+  kept = Kept { working: save_unsynced(folder, "drafts/one.txt", rain), originals: [] }
+  expect mover_in(folder).sweep(Document("one copy.txt", rain), kept) == holding
+}
