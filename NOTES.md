@@ -60,5 +60,6 @@
 - DATE is the local date. A file keeps its name, so if that's taken it goes to DATE-2, and so on. A
   chapter's second review of the day does too.
 - A note is written once, before its variants are moved. It may list one that then had to stay.
-- A note is no more readable to others than the files that it quotes.
+- A note is no more readable to others than the files that it quotes, going by their modes, their groups
+  and the folders that they're in. If there's an access control list, only its owner can read it.
 - Runs on the same folder wait their turn.

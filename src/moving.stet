@@ -6,6 +6,7 @@ import time
 import ./documents { Document, Kept }
 import ./names
 import ./note
+import ./privacy
 
 const holding_folder = "swept"
 const review_folder = "review"
@@ -165,7 +166,7 @@ fn Mover.save_note(self, variants: [Frozen<Document>], kept: Kept) -> Review {
   chapter = names.stem(kept.working.file_name)
   path =
     @make_room(file_names + [note.file_name], batch => "{review_folder}/{@today}{batch}/{chapter}")
-  mode = @note_mode(kept.all() + variants)
+  mode = @note_mode(path, kept.all() + variants)
   @folder.save_new("{path}/{note.file_name}", note.write(kept, variants), mode: mode)
   Review { path, file_names }
 }
@@ -176,16 +177,19 @@ pub fn Mover.gather(self, variant: Document, kept: Kept, review: Review) {
   @move(variant, kept, review.path)
 }
 
-// The note quotes these files, so it's no more open to others than any of them.
-fn Mover.note_mode(self, quoted: [Frozen<Document>]) -> Int {
-  var mode = 0o066
+// The note quotes these files, so it's no more open to others than any of them, or than the folders
+// that they're in. `path` is the note's folder.
+fn Mover.note_mode(self, path: Str, quoted: [Frozen<Document>]) -> Int {
+  home = @folder.subfolder(path)
+  var barriers: List<privacy.Access> = [privacy.access_to(home)]
   for file in quoted {
-    found = file_details.metadata_in(@folder, file.file_name)
-      else fail @folder.error(file.file_name, :missing)
-    mode &= found.mode
+    barriers.push(privacy.access_to(@folder.open(file.file_name)))
+    for above in folders_above(file.file_name) {
+      barriers.push(privacy.access_to(@folder.subfolder(above)))
+    }
   }
 
-  0o600 | mode
+  privacy.mode_behind(barriers, privacy.group_of_new_file(home))
 }
 
 // Makes the first of today's folders in which none of these names is taken. Files keep their names,

@@ -1,7 +1,8 @@
 // These tests move one variant on a fake disk, where the test decides what's been synced.
 import system { FakeDisk }
+import unix { FakeProcess, Process }
 
-with Fs, Disk, FileInfo, FileControl = FakeDisk.new()
+with Fs, Disk, FileInfo, FileControl = FakeDisk.new(), Process = FakeProcess.new()
 
 const rain = "The rain fell."
 const holding = "swept/1970-01-01"
@@ -59,4 +60,54 @@ test "a disk that can't sync folders can still be swept" {
   folder.save("one copy.txt", rain)
   kept = Kept { working: save_unsynced(folder, "drafts/one.txt", rain), originals: [] }
   expect mover_in(folder).sweep(Document("one copy.txt", rain), kept) == holding
+}
+
+const quoted: List<Text> = [
+  "one.txt",
+  "one original.txt",
+  "from author/2026/one.txt",
+  "one copy.txt",
+  "one final.txt",
+]
+
+// The mode of a note on files that everyone can read, until `change` is made to them.
+fn mode_of_note(change: fn(io.Folder) fails io.Error) -> Int {
+  folder = io.Folder.open_or_create("book")
+  files = quoted.map(path => save_unsynced(folder, path, "It's {path}."))
+  change(folder)
+  review =
+    mover_in(folder).start_review(files[3..], Kept { working: files[0], originals: files[1..3] })
+  file_details.metadata_of(folder.open("{review.path}/NOTE.txt")).mode
+}
+
+test "a note is as private as the most private file that it quotes" {
+  (path, mode) = (each(quoted), each(0o600, 0o640, 0o604, 0o644))
+  expect mode_of_note(folder => file_details.set_metadata(folder, path, mode: mode)) == mode
+}
+
+test "a note is as private as a folder that an original is in" {
+  path = each("from author", "from author/2026")
+  (mode, expected) = each((0o700, 0o600), (0o744, 0o600), (0o750, 0o640), (0o711, 0o644))
+  expect mode_of_note(folder => file_details.set_metadata(folder, path, mode: mode)) == expected
+}
+
+test "what's shared with one group isn't quoted to another" {
+  path = each(quoted)
+  (mode, expected) = each((0o640, 0o600), (0o604, 0o600), (0o644, 0o644))
+  expect mode_of_note(folder => file_details.set_metadata(folder, path, mode: mode, group: 7))
+    == expected
+}
+
+test "a group can read the note if that's sure to be the note's group" {
+  (review_mode, expected) = each((0o2755, 0o640), (0o755, 0o600))
+  mode = mode_of_note(folder => {
+    for path in quoted {
+      file_details.set_metadata(folder, path, mode: 0o640, group: 7)
+    }
+
+    folder.make_folders("review/1970-01-01/one")
+    file_details.set_metadata(folder, "review/1970-01-01/one", mode: review_mode, group: 7)
+  })
+
+  expect mode == expected
 }

@@ -53,6 +53,44 @@ for name in 'one copy.txt' one.txt 'one original.txt' one.orig.txt; do
   said '1 swept'
 done
 
+# A note is as private as the working chapter or the original, and else as open as they are.
+umask 022
+new_review() {
+  new_book
+  cp book/one.txt 'book/one original.txt'
+  sed 's/rain/snow/' book/one.txt > 'book/one copy.txt'
+}
+
+for name in one.txt 'one original.txt'; do
+  for mode in 600 640 644; do
+    new_review
+    chmod "$mode" "book/$name"
+    sweep 0
+    test "$(stat -c %a book/review/*/one/NOTE.txt)" = "$mode"
+  done
+done
+
+# A file that's shared with one user by an access control list looks readable by its whole group.
+share_with_one_user() {
+  python3 - "$1" <<'END'
+import errno, os, struct, sys
+entries = [(0x01, 6, -1), (0x02, 4, os.getuid()), (0x04, 0, -1), (0x10, 4, -1), (0x20, 0, -1)]
+acl = struct.pack("<I", 2) + b"".join(struct.pack("<HHi", *entry) for entry in entries)
+try:
+    os.setxattr(sys.argv[1], "system.posix_acl_access", acl)
+except OSError as error:
+    if error.errno != errno.ENOTSUP:
+        raise
+    print("This disk has no access control lists, so a private file stands in for one.")
+    os.chmod(sys.argv[1], 0o600)
+END
+}
+
+new_review
+share_with_one_user book/one.txt
+sweep 0
+test "$(stat -c %a book/review/*/one/NOTE.txt)" = 600
+
 # Links aren't followed or broken, and a pipe isn't opened.
 new_book
 cp book/one.txt 'book/one final.txt'
