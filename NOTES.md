@@ -39,7 +39,8 @@
   with one of those words in them, and the conflict suffixes of Dropbox, Nextcloud, ownCloud, Syncthing
   and Seafile. A number or a version may follow one. At its start, they're *final* and *copy of*.
 - A file with no mark is never moved. So "one v2.txt" and "one final JS.txt" are chapters of their own.
-- A copy of the original, such as "one original (2).txt", is a variant.
+- A copy of the original, such as "one original (2).txt", is a variant. "one author's original.txt"
+  isn't a copy of "one original.txt", so both stay.
 
 **Grouping**
 - A paragraph is shared if the other file has it, or one with about a third of the same pairs of words.

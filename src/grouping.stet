@@ -53,6 +53,7 @@ pub fn group(files: [Frozen<Document>], unread: [Text], choices: Choices) -> Pla
     }
   }
 
+  // Any stray may yet stand in for a chapter, so for now its title counts as one's.
   titles = Set.of((working + strays).map(file => file.name.title))
   var chapters = working.map(file => chapter_of(file, originals, titles))
   homeless = place(strays, edit chapters, edit unplaced, choices)
@@ -69,8 +70,18 @@ pub fn group(files: [Frozen<Document>], unread: [Text], choices: Choices) -> Pla
     if chapter.variants.is_empty() { unplaced.push(without_variants(chapter, stand_ins)) }
   }
 
+  // A copy of the original that's all by itself isn't a chapter.
+  stand_ins.retain(
+    chapter => not chapter.variants.is_empty() or not chapter.kept.working.name.says_original()
+  )
   chapters.append(stand_ins)
+  taken = Set.of(chapters.map(chapter => chapter.kept.working.name.title))
+  freed = originals.filter(file => titles.has(file.name.title) and not taken.has(file.name.title))
   chapters.retain(chapter => not chapter.variants.is_empty())
+  for edit chapter in chapters {
+    chapter.kept.originals.append(freed.filter(file => overlaps(chapter.kept.working, file)))
+  }
+
   unplaced.sort_by(file => file.file_name[..])
   Plan { chapters, unplaced }
 }

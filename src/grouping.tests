@@ -56,6 +56,52 @@ test "an original of the whole book serves each chapter" {
     == ["1 [book original] <- 1 copy"]
 }
 
+test "an original serves no other chapter if one has its title" {
+  both = "{rain}\n\n{ferry}\n\n{ferry}"
+  expect outline([
+    ("1", rain),
+    ("1 copy", rain),
+    (each("2", "2 final"), ferry),
+    ("2 original", both),
+  ])[0] == "1 [] <- 1 copy"
+  expect outline([("1 final", rain), ("1 final copy", rain), ("2", ferry), ("2 original", both)])
+    == ["1 final [] <- 1 final copy"]
+  expect outline([("1", rain), ("1 copy", rain), ("2", ferry), ("2 original", rain)])
+    == ["1 [] <- 1 copy"]
+}
+
+test "an original that has no chapter of its title serves only those that it overlaps" {
+  expect outline([
+    ("1", rain),
+    ("1 copy", rain),
+    ("2", ferry),
+    ("2 copy", ferry),
+    ("original", ferry),
+  ]) == ["1 [] <- 1 copy", "2 [original] <- 2 copy"]
+}
+
+test "a variant that shares an original's title doesn't keep it from its chapters" {
+  expect outline([("1", rain), ("final", edited_rain), ("original", rain)])
+    == ["1 [original] <- final"]
+
+  book = "{rain}\n\n{ferry}\n\nThe end."
+  expect outline([
+    ("1", rain),
+    ("1 copy", rain),
+    ("book original", book),
+    ("book original (2)", book),
+  ])[0].starts_with("1 [book original] <- 1 copy")
+}
+
+test "an original isn't a copy of another for being called the author's" {
+  expect outline([
+    ("1", rain),
+    ("1 author's original", rain),
+    ("1 copy", rain),
+    ("1 original", rain),
+  ]) == ["1 [1 author's original, 1 original] <- 1 copy"]
+}
+
 test "with no plain name, the file that the others were copied from is the working chapter" {
   expect outline([("1 final copy", rain), ("1 final", rain)]) == ["1 final [] <- 1 final copy"]
 }

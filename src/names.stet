@@ -26,7 +26,9 @@ pub fn parse(file_name: Str) -> Name {
   var start = 0
   while start < end and leading_marks(words[start..end]) is some(count) { start += count }
 
-  Name { title: words[start..end].join(" "), marks: words[..start] + words[end..] }
+  // "Author's original" is one mark, or it would look like a copy of "original".
+  marks = (words[..start] + words[end..]).filter(mark => not is_authors_word(mark))
+  Name { title: words[start..end].join(" "), marks }
 }
 
 pub fn Name.is_marked(self) -> Bool { not @marks.is_empty() }
@@ -123,5 +125,7 @@ fn leading_marks(words: [Text]) -> Size? {
 fn is_mark_word(word: Str) -> Bool { word is "final" | "copy" or is_original_word(word) }
 
 fn is_original_word(word: Str) -> Bool { word is "original" | "orig" }
+
+fn is_authors_word(word: Str) -> Bool { word is "author" | "authors" | "s" }
 
 fn is_number(word: Str) -> Bool { word.bytes.all(byte => byte.is_digit()) }
