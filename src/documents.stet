@@ -61,6 +61,14 @@ pub fn Document.counterpart(self, at: Size, other: Document, near: Int) -> Size?
   @index.counterpart(at, other.index, near)
 }
 
+pub spec fn have_own_names(files: [Frozen<Document>]) -> Bool {
+  files.all_distinct(file => file.file_name)
+}
+
+pub spec fn is_among(file: Document, files: [Frozen<Document>]) -> Bool {
+  any other in files { identical(other, file) }
+}
+
 // The files that stay in the chapter folder, and so keep their wording safe.
 pub data Kept { working: Frozen<Document>, originals: List<Frozen<Document>> }
 

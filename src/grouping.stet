@@ -1,5 +1,5 @@
 // Sorts a folder's files into chapters, each with its working file, its originals and its variants.
-import ./documents { Document, Kept }
+import ./documents { Document, Kept, have_own_names, is_among }
 import ./names
 
 // The files that the editor has named, whatever their names would suggest.
@@ -18,49 +18,172 @@ pub data Unplaced { file_name: Text, doubt: Doubt }
 // Only chapters that have variants are listed.
 pub data Plan { chapters: List<Chapter>, unplaced: List<Unplaced> }
 
-// Only a file whose name has a mark can be a variant, and never one that the editor has named.
-spec fn may_move(file: Document, choices: Choices) -> Bool {
-  file.name.marks.size > 0
-    and not choices.working.has(file.file_name)
-    and not choices.originals.has(file.file_name)
-}
-
-spec fn all_may_move(chapters: [Chapter], choices: Choices) -> Bool {
-  every chapter in chapters {
-    every variant in chapter.variants { may_move(variant, choices) }
+// Its name says that it's an original, and not that it's a copy of another.
+spec fn is_original_by_name(file: Document, files: [Frozen<Document>]) -> Bool {
+  file.name.is_original and every other in files {
+    not (other.name.is_original and file.name.derives_from(other.name))
   }
 }
 
-pub fn group(files: [Frozen<Document>], unread: [Text], choices: Choices) -> Plan {
-  claim all_may_move(result.chapters, choices)
+// Only a file whose name has a mark can be a variant, and never an original or one that the editor
+// has named.
+pub spec fn may_move(file: Document, files: [Frozen<Document>], choices: Choices) -> Bool {
+  file.name.marks.size > 0
+    and not choices.working.has(file.file_name)
+    and not choices.originals.has(file.file_name)
+    and not is_original_by_name(file, files)
+}
 
-  var originals = List<Frozen<Document>>(), working = List<Frozen<Document>>()
-  var strays = List<Frozen<Document>>(), unplaced = List<Unplaced>()
-  for file in files {
-    invariant every stray in strays { may_move(stray, choices) }
+// No chapter relies on the file of this name, as its working file or as an original.
+pub spec fn is_spare(file_name: Str, chapters: [Chapter]) -> Bool {
+  every chapter in chapters {
+    chapter.kept.working.file_name != file_name
+      and every original in chapter.kept.originals { original.file_name != file_name }
+  }
+}
+
+spec fn has_name(files: [Frozen<Document>], file_name: Str) -> Bool {
+  any file in files { file.file_name == file_name }
+}
+
+// It uses no port, so it can't look up a timestamp.
+pub fn group(files: [Frozen<Document>], unread: [Text], choices: Choices) -> Plan uses nothing {
+  proved require have_own_names(files)
+  claim every chapter in result.chapters {
+    every variant in chapter.variants {
+      may_move(variant, files, choices) and is_spare(variant.file_name, result.chapters)
+    }
+  }
+
+  var unplaced = List<Unplaced>()
+  Roles { working, originals, strays } = take roles_of(files, unread, choices, edit unplaced)
+
+  // Any stray may yet stand in for a chapter, so for now its title counts as one's.
+  titles = Set.of((working + strays).map(file => file.name.title))
+  var chapters = chapters_of(working, originals, titles)
+  homeless = place(strays, edit chapters, edit unplaced, choices)
+  prove every file in homeless { is_among(file, strays) }
+  prove every chapter in chapters { is_among(chapter.kept.working, working) }
+  stand_ins = stand_in_chapters(homeless, originals, titles, edit unplaced, choices)
+  prove are_from(chapters, strays, originals)
+  prove are_from(stand_ins, strays, originals)
+  prove are_apart_from(chapters, chapters)
+  prove are_apart_from(chapters, stand_ins)
+  prove are_apart_from(stand_ins, chapters)
+  prove are_apart_from(stand_ins, stand_ins)
+  chapters.append(stand_ins)
+  prove are_from(chapters, strays, originals)
+  prove are_apart_from(chapters, chapters)
+
+  taken = Set.of(chapters.map(chapter => chapter.kept.working.name.title))
+  freed = originals.filter(file => titles.has(file.name.title) and not taken.has(file.name.title))
+  chapters.retain(chapter => not chapter.variants.is_empty())
+  prove are_from(chapters, strays, originals)
+  prove are_apart_from(chapters, chapters)
+  share(freed, edit chapters)
+  prove are_from(chapters, strays, originals)
+  prove are_apart_from(chapters, chapters)
+
+  unplaced.sort_by(file => file.file_name[..])
+  Plan { chapters, unplaced }
+}
+
+spec fn are_from(
+  chapters: [Chapter],
+  strays: [Frozen<Document>],
+  originals: [Frozen<Document>],
+) -> Bool {
+  every chapter in chapters {
+    (every variant in chapter.variants { is_among(variant, strays) })
+      and every original in chapter.kept.originals { is_among(original, originals) }
+  }
+}
+
+// No variant of these chapters is the working file of one of the others.
+spec fn are_apart_from(chapters: [Chapter], others: [Chapter]) -> Bool {
+  every chapter in chapters {
+    every variant in chapter.variants {
+      every other in others { other.kept.working.file_name != variant.file_name }
+    }
+  }
+}
+
+// A stray is named like a variant, and has yet to be placed.
+data Roles {
+  working: List<Frozen<Document>> = [],
+  originals: List<Frozen<Document>> = [],
+  strays: List<Frozen<Document>> = [],
+}
+
+spec fn are_apart(roles: Roles) -> Bool {
+  have_own_names(roles.strays) and every stray in roles.strays {
+    not has_name(roles.working, stray.file_name) and not has_name(roles.originals, stray.file_name)
+  }
+}
+
+fn roles_of(
+  files: [Frozen<Document>],
+  unread: [Text],
+  choices: Choices,
+  edit unplaced: List<Unplaced>,
+) -> Roles {
+  proved require have_own_names(files)
+  claim are_apart(result) and every stray in result.strays { may_move(stray, files, choices) }
+
+  var roles = Roles {}
+  for at, file in files {
+    invariant are_apart(roles) and every stray in roles.strays { may_move(stray, files, choices) }
+    invariant every later in at..files.size {
+      not has_name(roles.working, files[later].file_name)
+        and not has_name(roles.originals, files[later].file_name)
+        and not has_name(roles.strays, files[later].file_name)
+    }
 
     if choices.working.has(file.file_name) {
-      working.push(file)
+      roles.working.push(file)
     } else if choices.originals.has(file.file_name) or is_named_original(file, files) {
-      originals.push(file)
+      roles.originals.push(file)
     } else if not file.name.is_marked() {
-      working.push(file)
+      roles.working.push(file)
     } else if unread.first_where(name => file.name.derives_from(names.parse(name)))
         is some(source) {
       unplaced.push(Unplaced { file_name: file.file_name, doubt: :unread(source) })
     } else {
-      strays.push(file)
+      roles.strays.push(file)
     }
   }
 
-  // Any stray may yet stand in for a chapter, so for now its title counts as one's.
-  titles = Set.of((working + strays).map(file => file.name.title))
-  var chapters = working.map(file => chapter_of(file, originals, titles))
-  homeless = place(strays, edit chapters, edit unplaced, choices)
+  roles
+}
 
-  // With no plainly named chapter, the file that the others were copied from stands in for one.
-  sources = homeless.filter(file => not is_copy(file, homeless))
-  var stand_ins = sources.map(file => chapter_of(file, originals, titles))
+// A copy of the original is a variant like any other.
+fn is_named_original(file: Document, files: [Frozen<Document>]) -> Bool {
+  claim result == is_original_by_name(file, files)
+
+  file.name.is_original
+    and not files.any(other => other.name.is_original and file.name.derives_from(other.name))
+}
+
+// With no plainly named chapter, the file that the others were copied from stands in for one.
+fn stand_in_chapters(
+  homeless: [Frozen<Document>],
+  originals: [Frozen<Document>],
+  titles: Set<Text>,
+  edit unplaced: List<Unplaced>,
+  choices: Choices,
+) -> List<Chapter> {
+  proved require have_own_names(homeless)
+  claim every chapter in result {
+    is_among(chapter.kept.working, homeless)
+      and (every original in chapter.kept.originals { is_among(original, originals) })
+      and every variant in chapter.variants {
+        is_among(variant, homeless)
+          and every other in result { other.kept.working.file_name != variant.file_name }
+      }
+  }
+
+  var stand_ins =
+    chapters_of(homeless.filter(file => not is_copy(file, homeless)), originals, titles)
   copies = homeless.filter(file => is_copy(file, homeless))
   for file in place(copies, edit stand_ins, edit unplaced, choices) {
     unplaced.push(Unplaced { file_name: file.file_name, doubt: :no_chapter })
@@ -72,24 +195,9 @@ pub fn group(files: [Frozen<Document>], unread: [Text], choices: Choices) -> Pla
 
   // A copy of the original that's all by itself isn't a chapter.
   stand_ins.retain(
-    chapter => not chapter.variants.is_empty() or not chapter.kept.working.name.says_original()
+    chapter => not chapter.variants.is_empty() or not chapter.kept.working.name.is_original
   )
-  chapters.append(stand_ins)
-  taken = Set.of(chapters.map(chapter => chapter.kept.working.name.title))
-  freed = originals.filter(file => titles.has(file.name.title) and not taken.has(file.name.title))
-  chapters.retain(chapter => not chapter.variants.is_empty())
-  for edit chapter in chapters {
-    chapter.kept.originals.append(freed.filter(file => overlaps(chapter.kept.working, file)))
-  }
-
-  unplaced.sort_by(file => file.file_name[..])
-  Plan { chapters, unplaced }
-}
-
-// A copy of the original is a variant like any other.
-fn is_named_original(file: Document, files: [Frozen<Document>]) -> Bool {
-  file.name.says_original()
-    and not files.any(other => file.name.derives_from(other.name) and other.name.says_original())
+  stand_ins
 }
 
 fn is_copy(file: Document, files: [Frozen<Document>]) -> Bool {
@@ -98,18 +206,43 @@ fn is_copy(file: Document, files: [Frozen<Document>]) -> Bool {
 
 // An original goes with the chapter of its own title. If there's none, as for a whole book in one
 // file, it goes with each chapter that it shares paragraphs with.
-fn chapter_of(
-  working: Frozen<Document>,
+fn chapters_of(
+  working: [Frozen<Document>],
   originals: [Frozen<Document>],
   titles: Set<Text>,
-) -> Chapter {
-  own = originals.filter(original => if titles.has(original.name.title) {
-    original.name.title == working.name.title
-  } else {
-    overlaps(working, original)
-  })
+) -> List<Chapter> {
+  claim result.size == working.size
+  claim every at, chapter in result {
+    identical(chapter.kept.working, working[at])
+      and chapter.variants.size == 0
+      and every original in chapter.kept.originals { is_among(original, originals) }
+  }
 
-  Chapter { kept: Kept { working, originals: own } }
+  working.map(file => {
+    own = originals.filter(original => if titles.has(original.name.title) {
+      original.name.title == file.name.title
+    } else {
+      overlaps(file, original)
+    })
+
+    Chapter { kept: Kept { working: file, originals: own } }
+  })
+}
+
+// Adds each of these originals to the chapters that it overlaps.
+fn share(originals: [Frozen<Document>], edit chapters: List<Chapter>) {
+  claim chapters.size == old chapters.size
+  claim every at, chapter in chapters {
+    identical(chapter.kept.working, (old chapters)[at].kept.working)
+      and identical(chapter.variants, (old chapters)[at].variants)
+      and every original in chapter.kept.originals {
+        is_among(original, (old chapters)[at].kept.originals) or is_among(original, originals)
+      }
+  }
+
+  for edit chapter in chapters {
+    chapter.kept.originals.append(originals.filter(file => overlaps(chapter.kept.working, file)))
+  }
 }
 
 // Adds each stray to the one chapter that it fits, and returns those that fit none.
@@ -119,12 +252,15 @@ fn place(
   edit unplaced: List<Unplaced>,
   choices: Choices,
 ) -> List<Frozen<Document>> {
-  proved require all_may_move(chapters, choices)
-    and every stray in strays { may_move(stray, choices) }
-  claim all_may_move(chapters, choices) and every stray in result { may_move(stray, choices) }
+  proved require have_own_names(strays) and every chapter in chapters { chapter.variants.size == 0 }
+  claim chapters.size == old chapters.size
+  claim every at, chapter in chapters { identical(chapter.kept, (old chapters)[at].kept) }
+  claim are_parted(strays, chapters, result)
 
   var homeless = List<Frozen<Document>>()
-  for stray in strays {
+  for at, stray in strays {
+    invariant are_parted(strays[..at], chapters, homeless)
+
     homes = homes_of(stray, chapters, choices)
     match homes {
       [] => homeless.push(stray)
@@ -137,6 +273,21 @@ fn place(
   }
 
   homeless
+}
+
+// The variants and the homeless are all strays, and none is both.
+spec fn are_parted(
+  strays: [Frozen<Document>],
+  chapters: [Chapter],
+  homeless: [Frozen<Document>],
+) -> Bool {
+  have_own_names(homeless)
+    and (every file in homeless { is_among(file, strays) })
+    and every chapter in chapters {
+      every variant in chapter.variants {
+        is_among(variant, strays) and not has_name(homeless, variant.file_name)
+      }
+    }
 }
 
 fn homes_of(stray: Document, chapters: [Chapter], choices: Choices) -> List<Int> {

@@ -37,8 +37,12 @@ claim never uses files except [
   io.Folder.rename_new,
 ]
 
-// A file only moves by these two, so `sweep`'s requirement covers all that aren't gathered.
-claim never uses io.Folder.rename_new except [Mover.sweep, Mover.gather]
+// Every move is made by `Mover.move`, during `run`, so the rules on those two cover them all.
+claim never uses io.Folder.rename_new except [Mover.move]
+claim never uses Mover.move except [run]
+
+// Only these two call it, so `sweep`'s requirement covers all moves but those for review.
+claim never uses Mover.move except [Mover.sweep, Mover.gather]
 
 fn main() -> u8 {
   options = cli.read<Options>("sweep") catch e { return cli.report(e) }
@@ -52,6 +56,20 @@ fn run(options: Options) -> Report {
     io.Folder.make_folders never called
       and io.Folder.save_new never called
       and io.Folder.rename_new never called
+  }
+
+  // A file that's moved isn't one that the editor named, an original, or kept by any chapter.
+  claim before Mover.move(_, variant, _, _) {
+    every name in options.working + options.original { variant.file_name != name }
+  }
+
+  claim grouping.group.calls.size <= 1
+  claim before Mover.move(_, variant, kept, _) {
+    any grouping.group(files, _, choices) returned plan {
+      grouping.may_move(variant, files, choices)
+        and grouping.is_spare(variant.file_name, plan.chapters)
+        and any chapter in plan.chapters { identical(chapter.kept, kept) }
+    }
   }
 
   path = options.folder.path()
@@ -78,10 +96,16 @@ fn run(options: Options) -> Report {
 }
 
 fn tidy(chapter: Chapter, mover: Mover, is_dry_run: Bool, edit outcome: Report) {
+  claim before Mover.move(_, variant, kept, _) {
+    documents.is_among(variant, chapter.variants) and identical(kept, chapter.kept)
+  }
+
   kept = chapter.kept
   report.print_heading(kept)
   var to_review = List<Frozen<Document>>()
   for variant in chapter.variants {
+    invariant every waiting in to_review { documents.is_among(waiting, chapter.variants) }
+
     {
       mover.check(variant, kept)
       if variant.adds_nothing_to(kept) {

@@ -2,7 +2,7 @@
 import unicode
 
 // "Chapter 3 final (2).txt" has the title "chapter 3", and the marks "final" and "(2)".
-pub data Name { title: Text, marks: List<Text> }
+pub data Name { title: Text, marks: List<Text>, is_original: Bool }
 
 const extensions: List<Text> = ["txt", "text", "md", "markdown"]
 
@@ -28,14 +28,11 @@ pub fn parse(file_name: Str) -> Name {
 
   // "Author's original" is one mark, or it would look like a copy of "original".
   marks = (words[..start] + words[end..]).filter(mark => not is_authors_word(mark))
-  Name { title: words[start..end].join(" "), marks }
+  is_original = marks.any(mark => words_in(mark).any(word => is_original_word(word)))
+  Name { title: words[start..end].join(" "), marks, is_original }
 }
 
 pub fn Name.is_marked(self) -> Bool { not @marks.is_empty() }
-
-pub fn Name.says_original(self) -> Bool {
-  @marks.any(mark => words_in(mark).any(word => is_original_word(word)))
-}
 
 // Whether this name is `other` with more marks added, as happens each time a file is copied.
 pub fn Name.derives_from(self, other: Name) -> Bool {

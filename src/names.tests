@@ -18,13 +18,13 @@ test "the marks that people, file managers and sync services add" {
       "chapter 3 (SFConflict ann 2027-01-05).txt",
     )
   )
-  expect name.title == "chapter 3" and name.is_marked() and not name.says_original()
+  expect name.title == "chapter 3" and name.is_marked() and not name.is_original
 }
 
 test "the author's original" {
   name =
     parse(each("ch 3 original.txt", "ch3.orig.txt", "ch 3 (original)", "ch 3 Author’s original"))
-  expect name.title == "ch 3" and name.says_original()
+  expect name.title == "ch 3" and name.is_original
 }
 
 test "a title isn't mistaken for a mark" {

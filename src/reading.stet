@@ -9,14 +9,23 @@ pub data Found { files: List<Frozen<Document>> = [], unread: List<Unread> = [] }
 // Reads the plain text files that are directly in the folder, and the `named` ones. It fails if one
 // of those can't be read, since the editor is relying on it.
 pub fn read_all(folder: io.Folder, named: [Text]) -> Found {
-  var found = Found {}
-  for file_name in Set.of(named) { found.files.push(read_document(folder, file_name)) }
+  claim if succeeds { documents.have_own_names(result.files) }
 
+  var file_names = Set.of(named)
   for entry in folder.list() {
-    if entry.stat.kind is :folder or not names.is_manuscript(entry.name) { continue }
-    if named.has(entry.name) { continue }
-    file = read_document(folder, entry.name) catch e {
-      found.unread.push(Unread { file_name: entry.name, reason: describe(e) })
+    if entry.stat.kind is not :folder and names.is_manuscript(entry.name) {
+      file_names.add(entry.name)
+    }
+  }
+
+  var found = Found {}
+  for file_name in file_names {
+    invariant documents.have_own_names(found.files)
+      and every file in found.files { not _rest.has(file.file_name) }
+
+    file = read_document(folder, file_name) catch e {
+      if named.has(file_name) { fail e }
+      found.unread.push(Unread { file_name, reason: describe(e) })
       continue
     }
 
@@ -27,6 +36,12 @@ pub fn read_all(folder: io.Folder, named: [Text]) -> Found {
 }
 
 fn read_document(folder: io.Folder, file_name: Str) -> Frozen<Document> {
+  claim if succeeds {
+    result.file_name == file_name and any io.Folder.read_text(_, path, _) returned text {
+      path == file_name and text == result.contents
+    }
+  }
+
   contents = folder.read_text(file_name)
 
   // Zero bytes are valid UTF-8, but they mean UTF-16, a damaged file or no text at all.
