@@ -46,12 +46,50 @@ spec fn has_name(files: [Frozen<Document>], file_name: Str) -> Bool {
   any file in files { file.file_name == file_name }
 }
 
+// An original serves another title's chapter only if no chapter has its own title. That's one that
+// the plan lists, or a plainly named one that has no variants.
+spec fn keeps_to_its_title(
+  original: Document,
+  working: Document,
+  files: [Frozen<Document>],
+  choices: Choices,
+  chapters: [Chapter],
+) -> Bool {
+  original.name.title == working.name.title
+    or ((every chapter in chapters { chapter.kept.working.name.title != original.name.title })
+      and every file in files {
+        if is_plainly_working(file, choices) { file.name.title != original.name.title }
+      })
+}
+
+spec fn is_plainly_working(file: Document, choices: Choices) -> Bool {
+  choices.working.has(file.file_name)
+    or (file.name.marks.size == 0
+      and not file.name.is_original
+      and not choices.originals.has(file.file_name))
+}
+
+// No chapter has an original of another title that's one of these.
+spec fn respect_titles(chapters: [Chapter], titles: Set<Text>) -> Bool {
+  every chapter in chapters {
+    every original in chapter.kept.originals {
+      original.name.title == chapter.kept.working.name.title or not titles.has(original.name.title)
+    }
+  }
+}
+
 // It uses no port, so it can't look up a timestamp.
 pub fn group(files: [Frozen<Document>], unread: [Text], choices: Choices) -> Plan uses nothing {
   proved require have_own_names(files)
   claim every chapter in result.chapters {
     every variant in chapter.variants {
       may_move(variant, files, choices) and is_spare(variant.file_name, result.chapters)
+    }
+  }
+
+  claim every chapter in result.chapters {
+    every original in chapter.kept.originals {
+      keeps_to_its_title(original, chapter.kept.working, files, choices, result.chapters)
     }
   }
 
@@ -75,12 +113,24 @@ pub fn group(files: [Frozen<Document>], unread: [Text], choices: Choices) -> Pla
   prove are_from(chapters, strays, originals)
   prove are_apart_from(chapters, chapters)
 
+  prove respect_titles(chapters, titles)
+  prove every file in working { titles.has(file.name.title) }
+  prove every file in strays { titles.has(file.name.title) }
+  prove every chapter in chapters { titles.has(chapter.kept.working.name.title) }
   taken = Set.of(chapters.map(chapter => chapter.kept.working.name.title))
+  prove every at, file in working { identical(chapters[at].kept.working, file) }
+  prove every chapter in chapters { taken.has(chapter.kept.working.name.title) }
+  prove every file in working { taken.has(file.name.title) }
+  prove respect_titles(chapters, taken)
   freed = originals.filter(file => titles.has(file.name.title) and not taken.has(file.name.title))
   chapters.retain(chapter => not chapter.variants.is_empty())
   prove are_from(chapters, strays, originals)
   prove are_apart_from(chapters, chapters)
+  prove respect_titles(chapters, taken)
+  prove every chapter in chapters { taken.has(chapter.kept.working.name.title) }
   share(freed, edit chapters)
+  prove respect_titles(chapters, taken)
+  prove every chapter in chapters { taken.has(chapter.kept.working.name.title) }
   prove are_from(chapters, strays, originals)
   prove are_apart_from(chapters, chapters)
 
@@ -129,10 +179,17 @@ fn roles_of(
 ) -> Roles {
   proved require have_own_names(files)
   claim are_apart(result) and every stray in result.strays { may_move(stray, files, choices) }
+  claim every file in files {
+    if is_plainly_working(file, choices) { is_among(file, result.working) }
+  }
 
   var roles = Roles {}
   for at, file in files {
     invariant are_apart(roles) and every stray in roles.strays { may_move(stray, files, choices) }
+    invariant every done in files[..at] {
+      if is_plainly_working(done, choices) { is_among(done, roles.working) }
+    }
+
     invariant every later in at..files.size {
       not has_name(roles.working, files[later].file_name)
         and not has_name(roles.originals, files[later].file_name)
@@ -173,6 +230,7 @@ fn stand_in_chapters(
   choices: Choices,
 ) -> List<Chapter> {
   proved require have_own_names(homeless)
+  claim respect_titles(result, titles)
   claim every chapter in result {
     is_among(chapter.kept.working, homeless)
       and (every original in chapter.kept.originals { is_among(original, originals) })
@@ -211,7 +269,7 @@ fn chapters_of(
   originals: [Frozen<Document>],
   titles: Set<Text>,
 ) -> List<Chapter> {
-  claim result.size == working.size
+  claim result.size == working.size and respect_titles(result, titles)
   claim every at, chapter in result {
     identical(chapter.kept.working, working[at])
       and chapter.variants.size == 0
