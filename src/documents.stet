@@ -23,6 +23,7 @@ spec fn is_indexed(found: [Paragraph], by_letters: Map<List<u8>, List<Size>>) ->
 
 pub fn Document.new(file_name: Str, contents: Str) -> Document {
   claim result.file_name == file_name and result.contents == contents
+  claim identical(result.paragraphs, paragraphs.split(contents.trim_prefix("\u{feff}")))
   claim paragraphs.all_letters(result.paragraphs)
     == paragraphs.without_white_space(contents.trim_prefix("\u{feff}").bytes)
 

@@ -1,5 +1,5 @@
 // Splits a manuscript into paragraphs, in a form that doesn't depend on how its lines are wrapped.
-import unicode
+part proofs/paragraphs
 
 // No editor wraps text this wide, so a longer line is a whole paragraph that was never wrapped.
 const widest_wrapped_line = 200
@@ -14,9 +14,9 @@ pub type Paragraph {
   pub readonly letters: List<u8>,
   pub readonly gaps: List<Gap>,
 }
-  claim @gaps.size == @letters.size
+  claim @gaps.size == @letters.size > 0 and @gaps[0] is :nothing
 
-// How a line is joined to the text before it.
+// How a line, or a letter, is joined to the text before it.
 type Join = new_paragraph | wrapped(Gap)
 
 table can_be_same(one: Gap, other: Gap) -> Bool {
@@ -59,29 +59,136 @@ pub spec fn all_letters(found: [Paragraph]) -> [u8] {
   found.flat_map(paragraph => paragraph.letters)
 }
 
+spec fn is_white_space(byte: u8) -> Bool { byte is ' ' | '\t' | '\n' | '\r' | 12 }
+
 pub spec fn without_white_space(text: [u8]) -> [u8] {
-  text.filter(byte => not (byte is ' ' | '\t' | '\n' | '\r' | 12))
+  text.filter(byte => not is_white_space(byte))
+}
+
+// How each letter of these paragraphs is joined to the one before.
+spec fn all_joins(found: [Paragraph]) -> [Join] {
+  found.flat_map(paragraph => as_joins(paragraph.gaps))
+}
+
+spec fn as_joins(gaps: [Gap]) -> [Join] {
+  if gaps.size == 0 {
+    []
+  } else {
+    [Join.new_paragraph] + gaps[1..].map(gap => Join.wrapped(gap))
+  }
+}
+
+// How a letter is joined if it comes after this start of a line. Only a line's first letter can
+// begin a paragraph. Any other has a space before it just if the line has white space there.
+spec fn join_after(start: [u8], first: Join) -> Join {
+  if without_white_space(start).size == 0 {
+    first
+  } else if is_white_space(start[start.size - 1]) {
+    :wrapped(:space)
+  } else {
+    :wrapped(:nothing)
+  }
+}
+
+spec fn joins_in_line(line: [u8], first: Join) -> [Join] {
+  last = line.last() else return []
+  start = line[..line.size - 1]
+  joins_in_line(start, first) + if is_white_space(last) { [] } else { [join_after(start, first)] }
+}
+
+// The joins in the first `count` lines, given how each line is joined.
+spec fn joins_in_lines(lines: [Str], firsts: [Join], count: Int) -> [Join] {
+  if count <= 0 or count > lines.size or count > firsts.size { return [] }
+  joins_in_lines(lines, firsts, count - 1) + joins_in_line(lines[count - 1], firsts[count - 1])
+}
+
+// What a line break may stand for. A blank line always parts paragraphs, and otherwise only the end
+// of a sentence can. Any other break is a space, unless text can be wrapped there without one.
+spec fn are_allowed(lines: [Str], firsts: [Join]) -> Bool {
+  firsts.size == lines.size and every at in 0..lines.size { is_allowed(lines, at, firsts[at]) }
+}
+
+spec fn is_allowed(lines: [Str], at: Int, first: Join) -> Bool {
+  if not (0 < at < lines.size) or lines[at - 1].is_blank() or lines[at].is_blank() {
+    return first is :new_paragraph
+  }
+
+  match first {
+    :new_paragraph => is_sentence_end(lines[at - 1].chars.remaining())
+    :wrapped(:nothing) => false
+    :wrapped(gap) => gap is :space or is_at_dash_or_unspaced(lines[at - 1], lines[at])
+  }
 }
 
 pub fn split(text: Str) -> List<Paragraph> {
   // Nothing but white space is left out, so no edit can hide from the comparison.
   claim all_letters(result) == without_white_space(text.bytes)
 
-  joins = joins_of(text.replace("\r\n", "\n").replace("\r", "\n").split('\n').list())
-  var found = List<Paragraph>(), letters = List<u8>(), gaps = List<Gap>()
-  var line = 1, first_line = 1, join = Join.new_paragraph
-  for at, byte in text.bytes {
-    invariant all_letters(found) + letters == without_white_space(text.bytes[..at])
+  // Nor can one hide in the gaps, or in where paragraphs begin.
+  claim if with_line_feeds(text) returns unified and lines_of(unified) returns lines {
+    any firsts: List<Join> {
+      are_allowed(lines, firsts) and all_joins(result) == joins_in_lines(lines, firsts, lines.size)
+    }
+  }
 
-    if byte == '\n' or (byte == '\r' and text.get(at + 1) != '\n') {
-      join = joins[line]
-      line += 1
-    } else if byte.is_space() {
-      if join is :wrapped(:nothing) { join = :wrapped(:space) }
-    } else {
+  unified = with_line_feeds(text)
+  split_lines(lines_of(unified))
+}
+
+fn with_line_feeds(text: Str) -> Text {
+  claim without_white_space(result.bytes) == without_white_space(text.bytes)
+
+  proof replace_keeps_letters(text.bytes, "\r\n")
+  proof replace_keeps_letters(text.bytes.replace("\r\n", "\n"), "\r")
+  text.replace("\r\n", "\n").replace("\r", "\n")
+}
+
+spec fn letters_in(lines: [Str]) -> [u8] { lines.flat_map(line => without_white_space(line)) }
+
+fn lines_of(text: Str) -> List<Str> {
+  claim letters_in(result) == without_white_space(text.bytes)
+
+  proof parts_keep_letters(text.bytes)
+  text.split('\n').list()
+}
+
+fn split_lines(lines: [Str]) -> List<Paragraph> {
+  claim all_letters(result) == letters_in(lines)
+  claim any firsts: List<Join> {
+    are_allowed(lines, firsts) and all_joins(result) == joins_in_lines(lines, firsts, lines.size)
+  }
+
+  joins = joins_of(lines)
+  var found = List<Paragraph>(), letters = List<u8>(), gaps = List<Gap>(), first_line = 1
+  for index, line in lines {
+    invariant gaps.size == letters.size and (gaps.size == 0 or gaps[0] is :nothing)
+    invariant all_letters(found) + letters == letters_in(lines[..index])
+    invariant all_joins(found) + as_joins(gaps) == joins_in_lines(lines, joins, index)
+    invariant letters.size > 0 or index == 0 or without_white_space(lines[index - 1]).size == 0
+
+    var join = joins[index]
+    prove letters.size > 0 or join is :new_paragraph by {
+      if letters.size == 0 and index > 0 { white_space_is_blank(lines[index - 1]) }
+    }
+
+    for at, byte in line.bytes {
+      invariant gaps.size == letters.size and (gaps.size == 0 or gaps[0] is :nothing)
+      invariant all_letters(found) + letters
+        == letters_in(lines[..index]) + without_white_space(line.bytes[..at])
+      invariant all_joins(found) + as_joins(gaps)
+        == joins_in_lines(lines, joins, index) + joins_in_line(line.bytes[..at], joins[index])
+      invariant join == join_after(line.bytes[..at], joins[index])
+      invariant letters.size > 0
+        or (join is :new_paragraph and without_white_space(line.bytes[..at]).size == 0)
+
+      if byte.is_space() {
+        if join is :wrapped(:nothing) { join = :wrapped(:space) }
+        continue
+      }
+
       if join is :new_paragraph {
         if not letters.is_empty() { found.push(Paragraph { line: first_line, letters, gaps }) }
-        (first_line, letters, gaps) = (line, [], [])
+        (first_line, letters, gaps) = (index + 1, [], [])
       }
 
       letters.push(byte)
@@ -97,46 +204,81 @@ pub fn split(text: Str) -> List<Paragraph> {
 // Returns a Join for each line. Blank lines always part paragraphs. Some manuscripts have none, and
 // give each paragraph one long line or an indent, so those start one too at the end of a sentence.
 fn joins_of(lines: [Str]) -> List<Join> {
+  claim are_allowed(lines, result)
+
+  are_set_off = lines.chunks_by(line => line.is_blank()).flat_map(set_off_lines)
   var joins = List<Join>()
-  for block in lines.chunks_by(line => line.is_blank()) {
-    is_unwrapped = block.any(line => line.char_count() > widest_wrapped_line)
-    margin = block.map(indent_of).min() else panic("a block has a line")
-    for at, line in block {
-      // One space is no indent: wrapping leaves it from the two that some put after a sentence.
-      is_set_off = is_unwrapped or indent_of(line) > margin + 1
-      if at == 0 or line.is_blank() or (is_set_off and ends_sentence(block[at - 1])) {
-        joins.push(:new_paragraph)
-      } else {
-        joins.push(:wrapped(gap_between(block[at - 1], line)))
-      }
+  for at, line in lines {
+    invariant joins.size == at and every done in 0..at { is_allowed(lines, done, joins[done]) }
+
+    if at == 0
+        or line.is_blank()
+        or lines[at - 1].is_blank()
+        or (are_set_off[at] and ends_sentence(lines[at - 1])) {
+      joins.push(:new_paragraph)
+    } else {
+      joins.push(:wrapped(if may_lack_space(lines[at - 1], line) { :either } else { :space }))
     }
   }
 
   joins
 }
 
+// Whether each line of a block is laid out as the start of a paragraph.
+fn set_off_lines(block: [Str]) -> List<Bool> {
+  is_unwrapped = block.any(line => line.char_count() > widest_wrapped_line)
+  margin = block.map(indent_of).min() else panic("a block has a line")
+
+  // One space is no indent: wrapping leaves it from the two that some put after a sentence.
+  block.map(line => is_unwrapped or indent_of(line) > margin + 1)
+}
+
 fn indent_of(line: Str) -> Int {
   line[..line.size - line.trim_start().size].replace("\t", "    ").size
 }
 
+spec fn is_sentence_end(line: [Char]) -> Bool {
+  any at in 0..line.size {
+    line[at] is '.' | '!' | '?' | ':' | '…' | '—' | '。' | '！' | '？'
+      and every later in at + 1..line.size { line[later].is_space() or is_closer(line[later]) }
+  }
+}
+
 fn ends_sentence(line: Str) -> Bool {
-  (rest, _) = unicode.split_suffix_where(line, c => c.is_space() or is_closer(c))
-  rest.char_list().last() is some('.' | '!' | '?' | ':' | '…' | '—' | '。' | '！' | '？')
+  claim result == is_sentence_end(line.chars.remaining())
+
+  chars = line.char_list()
+  at = chars.find_last_where(c => not c.is_space() and not is_closer(c)) else return false
+  chars[at] is '.' | '!' | '?' | ':' | '…' | '—' | '。' | '！' | '？'
 }
 
 fn is_closer(c: Char) -> Bool {
   c is '"' | '\'' | '”' | '’' | '»' | ')' | ']' | '*' | '_' | '」'
 }
 
+spec fn is_at_dash_or_unspaced(above: Str, below: Str) -> Bool {
+  if above.trim_end().chars.remaining().last() is some(last) {
+    if is_dash(last) or is_unspaced(last) { return true }
+  }
+
+  below.trim_start().chars.remaining().first() is some(first)
+    and (first == '—' or is_unspaced(first))
+}
+
 // Lines are also wrapped where there was no space: at a dash that touches a word, and anywhere in
 // Chinese or Japanese.
-fn gap_between(above: Str, below: Str) -> Gap {
-  before = (above.words().last() else panic("the line isn't blank")).char_list()
-  after = (below.words().first() else panic("the line isn't blank")).char_list()
-  (last, first) = (before[before.size - 1], after[0])
-  breaks_at_dash =
-    (is_dash(last) and not before.all(is_dash)) or (first == '—' and not after.all(is_dash))
-  if breaks_at_dash or is_unspaced(last) or is_unspaced(first) { :either } else { :space }
+fn may_lack_space(above: Str, below: Str) -> Bool {
+  claim if result { is_at_dash_or_unspaced(above, below) }
+
+  last = above.trim_end().char_list().last() else panic("the line isn't blank")
+  first = below.trim_start().char_list().first() else panic("the line isn't blank")
+  breaks_at_dash = (is_dash(last) and has_more_than_dashes(above.words().last()))
+    or (first == '—' and has_more_than_dashes(below.words().first()))
+  breaks_at_dash or is_unspaced(last) or is_unspaced(first)
+}
+
+fn has_more_than_dashes(word: Str?) -> Bool {
+  word is some(text) and not text.char_list().all(is_dash)
 }
 
 fn is_dash(c: Char) -> Bool { c is '-' | '‐' | '–' | '—' }

@@ -31,8 +31,22 @@ test "text that isn't wrapped has a paragraph on each line" {
   expect texts("It went\n{long}") == ["It went {long}"]
 }
 
+test "a line is too long to be wrapped from 201 characters, and only in its own block" {
+  (wrapped, unwrapped) = ("é".repeat(199) + ".", "é".repeat(200) + ".")
+  expect texts("{wrapped}\nStop.") == ["{wrapped} Stop."]
+  expect texts("{unwrapped}\nStop.") == [unwrapped, "Stop."]
+  expect texts("{unwrapped}\n\nStop.\nHe did.") == [unwrapped, "Stop. He did."]
+}
+
+test "a sentence may end inside quotes or brackets" {
+  closer = each("", " ", `"`, "'", "”", "’", "»", ")", "]", "*", "_", "」", "’ ”")
+  expect texts("Go{each(".", "!", "?", ":", "…", "—", "。", "！", "？")}{closer}\n  Now").size == 2
+  expect texts("Go{each("", ",", ";", ".5")}{closer}\n  Now").size == 1
+}
+
 test "a line may break at a dash, or between Chinese characters" {
   expect reads_the_same("a well-\nknown man", "a well-known man")
+  expect reads_the_same("1914–\n18", "1914–18") and reads_the_same("co‐\nop", "co‐op")
   expect reads_the_same("pre-\nand post-war", "pre- and post-war")
   expect reads_the_same(each("then—\nnow", "then\n—now"), "then—now")
   expect reads_the_same("春眠不\n觉晓", "春眠不觉晓")
@@ -54,6 +68,7 @@ test "punctuation, case, word breaks and paragraph breaks are edits" {
   )
   expect not reads_the_same(edited, "Well, any one's well-known.")
   expect not reads_the_same("any\none", "anyone")
+  expect not reads_the_same(each("a part", "a\tpart", "a \r\n part"), "apart")
 }
 
 table Word | text: Str {
