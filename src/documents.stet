@@ -75,7 +75,7 @@ pub data Kept { working: Frozen<Document>, originals: List<Frozen<Document>> }
 
 pub fn Kept.all(self) -> List<Frozen<Document>> { [@working] + @originals }
 
-spec fn is_kept(paragraph: Paragraph, kept: Kept) -> Bool {
+pub spec fn is_kept(paragraph: Paragraph, kept: Kept) -> Bool {
   is_found_in(paragraph, kept.working)
     or any original in kept.originals { is_found_in(paragraph, original) }
 }

@@ -21,11 +21,24 @@ pub data Edit { passage: Passage, change: Change }
 // still in that file's order.
 data Trace { file: Frozen<Document>, sources: List<Size?>, in_place: List<Bool>, used: Set<Size> }
 
+pub spec fn has_wording(edits: [Edit], at: Int) -> Bool {
+  any found in edits { found.change is :wording(position, _) and position == at }
+}
+
 pub fn find(variant: Document, kept: Kept) -> List<Edit> {
+  // However the paragraphs are traced, each of the variant's own is listed.
+  claim every at, paragraph in variant.paragraphs {
+    documents.is_kept(paragraph, kept) or has_wording(result, at)
+  }
+
   working = trace_to(kept.working, variant)
   originals = kept.originals.map(original => trace_to(original, variant))
   var edits = List<Edit>(), next: Size = 0
   for at, paragraph in variant.paragraphs {
+    invariant every done in 0..at {
+      documents.is_kept(variant.paragraphs[done], kept) or has_wording(edits, done)
+    }
+
     source = working.sources[at]
     if not kept.has(paragraph) {
       passage: Passage = if source is some(from) { :at(from) } else { :before(next) }

@@ -1,3 +1,5 @@
+fn mark(variant: Str, base: Str, other: Text?) -> Text { show(compare(variant, base, other)) }
+
 test "words, punctuation and unseen characters are marked" {
   expect mark("She left, at dawn.", "She left at dusk.", none)
     == `She left{+,+} at [-dusk-]{+dawn+}.`

@@ -4,14 +4,14 @@ import unicode
 import unicode/wrapping
 import ./documents { Document, Kept }
 import ./edits { Change, Passage, Source }
-import ./marking
+import ./marking { Span }
 import ./paragraphs { Paragraph }
 
 pub const file_name = "NOTE.txt"
 const width = 76.0
 
 // One edit as it's shown. Variants that make the same one share an Entry.
-data Entry { original: Text, what: Text, quoted: Text }
+data Entry { original: Text, what: Text, quoted: List<Span> }
 
 pub fn write(kept: Kept, variants: [Frozen<Document>]) -> Text {
   var by_passage = Map<Passage, Map<Entry, List<Text>>>()
@@ -32,12 +32,15 @@ pub fn write(kept: Kept, variants: [Frozen<Document>]) -> Text {
       note.add(original)
     }
 
-    for entry, places in by_passage[passage] {
-      note.add("\n{places.join(" and\n")}: {entry.what}\n{entry.quoted}")
-    }
+    for entry, places in by_passage[passage] { note.add(entry_text(entry, places)) }
   }
 
   note
+}
+
+fn entry_text(entry: Entry, places: [Text]) -> Text {
+  quoted = if entry.quoted.is_empty() { "" } else { quote(marking.show(entry.quoted)) }
+  "\n{places.join(" and\n")}: {entry.what}\n{quoted}"
 }
 
 fn heading(kept: Kept, variants: [Frozen<Document>]) -> Text {
@@ -85,13 +88,13 @@ fn entry_for(variant: Document, change: Change, working: Text?) -> Entry {
     :moved(at) => Entry {
       original: "",
       what: "moved or repeated here",
-      quoted: quote(variant.paragraphs[at].text()),
+      quoted: [:same(variant.paragraphs[at].text())],
     }
-    :cut(1) => Entry { original: "", what: "lacks this paragraph", quoted: "" }
+    :cut(1) => Entry { original: "", what: "lacks this paragraph", quoted: [] }
     :cut(count) => Entry {
       original: "",
       what: "lacks {count} paragraphs, from this one on",
-      quoted: "",
+      quoted: [],
     }
   }
 }
@@ -101,17 +104,22 @@ fn wording_entry(paragraph: Paragraph, working: Text?, source: Source?) -> Entry
   authors = source.map(found => found.file.paragraphs[found.at].text())
   base = working
     else authors
-    else return Entry { original: "", what: "new paragraph", quoted: quote(marking.put_in(text)) }
+    else return Entry { original: "", what: "new paragraph", quoted: [:put_in(text)] }
 
-  marked = marking.mark(text, base, authors)
-  what = if marked == text { "a mix of the two, with no new words" } else { "edited" }
+  marked = marking.compare(text, base, authors)
+  what = if marked.all(span => span is :same(_)) {
+    "a mix of the two, with no new words"
+  } else {
+    "edited"
+  }
+
   original = if authors is some(shown) and authors != working {
     "\nThe author's original:\n{quote(shown)}"
   } else {
     ""
   }
 
-  Entry { original, what, quoted: quote(marked) }
+  Entry { original, what, quoted: marked }
 }
 
 fn name_of(file: Document) -> Text { printf.replace_control_chars(file.file_name) }

@@ -44,10 +44,22 @@ pub fn Paragraph.reads_as(self, other: Paragraph) -> Bool {
   true
 }
 
+// The first `count` letters, with a space wherever there's surely one.
+pub spec fn spelled(paragraph: Paragraph, count: Int) -> [u8] {
+  if not (0 < count <= paragraph.letters.size) { return [] }
+  letter = paragraph.letters[count - 1]
+  spelled(paragraph, count - 1)
+    + if paragraph.gaps[count - 1] is :space { [' ', letter] } else { [letter] }
+}
+
 // The paragraph on one line.
 pub fn Paragraph.text(self) -> Text {
+  claim result.bytes == spelled(self, @letters.size)
+
   var bytes = List<u8>()
   for at, letter in @letters {
+    invariant bytes == spelled(self, at)
+
     if @gaps[at] is :space { bytes.push(' ') }
     bytes.push(letter)
   }
