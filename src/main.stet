@@ -63,6 +63,11 @@ fn run(options: Options) -> Report {
     every name in options.working + options.original { variant.file_name != name }
   }
 
+  // Its wording is all in the kept files, or else a note that shows the rest is already there.
+  claim before Mover.move(_, variant, kept, to) {
+    documents.is_all_kept(variant, kept) or moving.was_noted(variant, kept, to)
+  }
+
   claim grouping.group.calls.size <= 1
   claim before Mover.move(_, variant, kept, _) {
     any grouping.group(files, _, choices) returned plan {
@@ -127,6 +132,7 @@ fn tidy(chapter: Chapter, mover: Mover, is_dry_run: Bool, edit outcome: Report) 
 
 fn gather(variants: [Frozen<Document>], kept: Kept, mover: Mover, edit outcome: Report) {
   claim before io.Folder.rename_new(_, _, _, _, _) { io.Folder.save_new returned _ }
+  claim before Mover.move(_, variant, against, to) { moving.was_noted(variant, against, to) }
 
   review = mover.start_review(variants, kept) catch obstacle {
     for variant in variants { outcome.stuck(variant.file_name, obstacle) }

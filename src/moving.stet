@@ -157,7 +157,18 @@ fn folders_above(path: Str) -> List<Str> {
   folders
 }
 
+// A note was saved in this folder, which shows each paragraph of the variant's own.
+pub spec fn was_noted(variant: Document, kept: Kept, folder: Str) -> Bool {
+  any io.Folder.save_new(_, path, text, _, _) returned _ {
+    path == "{folder}/{note.file_name}" and note.shows_own_paragraphs(text, variant, kept)
+  }
+}
+
 pub fn Mover.start_review(self, variants: [Frozen<Document>], kept: Kept) -> Review {
+  claim if succeeds {
+    every variant in variants { was_noted(variant, kept, result.path) }
+  }
+
   @save_note(variants, kept) catch e { fail Obstacle.failed(e) }
 }
 

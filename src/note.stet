@@ -1,4 +1,6 @@
 // Writes the note that sets the gathered variants' edits beside the passages at stake.
+part proofs/note
+
 import printf
 import unicode
 import unicode/wrapping
@@ -13,34 +15,141 @@ const width = 76.0
 // One edit as it's shown. Variants that make the same one share an Entry.
 data Entry { original: Text, what: Text, quoted: List<Span> }
 
+// The entries for one passage, each with the places in the variants that make that edit.
+type Entries = Map<Entry, List<Text>>
+
+spec fn reads_as(spans: [Span], paragraph: Paragraph) -> Bool {
+  marking.wording_of(spans) == paragraphs.spelled(paragraph, paragraph.letters.size)
+}
+
+spec fn has_quote(note: [u8], spans: [Span]) -> Bool {
+  quote_marked(spans) returns _ and note.contains(quote_marked(spans))
+}
+
+// Each paragraph that no kept file has is quoted in full, with or without marks.
+pub spec fn shows_own_paragraphs(note: [u8], variant: Document, kept: Kept) -> Bool {
+  every paragraph in variant.paragraphs {
+    documents.is_kept(paragraph, kept)
+      or any spans: List<Span> { reads_as(spans, paragraph) and has_quote(note, spans) }
+  }
+}
+
 pub fn write(kept: Kept, variants: [Frozen<Document>]) -> Text {
-  var by_passage = Map<Passage, Map<Entry, List<Text>>>()
-  for variant in variants {
-    for found in edits.find(variant, kept) {
-      entry = entry_for(variant, found.change, paragraph_at(kept.working, found.passage))
-      by_passage
-        .get_or_insert(found.passage, Map())
-        .get_or_insert(entry, [])
-        .push(place_in(variant, found.change))
+  claim every variant in variants { shows_own_paragraphs(result.bytes, variant, kept) }
+
+  by_passage = entries_by_passage(kept, variants)
+  passages = by_passage.keys().sorted_by(reading_order)
+  var note = heading(kept, variants)
+  for at, passage in passages {
+    invariant every done in passages[..at] {
+      by_passage.get(done) is some(entries) and has_quotes(note.bytes, entries)
     }
+
+    extend(edit note, section(kept.working, passage, by_passage[passage]))
   }
 
-  var note = heading(kept, variants)
-  for passage in by_passage.keys().sorted_by(reading_order) {
-    note.add(context(kept.working, passage))
-    for original in Set.of(by_passage[passage].keys().map(entry => entry.original)) {
-      note.add(original)
-    }
-
-    for entry, places in by_passage[passage] { note.add(entry_text(entry, places)) }
+  prove every passage, entries in by_passage {
+    passages.has(passage) and has_quotes(note.bytes, entries)
   }
 
   note
 }
 
-fn entry_text(entry: Entry, places: [Text]) -> Text {
-  quoted = if entry.quoted.is_empty() { "" } else { quote(marking.show(entry.quoted)) }
-  "\n{places.join(" and\n")}: {entry.what}\n{quoted}"
+spec fn is_listed(paragraph: Paragraph, by_passage: Map<Passage, Entries>) -> Bool {
+  any passage: Passage, entry: Entry {
+    by_passage.get(passage) is some(entries)
+      and entries.has(entry)
+      and reads_as(entry.quoted, paragraph)
+  }
+}
+
+spec fn are_listed(variant: Document, kept: Kept, by_passage: Map<Passage, Entries>) -> Bool {
+  every paragraph in variant.paragraphs {
+    documents.is_kept(paragraph, kept) or is_listed(paragraph, by_passage)
+  }
+}
+
+fn entries_by_passage(kept: Kept, variants: [Frozen<Document>]) -> Map<Passage, Entries> {
+  claim every variant in variants { are_listed(variant, kept, result) }
+
+  var by_passage = Map<Passage, Entries>()
+  for at, variant in variants {
+    invariant every done in variants[..at] { are_listed(done, kept, by_passage) }
+
+    add_entries(variant, kept, edit by_passage)
+  }
+
+  by_passage
+}
+
+spec fn keeps_entries(before: Map<Passage, Entries>, after: Map<Passage, Entries>) -> Bool {
+  every passage: Passage, entry: Entry {
+    if before.get(passage) is some(entries) and entries.has(entry) {
+      after.get(passage) is some(later) and later.has(entry)
+    }
+  }
+}
+
+fn add_entries(variant: Document, kept: Kept, edit by_passage: Map<Passage, Entries>) {
+  claim are_listed(variant, kept, by_passage) and keeps_entries(old by_passage, by_passage)
+
+  all_found = edits.find(variant, kept)
+  for index, found in all_found {
+    invariant keeps_entries(old by_passage, by_passage)
+    invariant every done in all_found[..index] {
+      if done.change is :wording(at, _) {
+        at < variant.paragraphs.size and is_listed(variant.paragraphs[at], by_passage)
+      }
+    }
+
+    entry = entry_for(variant, found.change, paragraph_at(kept.working, found.passage))
+    spec before = by_passage
+    by_passage
+      .get_or_insert(found.passage, Map())
+      .get_or_insert(entry, [])
+      .push(place_in(variant, found.change))
+    prove keeps_entries(before, by_passage)
+    prove by_passage.get(found.passage) is some(entries) and entries.has(entry)
+  }
+}
+
+spec fn has_quotes(note: [u8], entries: Entries) -> Bool {
+  every entry: Entry {
+    if entries.has(entry) and entry.quoted.size > 0 { has_quote(note, entry.quoted) }
+  }
+}
+
+fn section(working: Document, passage: Passage, entries: Entries) -> Text {
+  claim has_quotes(result.bytes, entries)
+
+  var text = context(working, passage)
+  for original in Set.of(entries.keys().map(entry => entry.original)) { text.add(original) }
+  for entry, places in entries {
+    invariant every done: Entry {
+      if entries.has(done) and not _rest.has(done) and done.quoted.size > 0 {
+        has_quote(text.bytes, done.quoted)
+      }
+    }
+
+    extend(edit text, "\n{places.join(" and\n")}: {entry.what}\n")
+    if not entry.quoted.is_empty() {
+      quoted = quote_marked(entry.quoted)
+      prove appears_at(quoted, quoted, 0) and has_quote(quoted, entry.quoted)
+      extend(edit text, quoted)
+    }
+  }
+
+  text
+}
+
+// Adds to a note, which keeps the quotes of both.
+fn extend(edit note: Text, more: Str) {
+  claim every spans: List<Span> {
+    if has_quote(old note.bytes, spans) or has_quote(more, spans) { has_quote(note.bytes, spans) }
+  }
+
+  proof joining_keeps_quotes(note.bytes, more)
+  note.add(more)
 }
 
 fn heading(kept: Kept, variants: [Frozen<Document>]) -> Text {
@@ -83,6 +192,10 @@ fn place_in(variant: Document, change: Change) -> Text {
 
 // `working` is the working chapter's paragraph that the change was made to, if there is one.
 fn entry_for(variant: Document, change: Change, working: Text?) -> Entry {
+  claim if change is :wording(at, _) {
+    at < variant.paragraphs.size and reads_as(result.quoted, variant.paragraphs[at])
+  }
+
   match change {
     :wording(at, original) => wording_entry(variant.paragraphs[at], working, original)
     :moved(at) => Entry {
@@ -123,6 +236,8 @@ fn wording_entry(paragraph: Paragraph, working: Text?, source: Source?) -> Entry
 }
 
 fn name_of(file: Document) -> Text { printf.replace_control_chars(file.file_name) }
+
+fn quote_marked(spans: [Span]) -> Text { quote(marking.show(spans)) }
 
 fn quote(text: Str) -> Text {
   rows = wrapping.at_spaces(

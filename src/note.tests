@@ -35,3 +35,50 @@ test "a paragraph that can't be seen is spelled out" {
   kept = Kept { working: file("a", "Rain."), originals: [] }
   expect write(kept, [file("a copy", "Rain.\n\n\u{b}")]).ends_with(`    {+<U+000B>+}` + "\n")
 }
+
+table Phrase | text: Str {
+  rain       | "the rain fell on the harbour all night"
+  snow       | "the snow fell on the harbor, all night"
+  lamps      | "Mara counted the lamps along the quay."
+  accented   | "“Café?”"
+  unbroken   | "春眠不觉晓，处处闻啼鸟。夜来风雨声，花落知多少。春眠不觉晓，处处闻啼鸟。夜来风雨声，花落知多少。"
+}
+
+type Phrases = List<Phrase> where 1 <= it.size <= 5
+type Draft = List<Phrases> where it.size <= 5
+
+fn paragraphs_of(draft: Draft) -> List<Text> {
+  draft.map(phrases => phrases.map(phrase => phrase.text).join(" "))
+}
+
+// What a reader finds under this place in the note, on one line and with the marked edits made.
+fn quoted_at(note: Str, place: Str) -> Text? {
+  blocks = note.split_text("\n\n").map(block => block.lines())
+  lines = try blocks.first_where(block => {
+    block.any(line => line == "{place} and" or line.starts_with("{place}: "))
+  })
+
+  marked = lines.filter_map(line => line.strip_prefix("    ")).join(" ")
+  parts = marked.split_text("[-").map(part => Text(part.cut_text("-]").1 else part))
+  parts.join("").replace(`{+`, "").replace(`+}`, "")
+}
+
+test "each paragraph of a variant's own can be read back from under its name and line" (
+  working: Draft,
+  authors: Draft,
+  drafts: [Draft; 2],
+) {
+  (ours, theirs) = (paragraphs_of(working), paragraphs_of(authors))
+  kept = Kept {
+    working: file("a", ours.join("\n\n")),
+    originals: [file("a original", theirs.join("\n\n"))],
+  }
+
+  note = write(kept, [0, 1].map(n => file("a ({n})", paragraphs_of(drafts[n]).join("\n\n"))))
+  for n, draft in drafts {
+    for at, paragraph in paragraphs_of(draft) {
+      if ours.has(paragraph) or theirs.has(paragraph) { continue }
+      expect quoted_at(note, "a ({n}), line {2 * at + 1}") == paragraph
+    }
+  }
+}
