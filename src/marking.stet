@@ -1,9 +1,24 @@
 // Marks a variant's own edits inside one paragraph, as [-taken out-] and {+put in+}.
 import diff
 import unicode
+import ./paragraphs { Paragraph }
 
 // A change that leaves the bytes from `start` to `end` of the variant in place of `removed`.
 data Hunk { start: Size, end: Size, removed: Text }
+
+// A paragraph on one line. `breaks` has the places in `text` where it was wrapped, if that may or
+// may not stand for a space.
+pub data Line { text: Text, breaks: Set<Size> = Set() }
+
+pub fn Line.new(paragraph: Paragraph) -> Line {
+  var breaks = Set<Size>(), spaces: Size = 0
+  for at, gap in paragraph.gaps {
+    if gap is :space { spaces += 1 }
+    if gap is :either { breaks.add(at + spaces) }
+  }
+
+  Line { text: paragraph.text(), breaks }
+}
 
 pub type Span = same(Text) | taken_out(Text) | put_in(Text)
 
@@ -17,26 +32,27 @@ pub spec fn wording_of(spans: [Span]) -> [u8] {
 
 // Marks where `variant` differs from `base`, except where it just agrees with `other`. So a change
 // that the working chapter made to the original isn't shown as the variant's.
-pub fn compare(variant: Str, base: Str, other: Text?) -> List<Span> {
-  claim wording_of(result) == variant.bytes
+pub fn compare(variant: Line, base: Line, other: Line?) -> List<Span> {
+  claim wording_of(result) == variant.text.bytes
 
   var own = hunks(base, variant)
-  if other is some(text) {
-    theirs = hunks(text, variant)
+  if other is some(line) {
+    theirs = hunks(line, variant)
     own.retain(hunk => theirs.any(near => near.start <= hunk.end and hunk.start <= near.end))
   }
 
+  text = variant.text
   var spans = List<Span>(), done: Size = 0
   for hunk in own {
-    invariant done <= variant.size and wording_of(spans) == variant.bytes[..done]
+    invariant done <= text.size and wording_of(spans) == text.bytes[..done]
 
-    spans.push(:same(variant[done..hunk.start]))
+    spans.push(:same(text[done..hunk.start]))
     if not hunk.removed.is_empty() { spans.push(:taken_out(hunk.removed)) }
-    if hunk.start != hunk.end { spans.push(:put_in(variant[hunk.start..hunk.end])) }
+    if hunk.start != hunk.end { spans.push(:put_in(text[hunk.start..hunk.end])) }
     done = hunk.end
   }
 
-  if done != variant.size { spans.push(:same(variant[done..])) }
+  if done != text.size { spans.push(:same(text[done..])) }
   spans
 }
 
@@ -50,9 +66,9 @@ pub fn show(spans: [Span]) -> Text {
   shown.join("")
 }
 
-fn hunks(base: Str, variant: Str) -> List<Hunk> {
-  var found = List<Hunk>(), at: Size = 0
-  for run in diff.words(base, variant).chunks_by(segment => segment.kind is :same) {
+fn hunks(base: Line, variant: Line) -> List<Hunk> {
+  var found = List<Hunk>(), at: Size = 0, at_in_base: Size = 0
+  for run in diff.words(base.text, variant.text).chunks_by(segment => segment.kind is :same) {
     var hunk = Hunk { start: at, end: at, removed: "" }
     for segment in run {
       if segment.kind is :removed {
@@ -63,7 +79,19 @@ fn hunks(base: Str, variant: Str) -> List<Hunk> {
     }
 
     at = hunk.end
-    if run[0].kind is not :same { found.push(hunk) }
+    if run[0].kind is :same {
+      at_in_base += hunk.end - hunk.start
+      continue
+    }
+
+    is_wrapping = match (hunk.removed[..], variant.text[hunk.start..hunk.end]) {
+      (" ", "") => variant.breaks.has(hunk.start)
+      ("", " ") => base.breaks.has(at_in_base)
+      else => false
+    }
+
+    at_in_base += hunk.removed.size
+    if not is_wrapping { found.push(hunk) }
   }
 
   found

@@ -1,4 +1,6 @@
-fn mark(variant: Str, base: Str, other: Text?) -> Text { show(compare(variant, base, other)) }
+fn mark(variant: Str, base: Str, other: Text?) -> Text {
+  show(compare(Line { text: variant }, Line { text: base }, other.map(text => Line { text })))
+}
 
 test "words, punctuation and unseen characters are marked" {
   expect mark("She left, at dawn.", "She left at dusk.", none)

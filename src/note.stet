@@ -6,7 +6,7 @@ import unicode
 import unicode/wrapping
 import ./documents { Document, Kept }
 import ./edits { Change, Passage, Source }
-import ./marking { Span }
+import ./marking { Line, Span }
 import ./paragraphs { Paragraph }
 
 pub const file_name = "NOTE.txt"
@@ -168,8 +168,8 @@ fn reading_order(passage: Passage) -> (Size, Bool) {
   }
 }
 
-fn paragraph_at(working: Document, passage: Passage) -> Text? {
-  if passage is :at(at) { working.paragraphs[at].text() } else { none }
+fn paragraph_at(working: Document, passage: Passage) -> Line? {
+  if passage is :at(at) { Line(working.paragraphs[at]) } else { none }
 }
 
 fn context(working: Document, passage: Passage) -> Text {
@@ -191,7 +191,7 @@ fn place_in(variant: Document, change: Change) -> Text {
 }
 
 // `working` is the working chapter's paragraph that the change was made to, if there is one.
-fn entry_for(variant: Document, change: Change, working: Text?) -> Entry {
+fn entry_for(variant: Document, change: Change, working: Line?) -> Entry {
   claim if change is :wording(at, _) {
     at < variant.paragraphs.size and reads_as(result.quoted, variant.paragraphs[at])
   }
@@ -212,22 +212,22 @@ fn entry_for(variant: Document, change: Change, working: Text?) -> Entry {
   }
 }
 
-fn wording_entry(paragraph: Paragraph, working: Text?, source: Source?) -> Entry {
-  text = paragraph.text()
-  authors = source.map(found => found.file.paragraphs[found.at].text())
+fn wording_entry(paragraph: Paragraph, working: Line?, source: Source?) -> Entry {
+  line = Line(paragraph)
+  authors = source.map(found => Line(found.file.paragraphs[found.at]))
   base = working
     else authors
-    else return Entry { original: "", what: "new paragraph", quoted: [:put_in(text)] }
+    else return Entry { original: "", what: "new paragraph", quoted: [:put_in(line.text)] }
 
-  marked = marking.compare(text, base, authors)
+  marked = marking.compare(line, base, authors)
   what = if marked.all(span => span is :same(_)) {
     "a mix of the two, with no new words"
   } else {
     "edited"
   }
 
-  original = if authors is some(shown) and authors != working {
-    "\nThe author's original:\n{quote(shown)}"
+  original = if authors is some(shown) and working?.text != shown.text {
+    "\nThe author's original:\n{quote(shown.text)}"
   } else {
     ""
   }

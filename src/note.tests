@@ -36,6 +36,34 @@ test "a paragraph that can't be seen is spelled out" {
   expect write(kept, [file("a copy", "Rain.\n\n\u{b}")]).ends_with(`    {+<U+000B>+}` + "\n")
 }
 
+test "wrapping isn't marked as an edit, even between two that are" {
+  (wrapped, whole) = each(
+    ("the pre-\nand post-war years", "the pre- and post-war years"),
+    ("the well-\nknown years", "the well-known years"),
+    ("the years\n—and the days", "the years —and the days"),
+    ("the 雨\nyears", "the 雨 years"),
+  )
+
+  (ours, theirs) = each((wrapped, whole), (whole, wrapped))
+  chapter = file("a", "In all of {ours} it rained.")
+  kept = each(
+    Kept { working: chapter, originals: [] },
+    Kept { working: chapter, originals: [chapter] },
+    Kept { working: file("a", "Gone."), originals: [chapter] },
+  )
+
+  quoted = write(kept, [file("a copy", "In {theirs} it rained!")]).cut_text(": edited\n").1 else ""
+  marked = quoted.lines()[0]
+  expect marked.contains("[-all of -]") and marked.ends_with(`rained[-.-]{+!+}`)
+  expect marked.count("[-") + marked.count(`{+`) == 3
+}
+
+test "a space that isn't at a line break is marked" {
+  kept = Kept { working: file("a", "It was a well-\nknown, half- mad plan."), originals: [] }
+  expect write(kept, [file("a copy", "It was a well-known, half-mad plan.")])
+    .ends_with("    It was a well-known, half-[- -]mad plan.\n")
+}
+
 table Phrase | text: Str {
   rain       | "the rain fell on the harbour all night"
   snow       | "the snow fell on the harbor, all night"
