@@ -47,6 +47,16 @@ test "a shared title or a place in the book doesn't make a variant" {
   expect outline([("1", ""), ("1 copy", rain)]) == ["1 copy: no chapter"]
 }
 
+// A text with 20 letters that are the same in each, and then this many of its own.
+fn sharing(own: Str, count: Int) -> Text { "{"s".repeat(20)}\n\n{own.repeat(count)}" }
+
+test "a variant shares a quarter with the chapter of its title, or over half with another" {
+  expect outline([("1", sharing("a", 99)), ("1 copy", sharing("b", 60))]) == ["1 [] <- 1 copy"]
+  expect outline([("1", sharing("a", 99)), ("1 copy", sharing("b", 61))]) == ["1 copy: no chapter"]
+  expect outline([("1", sharing("a", 19)), ("final", sharing("b", 1))]) == ["1 [] <- final"]
+  expect outline([("1", sharing("a", 20)), ("final", sharing("b", 1))]) == ["final: no chapter"]
+}
+
 test "a file with no mark is never a variant" {
   expect outline([("1", rain), ("1 for Ann", rain)]).is_empty()
 }

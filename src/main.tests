@@ -1,7 +1,8 @@
 // These tests run the real main on a simulated machine.
 import sim
 import server/scenarios {
-  CommandResult, check_concurrent, main_host, power_loss, read_file, run_command, write_file,
+  CommandResult, check_concurrent, main_host, power_loss, read_file, remove_file, run_command,
+  write_file,
 }
 
 const original =
@@ -86,6 +87,7 @@ test "a variant with wording of its own is gathered beside a note" with scenario
     write_file("book/one (2).txt", working + "\nThe end.")
     expect run_command("book").stdout.contains("gathered one (2).txt to review/{today}-2/one/")
     expect read_file("book/review/{today}/one/NOTE.txt") == first_note
+    expect run_command("book --working 'review/{today}/one/one final.txt'").exit_code == 2
   })
 }
 
@@ -137,6 +139,27 @@ test "a tie is reported until the editor settles it" with scenarios {
   })
 }
 
+test "a file that stands in as the working chapter stays, with its original, run after run"
+    with scenarios {
+  with_book(() => {
+    remove_file("book/one.txt")
+    remove_file("book/one copy.txt")
+    write_file("book/one final copy.txt", edited)
+
+    // No one name is extended by both of the others, so this is a tie.
+    write_file("book/one original (2).txt", original)
+    before = files()
+    expect run_command("book").exit_code == 1 and files() == before
+
+    remove_file("book/one original (2).txt")
+    expect run_command("book").stdout.starts_with("one final.txt (original: one original.txt)\n")
+    expect folders_with("one final copy.txt", edited) == ["book/swept/{today}"]
+    expect run_command("book").exit_code == 0
+    expect folders_with("one final.txt", edited) == ["book"]
+    expect folders_with("one original.txt", original) == ["book"]
+  })
+}
+
 test "the original may be in a folder below" with scenarios {
   with_book(() => {
     write_file("book/from author/first.txt", edited)
@@ -181,6 +204,18 @@ test "wording that's saved to a variant during the run is never swept" with scen
     fresh = working + "\nThe end."
     run_interrupted(() => write_file("book/one copy.txt", fresh))
     expect read_file("book/swept/{today}/one copy.txt") != fresh
+  })
+}
+
+test "a variant that's saved during the run is only gathered if its note shows what was saved"
+    with scenarios {
+  with_book(() => {
+    fresh = edited + "\nThe end."
+    run_interrupted(() => write_file("book/one final.txt", fresh))
+    if read_file("book/review/{today}/one/one final.txt") == fresh {
+      expect read_file("book/review/{today}/one/NOTE.txt") is some(text)
+        and text.contains("The end.")
+    }
   })
 }
 
