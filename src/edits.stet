@@ -35,10 +35,6 @@ pub fn find(variant: Document, kept: Kept) -> List<Edit> {
   originals = kept.originals.map(original => trace_to(original, variant))
   var edits = List<Edit>(), next: Size = 0
   for at, paragraph in variant.paragraphs {
-    invariant every done in 0..at {
-      documents.is_kept(variant.paragraphs[done], kept) or has_wording(edits, done)
-    }
-
     source = working.sources[at]
     if not kept.has(paragraph) {
       passage: Passage = if source is some(from) { :at(from) } else { :before(next) }

@@ -1,4 +1,6 @@
 // Sorts a folder's files into chapters, each with its working file, its originals and its variants.
+part proofs/grouping
+
 import ./documents { Document, Kept, have_own_names, is_among }
 import ./names
 
@@ -42,10 +44,6 @@ pub spec fn is_spare(file_name: Str, chapters: [Chapter]) -> Bool {
   }
 }
 
-spec fn has_name(files: [Frozen<Document>], file_name: Str) -> Bool {
-  any file in files { file.file_name == file_name }
-}
-
 // An original serves another title's chapter only if no chapter has its own title. That's one that
 // the plan lists, or a plainly named one that has no variants.
 spec fn keeps_to_its_title(
@@ -67,15 +65,6 @@ spec fn is_plainly_working(file: Document, choices: Choices) -> Bool {
     or (file.name.marks.size == 0
       and not file.name.is_original
       and not choices.originals.has(file.file_name))
-}
-
-// No chapter has an original of another title that's one of these.
-spec fn respect_titles(chapters: [Chapter], titles: Set<Text>) -> Bool {
-  every chapter in chapters {
-    every original in chapter.kept.originals {
-      original.name.title == chapter.kept.working.name.title or not titles.has(original.name.title)
-    }
-  }
 }
 
 // It uses no port, so it can't look up a timestamp.
@@ -100,7 +89,6 @@ pub fn group(files: [Frozen<Document>], unread: [Text], choices: Choices) -> Pla
   titles = Set.of((working + strays).map(file => file.name.title))
   var chapters = chapters_of(working, originals, titles)
   homeless = place(strays, edit chapters, edit unplaced, choices)
-  prove every file in homeless { is_among(file, strays) }
   prove every chapter in chapters { is_among(chapter.kept.working, working) }
   stand_ins = stand_in_chapters(homeless, originals, titles, edit unplaced, choices)
   prove are_from(chapters, strays, originals)
@@ -108,29 +96,21 @@ pub fn group(files: [Frozen<Document>], unread: [Text], choices: Choices) -> Pla
   prove are_apart_from(chapters, chapters)
   prove are_apart_from(chapters, stand_ins)
   prove are_apart_from(stand_ins, chapters)
-  prove are_apart_from(stand_ins, stand_ins)
   chapters.append(stand_ins)
-  prove are_from(chapters, strays, originals)
-  prove are_apart_from(chapters, chapters)
 
-  prove respect_titles(chapters, titles)
+  // An original whose title turned out to be no chapter's can now serve those that it overlaps.
   prove every file in working { titles.has(file.name.title) }
   prove every file in strays { titles.has(file.name.title) }
-  prove every chapter in chapters { titles.has(chapter.kept.working.name.title) }
   taken = Set.of(chapters.map(chapter => chapter.kept.working.name.title))
   prove every at, file in working { identical(chapters[at].kept.working, file) }
   prove every chapter in chapters { taken.has(chapter.kept.working.name.title) }
-  prove every file in working { taken.has(file.name.title) }
   prove respect_titles(chapters, taken)
   freed = originals.filter(file => titles.has(file.name.title) and not taken.has(file.name.title))
   chapters.retain(chapter => not chapter.variants.is_empty())
   prove are_from(chapters, strays, originals)
-  prove are_apart_from(chapters, chapters)
   prove respect_titles(chapters, taken)
-  prove every chapter in chapters { taken.has(chapter.kept.working.name.title) }
   share(freed, edit chapters)
   prove respect_titles(chapters, taken)
-  prove every chapter in chapters { taken.has(chapter.kept.working.name.title) }
   prove are_from(chapters, strays, originals)
   prove are_apart_from(chapters, chapters)
 
@@ -138,37 +118,11 @@ pub fn group(files: [Frozen<Document>], unread: [Text], choices: Choices) -> Pla
   Plan { chapters, unplaced }
 }
 
-spec fn are_from(
-  chapters: [Chapter],
-  strays: [Frozen<Document>],
-  originals: [Frozen<Document>],
-) -> Bool {
-  every chapter in chapters {
-    (every variant in chapter.variants { is_among(variant, strays) })
-      and every original in chapter.kept.originals { is_among(original, originals) }
-  }
-}
-
-// No variant of these chapters is the working file of one of the others.
-spec fn are_apart_from(chapters: [Chapter], others: [Chapter]) -> Bool {
-  every chapter in chapters {
-    every variant in chapter.variants {
-      every other in others { other.kept.working.file_name != variant.file_name }
-    }
-  }
-}
-
 // A stray is named like a variant, and has yet to be placed.
 data Roles {
   working: List<Frozen<Document>> = [],
   originals: List<Frozen<Document>> = [],
   strays: List<Frozen<Document>> = [],
-}
-
-spec fn are_apart(roles: Roles) -> Bool {
-  have_own_names(roles.strays) and every stray in roles.strays {
-    not has_name(roles.working, stray.file_name) and not has_name(roles.originals, stray.file_name)
-  }
 }
 
 fn roles_of(
@@ -185,11 +139,6 @@ fn roles_of(
 
   var roles = Roles {}
   for at, file in files {
-    invariant are_apart(roles) and every stray in roles.strays { may_move(stray, files, choices) }
-    invariant every done in files[..at] {
-      if is_plainly_working(done, choices) { is_among(done, roles.working) }
-    }
-
     invariant every later in at..files.size {
       not has_name(roles.working, files[later].file_name)
         and not has_name(roles.originals, files[later].file_name)
@@ -331,21 +280,6 @@ fn place(
   }
 
   homeless
-}
-
-// The variants and the homeless are all strays, and none is both.
-spec fn are_parted(
-  strays: [Frozen<Document>],
-  chapters: [Chapter],
-  homeless: [Frozen<Document>],
-) -> Bool {
-  have_own_names(homeless)
-    and (every file in homeless { is_among(file, strays) })
-    and every chapter in chapters {
-      every variant in chapter.variants {
-        is_among(variant, strays) and not has_name(homeless, variant.file_name)
-      }
-    }
 }
 
 fn homes_of(stray: Document, chapters: [Chapter], choices: Choices) -> List<Int> {

@@ -82,11 +82,7 @@ fn Mover.check_at(self, path: Str, variant: Document, kept: Kept) {
 
   @check_holds(path, variant)
   @check_holds(kept.working.file_name, kept.working)
-  for at, original in kept.originals {
-    invariant every done in kept.originals[..at] { was_intact(done.file_name, done) }
-
-    @check_holds(original.file_name, original)
-  }
+  for original in kept.originals { @check_holds(original.file_name, original) }
 }
 
 // Editors seldom keep a file open. Vim, Emacs, LibreOffice and Kate leave these beside it instead.

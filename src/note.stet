@@ -55,39 +55,13 @@ pub fn write(kept: Kept, variants: [Frozen<Document>]) -> Text {
   note
 }
 
-spec fn is_listed(paragraph: Paragraph, by_passage: Map<Passage, Entries>) -> Bool {
-  any passage: Passage, entry: Entry {
-    by_passage.get(passage) is some(entries)
-      and entries.has(entry)
-      and reads_as(entry.quoted, paragraph)
-  }
-}
-
-spec fn are_listed(variant: Document, kept: Kept, by_passage: Map<Passage, Entries>) -> Bool {
-  every paragraph in variant.paragraphs {
-    documents.is_kept(paragraph, kept) or is_listed(paragraph, by_passage)
-  }
-}
-
 fn entries_by_passage(kept: Kept, variants: [Frozen<Document>]) -> Map<Passage, Entries> {
   claim every variant in variants { are_listed(variant, kept, result) }
 
   var by_passage = Map<Passage, Entries>()
-  for at, variant in variants {
-    invariant every done in variants[..at] { are_listed(done, kept, by_passage) }
-
-    add_entries(variant, kept, edit by_passage)
-  }
+  for variant in variants { add_entries(variant, kept, edit by_passage) }
 
   by_passage
-}
-
-spec fn keeps_entries(before: Map<Passage, Entries>, after: Map<Passage, Entries>) -> Bool {
-  every passage: Passage, entry: Entry {
-    if before.get(passage) is some(entries) and entries.has(entry) {
-      after.get(passage) is some(later) and later.has(entry)
-    }
-  }
 }
 
 fn add_entries(variant: Document, kept: Kept, edit by_passage: Map<Passage, Entries>) {
@@ -110,12 +84,6 @@ fn add_entries(variant: Document, kept: Kept, edit by_passage: Map<Passage, Entr
       .push(place_in(variant, found.change))
     prove keeps_entries(before, by_passage)
     prove by_passage.get(found.passage) is some(entries) and entries.has(entry)
-  }
-}
-
-spec fn has_quotes(note: [u8], entries: Entries) -> Bool {
-  every entry: Entry {
-    if entries.has(entry) and entry.quoted.size > 0 { has_quote(note, entry.quoted) }
   }
 }
 
@@ -148,7 +116,6 @@ fn extend(edit note: Text, more: Str) {
     if has_quote(old note.bytes, spans) or has_quote(more, spans) { has_quote(note.bytes, spans) }
   }
 
-  proof joining_keeps_quotes(note.bytes, more)
   note.add(more)
 }
 

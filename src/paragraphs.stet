@@ -58,8 +58,6 @@ pub fn Paragraph.text(self) -> Text {
 
   var bytes = List<u8>()
   for at, letter in @letters {
-    invariant bytes == spelled(self, at)
-
     if @gaps[at] is :space { bytes.push(' ') }
     bytes.push(letter)
   }
@@ -150,7 +148,6 @@ pub fn split(text: Str) -> List<Paragraph> {
 fn with_line_feeds(text: Str) -> Text {
   claim without_white_space(result.bytes) == without_white_space(text.bytes)
 
-  proof replace_keeps_letters(text.bytes, "\r\n")
   proof replace_keeps_letters(text.bytes.replace("\r\n", "\n"), "\r")
   text.replace("\r\n", "\n").replace("\r", "\n")
 }

@@ -1,22 +1,30 @@
-// Lemmas that adding to a note loses nothing that it had.
+// The facts that follow a paragraph through the entries and into the note.
 part of note
 
-proof fn joining_keeps_parts(one: [u8], other: [u8], piece: [u8]) {
-  claim if one.contains(piece) or other.contains(piece) { (one + other).contains(piece) }
-
-  prove every at in 0..=other.size {
-    if appears_at(other, piece, at) { appears_at(one + other, piece, one.size + at) }
-  }
-
-  prove every at in 0..=one.size {
-    if appears_at(one, piece, at) { appears_at(one + other, piece, at) }
+spec fn is_listed(paragraph: Paragraph, by_passage: Map<Passage, Entries>) -> Bool {
+  any passage: Passage, entry: Entry {
+    by_passage.get(passage) is some(entries)
+      and entries.has(entry)
+      and reads_as(entry.quoted, paragraph)
   }
 }
 
-proof fn joining_keeps_quotes(one: [u8], other: [u8]) {
-  claim every spans: List<Span> {
-    if has_quote(one, spans) or has_quote(other, spans) { has_quote(one + other, spans) }
-  } by {
-    joining_keeps_parts(one, other, quote_marked(spans))
+spec fn are_listed(variant: Document, kept: Kept, by_passage: Map<Passage, Entries>) -> Bool {
+  every paragraph in variant.paragraphs {
+    documents.is_kept(paragraph, kept) or is_listed(paragraph, by_passage)
+  }
+}
+
+spec fn keeps_entries(before: Map<Passage, Entries>, after: Map<Passage, Entries>) -> Bool {
+  every passage: Passage, entry: Entry {
+    if before.get(passage) is some(entries) and entries.has(entry) {
+      after.get(passage) is some(later) and later.has(entry)
+    }
+  }
+}
+
+spec fn has_quotes(note: [u8], entries: Entries) -> Bool {
+  every entry: Entry {
+    if entries.has(entry) and entry.quoted.size > 0 { has_quote(note, entry.quoted) }
   }
 }

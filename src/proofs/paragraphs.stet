@@ -17,10 +17,7 @@ proof fn parts_keep_letters(text: [u8]) {
   decreases text.size
 
   end = text.find_or_end('\n')
-  if end < text.size {
-    parts_keep_letters(text[end + 1..])
-    prove text == text[..end] + ['\n'] + text[end + 1..]
-  }
+  if end < text.size { parts_keep_letters(text[end + 1..]) }
 }
 
 proof fn white_space_is_blank(line: [u8]) {
@@ -28,8 +25,5 @@ proof fn white_space_is_blank(line: [u8]) {
   claim every c in utf8_chars(line) { is_blank_char(c) }
   decreases line.size
 
-  if line.size > 0 {
-    prove line == [line[0]] + line[1..]
-    white_space_is_blank(line[1..])
-  }
+  if line.size > 0 { white_space_is_blank(line[1..]) }
 }

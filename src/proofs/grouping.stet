@@ -1,0 +1,56 @@
+// The facts that each step of grouping hands on to the next.
+part of grouping
+
+spec fn has_name(files: [Frozen<Document>], file_name: Str) -> Bool {
+  any file in files { file.file_name == file_name }
+}
+
+spec fn are_apart(roles: Roles) -> Bool {
+  have_own_names(roles.strays) and every stray in roles.strays {
+    not has_name(roles.working, stray.file_name) and not has_name(roles.originals, stray.file_name)
+  }
+}
+
+// The variants and the homeless are all strays, and none is both.
+spec fn are_parted(
+  strays: [Frozen<Document>],
+  chapters: [Chapter],
+  homeless: [Frozen<Document>],
+) -> Bool {
+  have_own_names(homeless)
+    and (every file in homeless { is_among(file, strays) })
+    and every chapter in chapters {
+      every variant in chapter.variants {
+        is_among(variant, strays) and not has_name(homeless, variant.file_name)
+      }
+    }
+}
+
+spec fn are_from(
+  chapters: [Chapter],
+  strays: [Frozen<Document>],
+  originals: [Frozen<Document>],
+) -> Bool {
+  every chapter in chapters {
+    (every variant in chapter.variants { is_among(variant, strays) })
+      and every original in chapter.kept.originals { is_among(original, originals) }
+  }
+}
+
+// No variant of these chapters is the working file of one of the others.
+spec fn are_apart_from(chapters: [Chapter], others: [Chapter]) -> Bool {
+  every chapter in chapters {
+    every variant in chapter.variants {
+      every other in others { other.kept.working.file_name != variant.file_name }
+    }
+  }
+}
+
+// No chapter has an original of another title that's one of these.
+spec fn respect_titles(chapters: [Chapter], titles: Set<Text>) -> Bool {
+  every chapter in chapters {
+    every original in chapter.kept.originals {
+      original.name.title == chapter.kept.working.name.title or not titles.has(original.name.title)
+    }
+  }
+}
