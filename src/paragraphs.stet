@@ -146,6 +146,7 @@ pub fn split(text: Str) -> List<Paragraph> {
 }
 
 fn with_line_feeds(text: Str) -> Text {
+  claim result.bytes == text.bytes.replace("\r\n", "\n").replace("\r", "\n")
   claim without_white_space(result.bytes) == without_white_space(text.bytes)
 
   proof replace_keeps_letters(text.bytes.replace("\r\n", "\n"), "\r")
@@ -155,6 +156,7 @@ fn with_line_feeds(text: Str) -> Text {
 spec fn letters_in(lines: [Str]) -> [u8] { lines.flat_map(line => without_white_space(line)) }
 
 fn lines_of(text: Str) -> List<Str> {
+  claim result.map(line => line.bytes) == text.bytes.parts('\n')
   claim letters_in(result) == without_white_space(text.bytes)
 
   proof parts_keep_letters(text.bytes)
