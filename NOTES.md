@@ -50,7 +50,8 @@
 - If no plainly named chapter fits, the file that the others' names extend is the working chapter, as
   "one final.txt" is for "one final copy.txt".
 - A variant stays if its name extends that of a file that couldn't be read.
-- An original serves the chapter of its title. If there's none, it serves each that it overlaps.
+- An original serves the chapter of its title. If there's none, it serves each that it overlaps. A marked
+  file that fits no chapter counts as one here, unless it's a lone copy of the original.
 
 **Comparing**
 - Line endings, indents, a byte-order mark and the number of spaces between words aren't edits. Case,
@@ -60,6 +61,7 @@
 **Moving**
 - DATE is the local date. A file keeps its name, so if that's taken it goes to DATE-2, and so on. A
   chapter's second review of the day does too.
+- The kept files, and their names, are synced to the disk before a sweep. If that fails, the variant stays.
 - A note is written once, before its variants are moved. It may list one that then had to stay.
 - A note is no more readable to others than the files that it quotes, going by their modes, their groups
   and the folders that they're in. If there's an access control list, only its owner can read it.

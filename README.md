@@ -54,27 +54,51 @@ rules.
 
 ## What's proved
 
-- A variant is swept only if each of its paragraphs matches one in the working chapter or an original,
-  as they were read. A match has the same letters and punctuation, byte for byte.
-- Splitting a file into paragraphs leaves out nothing but white space and a byte-order mark.
-- Grouping never makes a variant of a file that you named in an option, or whose name was found to have
-  no mark.
-- Nothing is deleted or overwritten: the only changes are new folders, new files and renames to a free
-  name. A dry run makes none of them.
-- No variant is gathered until a note has been saved.
+Each point says where its proof stops. They rule out wrong moves, and only tests show that the right ones
+are made.
+
+- **A variant is swept only if each of its paragraphs matches one in the working chapter or an
+  original,** as they were read. A match has the same letters and punctuation, byte for byte, and
+  spaces in the same places, except at a line break that may stand for no space.
+- **Splitting a file into paragraphs hides no edit.** It leaves out nothing but white space and a
+  byte-order mark. Within a line, it keeps a space just where there's white space, and starts no
+  paragraph. A blank line always starts one, and any other line break can only after the end of a
+  sentence. A break that doesn't is a space, unless it's at a dash or a Chinese or Japanese character.
+  Which of those breaks do start a paragraph, or may stand for no space, is only tested. So are the lists
+  of dashes, closing quotes and Chinese and Japanese characters.
+- **No file that a chapter keeps is moved in that run,** including a marked file that stands in as the
+  working chapter. Nor is a file that you named in an option, one whose name has no mark, or one named
+  as an original and not as a copy of another. Reading a name, telling a copy's from its source's, and
+  choosing the stand-in are only tested.
+- **An original serves another title's chapter only if no chapter has its own title.** That covers
+  plainly named chapters and all that have variants. That it serves the chapters that it should, and a
+  lone marked file's hold on its title, are only tested.
+- **A variant is gathered only once a note is saved in its new folder, which quotes each paragraph of its
+  own in full.** The layout of a quote, what's marked in it, and the name and line above it are only
+  tested.
+- **The checks below are made on the variant, the working chapter and every original,** before each
+  move and after it. If they fail afterward, it tries to move the variant back. Looking for editors'
+  markers and links is only tested.
+- **The working chapter and every original are synced before a sweep.** Syncing their folders is only
+  tested.
+- **Nothing is deleted or overwritten:** the only changes are new folders, new files and renames to a
+  free name. A dry run makes none of them.
+- **A note's mode lets nobody but its owner read it who is shut out by the modes and groups that were
+  found.** Finding those, for each quoted file and the folders that it's in, is only tested.
 
 ## What's checked on every run
 
 Before each move, and again after it, the variant and the kept files must still hold the bytes that were
-compared, and not be open for writing. If they don't, the variant stays or is moved back. Linux can only
-tell who's writing your own files on a local disk. A crash just as a file changes can leave the variant
-where it was moved to.
+compared, and not be open for writing. The variant must have no editor's marker. If they fail, the
+variant stays or is moved back. Linux can only tell who's writing your own files on a local disk. If a
+file changes during a move, and then there's a crash, the disk fails or the variant's name is taken
+again, the variant can be left where it was moved to. The report says so, except after a crash.
 
-## What's only tested
+## What else is only tested
 
-- Where paragraphs and words begin and end, and so that wrapping is never an edit.
-- Reading names, grouping, and that no file is both kept and moved.
-- That timestamps decide nothing.
-- What the note and the report say, and that each file lands in the right folder.
-- Crashes, power cuts, a failing disk, two runs at once, and files saved during a run.
+- That wrapping is never an edit, in a comparison or in the note.
+- Which chapter a variant joins, and that it lands in the right dated folder.
+- That timestamps decide nothing. Grouping can't read the disk or the clock, and is given no times.
+- What the report says, and which passage an edit is set beside.
+- Crashes, power cuts, a failing disk, two runs at once, and files saved or opened during a run.
 - Size: five versions of a 600,000-word book take 10 to 15 seconds and under 200 MB.
