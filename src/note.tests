@@ -110,3 +110,14 @@ test "each paragraph of a variant's own can be read back from under its name and
     }
   }
 }
+
+test "taking out a doubled word is marked, whatever else the original has" {
+  chapter = "That night she saw the the lamps go out."
+  kept = Kept {
+    working: file("a", chapter),
+    originals: [file("a original", chapter.replace("night", "nite"))],
+  }
+
+  expect write(kept, [file("a copy", "That night she saw the lamps go out.")])
+    .ends_with(": edited\n    That night she saw the [-the -]lamps go out.\n")
+}
