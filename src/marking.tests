@@ -35,3 +35,29 @@ test "both texts can be read back from the marks" (before: List<Piece>, after: L
   expect without(marked, "[-", "-]").replace(`{+`, "").replace(`+}`, "") == variant
   expect without(marked, `{+`, `+}`).replace("[-", "").replace("-]", "") == base
 }
+
+// One word of a passage. Where the kept files differ on it, the variant follows one or the other.
+table Word | base: Str | other: Str | variant: Str {
+  the      | "the"     | "the"      | "the"
+  had      | "had"     | "had"      | "had"
+  as_base  | "night"   | "nite"     | "night"
+  as_other | "harbor"  | "harbour"  | "harbour"
+}
+
+type Passage = List<Word> where 1 <= it.size <= 8
+
+fn has_marks(variant: [Str], passage: Passage) -> Bool {
+  (base, other) = (passage.map(word => word.base), passage.map(word => word.other))
+  mark(variant.join(" "), base.join(" "), other.join(" ")) != variant.join(" ")
+}
+
+test "a mix of the kept files has no marks, until any one word is dropped or doubled" (
+  passage: Passage,
+) {
+  mix = passage.map(word => word.variant)
+  expect not has_marks(mix, passage)
+  for at in 0..mix.size {
+    expect has_marks(mix[..at] + mix[at + 1..], passage)
+    expect has_marks(mix[..=at] + mix[at..], passage)
+  }
+}
