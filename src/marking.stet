@@ -3,8 +3,16 @@ import diff
 import unicode
 import ./paragraphs { Paragraph }
 
-// A change that leaves the bytes from `start` to `end` of the variant in place of `removed`.
-data Hunk { start: Size, end: Size, removed: Text }
+// A change that puts `added`, from `start` to `end` of the variant, in place of `removed`.
+data Hunk { start: Size, end: Size, added: Text, start_in_base: Size, removed: Text }
+
+// Whether these changes to one base are the same, or `part` replaces some of the same words.
+fn Hunk.includes(self, part: Hunk) -> Bool {
+  offset = part.start_in_base - @start_in_base
+  if not (0 <= offset <= @removed.size - part.removed.size) { return false }
+  if part.removed == @removed { return part.added == @added }
+  @added.contains(part.added) and part.added.words().count() == part.removed.words().count()
+}
 
 // A paragraph on one line. `breaks` has the places in `text` where it was wrapped, if that may or
 // may not stand for a space.
@@ -37,8 +45,13 @@ pub fn compare(variant: Line, base: Line, other: Line?) -> List<Span> {
 
   var own = hunks(base, variant)
   if other is some(line) {
-    theirs = hunks(line, variant)
-    own.retain(hunk => theirs.any(near => near.start <= hunk.end and hunk.start <= near.end))
+    // Two diffs may take out different copies of a doubled word. So it isn't enough that the
+    // variant seems to agree with `other` at a hunk: `other` has to make that change too.
+    (from_other, to_other) = (hunks(line, variant), hunks(base, line))
+    own.retain(hunk => {
+      from_other.any(near => near.start <= hunk.end and hunk.start <= near.end)
+        or not to_other.any(theirs => theirs.includes(hunk))
+    })
   }
 
   text = variant.text
@@ -69,11 +82,12 @@ pub fn show(spans: [Span]) -> Text {
 fn hunks(base: Line, variant: Line) -> List<Hunk> {
   var found = List<Hunk>(), at: Size = 0, at_in_base: Size = 0
   for run in diff.words(base.text, variant.text).chunks_by(segment => segment.kind is :same) {
-    var hunk = Hunk { start: at, end: at, removed: "" }
+    var hunk = Hunk { start: at, end: at, added: "", start_in_base: at_in_base, removed: "" }
     for segment in run {
       if segment.kind is :removed {
         hunk.removed.add(segment.text)
       } else {
+        hunk.added.add(segment.text)
         hunk.end += segment.text.size
       }
     }
@@ -84,7 +98,7 @@ fn hunks(base: Line, variant: Line) -> List<Hunk> {
       continue
     }
 
-    is_wrapping = match (hunk.removed[..], variant.text[hunk.start..hunk.end]) {
+    is_wrapping = match (hunk.removed[..], hunk.added[..]) {
       (" ", "") => variant.breaks.has(hunk.start)
       ("", " ") => base.breaks.has(at_in_base)
       else => false
