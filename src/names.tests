@@ -64,3 +64,8 @@ test "only plain text files are looked at" {
 test "no name derives from itself" (file_name: Text) {
   expect not parse(file_name).derives_from(parse(file_name))
 }
+
+test "a conflicted copy isn't the original for coming from someone who's called that" {
+  name = parse("ch 3 (Original Press's conflicted copy 2027-01-05).txt")
+  expect name.title == "ch 3" and name.is_marked() and not name.is_original
+}
