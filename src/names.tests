@@ -69,3 +69,16 @@ test "a conflicted copy isn't the original for coming from someone who's called 
   name = parse("ch 3 (Original Press's conflicted copy 2027-01-05).txt")
   expect name.title == "ch 3" and name.is_marked() and not name.is_original
 }
+
+test "what a sync service puts in parentheses doesn't change what a file is" {
+  source = each("ch 3", "ch 3 final", "ch 3 original", "ch 3 (original)")
+  owner = each("Ann", "original", "orig-pc", "Author's Original", "final", "copy (2)")
+  suffix = each(
+    "({owner}'s conflicted copy 2027-01-05)",
+    "(conflicted copy {owner} 2027-01-05 101500)",
+    "(SFConflict ann@{owner}.example 2027-01-05)",
+  )
+
+  copied = parse("{source} {suffix}.txt")
+  expect copied.derives_from(parse(source)) and copied.is_original == parse(source).is_original
+}
