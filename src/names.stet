@@ -28,8 +28,14 @@ pub fn parse(file_name: Str) -> Name {
 
   // "Author's original" is one mark, or it would look like a copy of "original".
   marks = (words[..start] + words[end..]).filter(mark => not is_authors_word(mark))
-  is_original = marks.any(mark => words_in(mark).any(word => is_original_word(word)))
+  is_original = marks.any(mark => says_original(words_in(mark)))
   Name { title: words[start..end].join(" "), marks, is_original }
+}
+
+// A sync service's mark has the name of a person or a device in it, which may be anything.
+fn says_original(mark: [Text]) -> Bool {
+  mark.any(word => is_original_word(word))
+    and not mark.any(word => word is "conflicted" | "sfconflict")
 }
 
 pub fn Name.is_marked(self) -> Bool { not @marks.is_empty() }
