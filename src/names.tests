@@ -82,3 +82,7 @@ test "what a sync service puts in parentheses doesn't change what a file is" {
   copied = parse("{source} {suffix}.txt")
   expect copied.derives_from(parse(source)) and copied.is_original == parse(source).is_original
 }
+
+test "a chapter's number may follow a hash or a full stop" {
+  expect is_manuscript(each("#1 copy.txt", "Ch. 1 copy"))
+}
