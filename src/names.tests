@@ -86,3 +86,10 @@ test "what a sync service puts in parentheses doesn't change what a file is" {
 test "a chapter's number may follow a hash or a full stop" {
   expect is_manuscript(each("#1 copy.txt", "Ch. 1 copy"))
 }
+
+test "no punctuation in a title hides a chapter, unless it makes a hidden file" {
+  mark = Char(u8(each(33..127)))
+  title = each("{mark}1 Rain", "Ch{mark} 1", "1{mark} Rain{mark} again")
+  if mark == '/' or title.starts_with(".") { return }
+  expect is_manuscript("{title}{each("", " copy")}{each("", ".txt")}")
+}
