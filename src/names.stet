@@ -8,8 +8,11 @@ const extensions: List<Text> = ["txt", "text", "md", "markdown"]
 
 // Hidden files, and the "#name#" and "name~" that editors keep, belong to other programs.
 pub fn is_manuscript(file_name: Str) -> Bool {
-  if file_name.get(0) is some('.' | '#') or file_name.ends_with("~") { return false }
-  not file_name.has('.') or stem(file_name) != file_name
+  is_autosave = file_name.starts_with("#") and file_name.ends_with("#")
+  if file_name.starts_with(".") or is_autosave or file_name.ends_with("~") { return false }
+
+  // The dot in "Ch. 1" doesn't start an extension.
+  not file_name.replace(". ", " ").has('.') or stem(file_name) != file_name
 }
 
 // The name without its extension, if that's one for plain text.
