@@ -189,6 +189,13 @@ test "a variant that's open in an editor stays" with scenarios {
   })
 }
 
+test "a variant stays if Vim has it open under a second swap file" with scenarios {
+  with_book(() => {
+    write_file("book/.one copy.txt.swo", "")
+    expect run_command("book").exit_code == 1 and read_file("book/one copy.txt") == rewrapped
+  })
+}
+
 const last_operation = 200
 
 // Runs the command, and `meanwhile` just before its nth file operation, for each n in turn.
