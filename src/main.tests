@@ -189,10 +189,12 @@ test "a variant that's open in an editor stays" with scenarios {
   })
 }
 
-test "a variant stays if Vim has it open under a second swap file" with scenarios {
+test "a variant stays for any of its Vim swap files, and not for another file's" with scenarios {
   with_book(() => {
-    write_file("book/.one copy.txt.swo", "")
+    write_file("book/.one copy.txt.sw{Char(u8(each(97..=112)))}", "")  // From .swa to .swp
+    write_file("book/.one final.md.swp", "")
     expect run_command("book").exit_code == 1 and read_file("book/one copy.txt") == rewrapped
+    expect read_file("book/one final.txt") is none
   })
 }
 
