@@ -71,13 +71,9 @@ fn Mover.check_at(self, path: Str, variant: Document, kept: Kept) {
   claim if succeeds { were_all_intact(path, variant, kept) }
 
   if @linked.has(variant.file_name) { fail Obstacle.linked }
-  for marker in editor_markers(variant.file_name) {
-    exists = @folder.exists(marker) catch e {
-      if e.reason is not :invalid { fail Obstacle.failed(e) }
-      false  // The marker's name would be too long.
-    }
-
-    if exists { fail Obstacle.in_editor(marker) }
+  beside = @folder.list_names() catch e { fail Obstacle.failed(e) }
+  if beside.first_where(name => is_editor_marker(name, variant.file_name)) is some(marker) {
+    fail Obstacle.in_editor(marker)
   }
 
   @check_holds(path, variant)
@@ -86,8 +82,11 @@ fn Mover.check_at(self, path: Str, variant: Document, kept: Kept) {
 }
 
 // Editors seldom keep a file open. Vim, Emacs, LibreOffice and Kate leave these beside it instead.
-fn editor_markers(file_name: Str) -> List<Text> {
-  [".{file_name}.swp", ".#{file_name}", ".~lock.{file_name}#", ".{file_name}.kate-swp"]
+// Vim counts down from .swp when that name is taken.
+fn is_editor_marker(name: Str, file_name: Str) -> Bool {
+  name.starts_with(".")
+    and ([".#{file_name}", ".~lock.{file_name}#", ".{file_name}.kate-swp"].has(name)
+      or name.strip_prefix(".{file_name}.sw")?.bytes is some(['a'..='p']))
 }
 
 // Compares the bytes, since a sync service may change a file and put its timestamp back.

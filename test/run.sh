@@ -53,6 +53,13 @@ for name in 'one copy.txt' one.txt 'one original.txt' one.orig.txt; do
   said '1 swept'
 done
 
+# Emacs's marker is a link to nothing.
+new_book
+cp book/one.txt 'book/one copy.txt'
+ln -s ann@desk.1234 'book/.#one copy.txt'
+sweep 1
+said "left one copy.txt: it's open in an editor"
+
 # A note is as private as the working chapter or the original, and else as open as they are.
 umask 022
 new_review() {
