@@ -127,6 +127,27 @@ test "a variant that isn't UTF-8 is reported, and other kinds of file are ignore
   })
 }
 
+test "a variant isn't gathered while the original can't be read" with scenarios {
+  with_book(() => {
+    write_file("book/one original.txt", concat([original, [0x93]]))
+    write_file("book/one final.txt", original)
+    expect run_command("book") == CommandResult {
+      exit_code: 1,
+      stdout: """
+        one.txt (no original found)
+          swept one copy.txt to swept/{today}/
+          left one final.txt: its original may be one original.txt, which wasn't read
+        left one original.txt: it isn't plain text in UTF-8
+        1 swept, 0 gathered for review, 2 left alone.
+
+        """,
+    }
+
+    write_file("book/one original.txt", original)
+    expect run_command("book").stdout.contains("  swept one final.txt")
+  })
+}
+
 test "a tie is reported until the editor settles it" with scenarios {
   with_book(() => {
     write_file("book/one.md", working)
