@@ -148,6 +148,28 @@ test "a variant isn't gathered while the original can't be read" with scenarios 
   })
 }
 
+test "no one unreadable file makes a note blame a variant for the author's words" with scenarios {
+  with_book(() => {
+    remove_file("book/one original.txt")
+    authors = each("one original.txt", "one.orig.md", "book original.txt", "original.txt")
+    write_file("book/{authors}", original)
+    write_file("book/one final.txt", original)
+    write_file("book/{each(authors, "one.txt", "one copy.txt")}", each([0x93], ['a', 0]))
+    expect run_command("book").exit_code == 1
+    expect not files().keys().any(path => path.starts_with("book/review/"))
+  })
+}
+
+test "an unreadable file that isn't its original doesn't hold a variant back" with scenarios {
+  with_book(() => {
+    unread = each("one original (2).txt", "two original.txt", "notes.txt")
+    if unread != "one original (2).txt" { remove_file("book/one original.txt") }
+    write_file("book/{unread}", [0x93])
+    write_file("book/two.txt", each(['a'], [0x93]))
+    expect run_command("book").stdout.contains("  gathered one final.txt")
+  })
+}
+
 test "a tie is reported until the editor settles it" with scenarios {
   with_book(() => {
     write_file("book/one.md", working)
