@@ -27,7 +27,8 @@
 ## Other rules
 **Files**
 - Only files directly in the folder are looked at, and only those that end in .txt, .text, .md or
-  .markdown or have no extension. Hidden files and editors' backups are ignored.
+  .markdown or have no extension. A dot before a space starts no extension. Hidden files and editors'
+  backups are ignored.
 - A file named by `--working` or `--original` may have any extension, and may be in a folder below, other
   than swept/ and review/. If it can't be read, nothing is moved.
 - Symbolic links are never followed or moved, and a variant that one in the folder points to stays.
@@ -38,6 +39,7 @@
 - The marks at a name's end are *final*, *copy*, *original*, *orig*, a counter such as (2), parentheses
   with one of those words in them, and the conflict suffixes of Dropbox, Nextcloud, ownCloud, Syncthing
   and Seafile. A number or a version may follow one. At its start, they're *final* and *copy of*.
+- *Original* doesn't count inside a sync service's parentheses, where it's part of someone's name.
 - A file with no mark is never moved. So "one v2.txt" and "one final JS.txt" are chapters of their own.
 - A copy of the original, such as "one original (2).txt", is a variant. "one author's original.txt"
   isn't a copy of "one original.txt", so both stay.
@@ -50,6 +52,7 @@
 - If no plainly named chapter fits, the file that the others' names extend is the working chapter, as
   "one final.txt" is for "one final copy.txt".
 - A variant stays if its name extends that of a file that couldn't be read.
+- If a chapter has no original, and a file that may be it couldn't be read, no variant of it is gathered.
 - An original serves the chapter of its title. If there's none, it serves each that it overlaps. A marked
   file that fits no chapter counts as one here, unless it's a lone copy of the original.
 

@@ -118,6 +118,18 @@ pub fn group(files: [Frozen<Document>], unread: [Text], choices: Choices) -> Pla
   Plan { chapters, unplaced }
 }
 
+// If a chapter has no original, this finds a file that may be it, but couldn't be read.
+pub fn unread_original(kept: Kept, files: [Frozen<Document>], unread: [Text]) -> Text? {
+  if not kept.originals.is_empty() { return none }
+  all_names = files.map(file => file.name) + unread.map(file_name => names.parse(file_name))
+  unread.first_where(file_name => {
+    name = names.parse(file_name)
+    name.is_original
+      and (name.title == kept.working.name.title
+        or not all_names.any(other => other.title == name.title and not other.is_marked()))
+  })
+}
+
 // A stray is named like a variant, and has yet to be placed.
 data Roles {
   working: List<Frozen<Document>> = [],

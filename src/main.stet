@@ -90,17 +90,28 @@ fn run(options: Options) -> Report {
   }
 
   found = reading.read_all(folder, choices.working + choices.originals)
-  plan = grouping.group(found.files, found.unread.map(file => file.file_name), choices)
+  unread = found.unread.map(file => file.file_name)
+  plan = grouping.group(found.files, unread, choices)
 
   mover = Mover(folder, today)
   var outcome = Report(options.dry_run)
-  for chapter in plan.chapters { tidy(chapter, mover, options.dry_run, edit outcome) }
+  for chapter in plan.chapters {
+    unread_original = grouping.unread_original(chapter.kept, found.files, unread)
+    tidy(chapter, unread_original, mover, options.dry_run, edit outcome)
+  }
+
   for file in plan.unplaced { outcome.unplaced(file) }
   for file in found.unread { outcome.unread(file) }
   outcome
 }
 
-fn tidy(chapter: Chapter, mover: Mover, is_dry_run: Bool, edit outcome: Report) {
+fn tidy(
+  chapter: Chapter,
+  unread_original: Text?,
+  mover: Mover,
+  is_dry_run: Bool,
+  edit outcome: Report,
+) {
   claim before Mover.move(_, variant, kept, _) {
     documents.is_among(variant, chapter.variants) and identical(kept, chapter.kept)
   }
@@ -115,6 +126,9 @@ fn tidy(chapter: Chapter, mover: Mover, is_dry_run: Bool, edit outcome: Report) 
       mover.check(variant, kept)
       if variant.adds_nothing_to(kept) {
         outcome.swept(variant, kept, if is_dry_run { none } else { mover.sweep(variant, kept) })
+      } else if unread_original is some(original) {
+        // Its wording may be the author's, so a note couldn't say which edits are its own.
+        outcome.undecided(variant.file_name, original)
       } else {
         to_review.push(variant)
       }

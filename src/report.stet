@@ -63,6 +63,12 @@ pub fn Report.stuck(edit self, file_name: Str, obstacle: Obstacle) {
   print("  left {file_name}: {reason}")
 }
 
+pub fn Report.undecided(edit self, file_name: Str, unread_original: Str) {
+  @left_count += 1
+  @needs_attention = true
+  print("  left {file_name}: its original may be {unread_original}, which wasn't read")
+}
+
 pub fn Report.unplaced(edit self, file: Unplaced) {
   reason = match file.doubt {
     :no_chapter => "it isn't a variant of any chapter here"
