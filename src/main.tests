@@ -1,5 +1,6 @@
 // These tests run the real main on a simulated machine.
 import sim
+import unicode/wrapping
 import server/scenarios {
   CommandResult, check_concurrent, main_host, power_loss, read_file, remove_file, run_command,
   write_file,
@@ -88,6 +89,29 @@ test "a variant with wording of its own is gathered beside a note" with scenario
     expect run_command("book").stdout.contains("gathered one (2).txt to review/{today}-2/one/")
     expect read_file("book/review/{today}/one/NOTE.txt") == first_note
     expect run_command("book --working 'review/{today}/one/one final.txt'").exit_code == 2
+  })
+}
+
+// As a word processor saves it, with a paragraph on each line and no blank lines.
+const unwrapped = """
+  The rain fell on the harbour all night, and the boats stayed in, and the men who owned them stayed in too, and nobody on the wall had seen the ferry leave, though all of them had heard its bell ring out at dawn.
+  “Stop!” said Mara, who had been counting the lamps along the quay since midnight.
+  By morning the crew had been paid, and nobody would say by whom.
+  """
+
+fn wrap(text: Str, width: Int) -> Text {
+  wrapping.at_spaces(text, F64(width), word => F64(word.size)).join("\n")
+}
+
+test "a chapter with no blank lines can be wrapped" with scenarios {
+  with_book(() => {
+    write_file("book/two.txt", unwrapped)
+    write_file("book/two copy.txt", wrap(unwrapped, 72))
+    write_file("book/two final.txt", wrap(unwrapped.replace("Stop", "Wait"), 72))
+    expect run_command("book").stdout.contains("  swept two copy.txt to swept/{today}/\n")
+    expect read_file("book/review/{today}/two/NOTE.txt") is some(text)
+      and text.count("\n== ") == 1
+      and text.contains(`    “[-Stop-]{+Wait+}!” said Mara`)
   })
 }
 
