@@ -115,6 +115,56 @@ test "a chapter with no blank lines can be wrapped" with scenarios {
   })
 }
 
+type SentenceCount = Int where 1 <= it <= 9
+type Width = Int where 20 <= it <= 120
+data Part { sentences: SentenceCount, has_blank_line: Bool }
+type Manuscript = List<Part> where 1 <= it.size <= 8
+
+fn unwrapped_text(parts: Manuscript) -> Text {
+  var text = ""
+  for at, part in parts {
+    sentences = List.filled_by(part.sentences, n => "Then lamp {n} of quay {at} went out.")
+    text.add(sentences.join(" ") + if part.has_blank_line { "\n\n" } else { "\n" })
+  }
+
+  text
+}
+
+test "a wrapped copy of any manuscript is swept" (
+  parts: Manuscript,
+  widths: [Width; 2],
+  is_working_wrapped: Bool,
+) with scenarios {
+  text = unwrapped_text(parts)
+  with_book(() => {
+    write_file("book/two.txt", if is_working_wrapped { wrap(text, widths[0]) } else { text })
+    if is_working_wrapped { write_file("book/two original.txt", text) }
+    write_file("book/two copy.txt", wrap(text, widths[1]))
+    write_file("book/two (2).txt", text)
+    expect run_command("book").stdout.ends_with("3 swept, 1 gathered for review, 0 left alone.\n")
+  })
+}
+
+test "joining paragraphs is an edit, though the original has only a line break there"
+    with scenarios {
+  with_book(() => {
+    gap = each("\n\n", "\n\t")
+    set_off = unwrapped.lines().map(line => wrap(line, 72)).join(gap)
+    write_file("book/two original.txt", unwrapped)
+    write_file("book/two.txt", set_off)
+    write_file("book/two copy.txt", set_off.replace("{gap}By", "\nBy"))
+    expect run_command("book").stdout.contains("  gathered two copy.txt")
+  })
+}
+
+test "a variant's own paragraph break isn't read into the working chapter" with scenarios {
+  with_book(() => {
+    write_file("book/two.txt", wrap(unwrapped, 72).replace("\n“Stop", "\n\n“Stop"))
+    write_file("book/two copy.txt", unwrapped)
+    expect run_command("book").stdout.contains("  gathered two copy.txt")
+  })
+}
+
 test "a variant stays if its note can't be saved" with scenarios {
   with_book(() => {
     write_file("book/review", "A file is in the review folder's place.")
