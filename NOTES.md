@@ -59,6 +59,9 @@
 **Comparing**
 - Line endings, indents, a byte-order mark and the number of spaces between words aren't edits. Case,
   curly quotes, no-break spaces, and splitting or joining words or paragraphs are.
+- If a file that's sure to stay has a paragraph on each line, a wrapped copy is split where that one is,
+  going by the 40 letters on either side. That's unless the copy has a blank line or an indent at half
+  those places or more. A stand-in working chapter only guides this if `--working` names it.
 - A line may be wrapped after a hyphen, at a dash, or between Chinese or Japanese characters.
 
 **Moving**

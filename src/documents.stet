@@ -1,5 +1,6 @@
 // A manuscript file's contents, and the rule that says whether it has wording of its own. A
 // Document holds no timestamp, so no decision can depend on one.
+import ./layout { Seams }
 import ./likeness
 import ./names
 import ./paragraphs { Paragraph }
@@ -21,13 +22,13 @@ spec fn is_indexed(found: [Paragraph], by_letters: Map<List<u8>, List<Size>>) ->
   }
 }
 
-pub fn Document.new(file_name: Str, contents: Str) -> Document {
+pub fn Document.new(file_name: Str, contents: Str, known: Seams = Seams()) -> Document {
   claim result.file_name == file_name and result.contents == contents
-  claim identical(result.paragraphs, paragraphs.split(contents.trim_prefix("\u{feff}")))
+  claim identical(result.paragraphs, paragraphs.split(contents.trim_prefix("\u{feff}"), known))
   claim paragraphs.all_letters(result.paragraphs)
     == paragraphs.without_white_space(contents.trim_prefix("\u{feff}").bytes)
 
-  found = paragraphs.split(contents.trim_prefix("\u{feff}"))
+  found = paragraphs.split(contents.trim_prefix("\u{feff}"), known)
   var by_letters = Map<List<u8>, List<Size>>()
   for at, paragraph in found {
     invariant is_indexed(found[..at], by_letters)
@@ -44,6 +45,15 @@ pub fn Document.new(file_name: Str, contents: Str) -> Document {
     paragraphs: found,
     by_letters,
   }
+}
+
+pub fn seams_of(files: [Frozen<Document>]) -> Seams {
+  var seams = Seams()
+  for file in files {
+    paragraphs.add_seams(file.contents.trim_prefix("\u{feff}"), edit seams)
+  }
+
+  seams
 }
 
 spec fn is_found_in(paragraph: Paragraph, file: Document) -> Bool {

@@ -118,6 +118,23 @@ pub fn group(files: [Frozen<Document>], unread: [Text], choices: Choices) -> Pla
   Plan { chapters, unplaced }
 }
 
+// Splits each file again, where a file that's sure to stay has a paragraph on each line. A
+// variant's own breaks aren't used, or they could be read into the files that it's compared with.
+pub fn align(edit files: List<Frozen<Document>>, choices: Choices) {
+  proved require have_own_names(files)
+  claim have_own_names(files)
+
+  named = choices.working + choices.originals
+  known = documents.seams_of(files.filter(file => {
+    not file.name.is_marked() or named.has(file.file_name) or is_named_original(file, files)
+  }))
+
+  if known.is_empty() { return }
+  for edit file in files {
+    file = Frozen.of(Document(file.file_name, file.contents, known))
+  }
+}
+
 // If a chapter has no original, this finds a file that may be it, but couldn't be read.
 pub fn unread_original(kept: Kept, files: [Frozen<Document>], unread: [Text]) -> Text? {
   if not kept.originals.is_empty() { return none }

@@ -89,7 +89,8 @@ fn run(options: Options) -> Report {
     originals: options.original.map(name => Text(name)),
   }
 
-  found = reading.read_all(folder, choices.working + choices.originals)
+  var found = reading.read_all(folder, choices.working + choices.originals)
+  grouping.align(edit found.files, choices)
   unread = found.unread.map(file => file.file_name)
   plan = grouping.group(found.files, unread, choices)
 

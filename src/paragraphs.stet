@@ -1,8 +1,7 @@
 // Splits a manuscript into paragraphs, in a form that doesn't depend on how its lines are wrapped.
 part proofs/paragraphs
 
-// No editor wraps text this wide, so a longer line is a whole paragraph that was never wrapped.
-const widest_wrapped_line = 200
+import ./layout { Seams }
 
 // What comes before a letter. `either` is a line break that may or may not stand for a space, such
 // as the one after the hyphen in "well-known" or in "pre- and post-war".
@@ -130,7 +129,8 @@ spec fn is_allowed(lines: [Str], at: Int, first: Join) -> Bool {
   }
 }
 
-pub fn split(text: Str) -> List<Paragraph> {
+// `known` has the places where other files show that a paragraph starts.
+pub fn split(text: Str, known: Seams = Seams()) -> List<Paragraph> {
   // Nothing but white space is left out, so no edit can hide from the comparison.
   claim all_letters(result) == without_white_space(text.bytes)
 
@@ -142,7 +142,12 @@ pub fn split(text: Str) -> List<Paragraph> {
   }
 
   unified = with_line_feeds(text)
-  split_lines(lines_of(unified))
+  split_lines(lines_of(unified), known)
+}
+
+pub fn add_seams(text: Str, edit seams: Seams) {
+  unified = with_line_feeds(text)
+  seams.add(lines_of(unified))
 }
 
 fn with_line_feeds(text: Str) -> Text {
@@ -163,13 +168,13 @@ fn lines_of(text: Str) -> List<Str> {
   text.split('\n').list()
 }
 
-fn split_lines(lines: [Str]) -> List<Paragraph> {
+fn split_lines(lines: [Str], known: Seams) -> List<Paragraph> {
   claim all_letters(result) == letters_in(lines)
   claim any firsts: List<Join> {
     are_allowed(lines, firsts) and all_joins(result) == joins_in_lines(lines, firsts, lines.size)
   }
 
-  joins = joins_of(lines)
+  joins = joins_of(lines, known)
   var found = List<Paragraph>(), letters = List<u8>(), gaps = List<Gap>(), first_line = 1
   for index, line in lines {
     invariant gaps.size == letters.size and (gaps.size == 0 or gaps[0] is :nothing)
@@ -212,12 +217,12 @@ fn split_lines(lines: [Str]) -> List<Paragraph> {
   found
 }
 
-// Returns a Join for each line. Blank lines always part paragraphs. Some manuscripts have none, and
-// give each paragraph one long line or an indent, so those start one too at the end of a sentence.
-fn joins_of(lines: [Str]) -> List<Join> {
+// Returns a Join for each line. Blank lines always part paragraphs. A line that's set off in some
+// other way starts one too, at the end of a sentence.
+fn joins_of(lines: [Str], known: Seams) -> List<Join> {
   claim are_allowed(lines, result)
 
-  are_set_off = lines.chunks_by(line => line.is_blank()).flat_map(set_off_lines)
+  are_set_off = layout.set_off_lines(lines, known)
   var joins = List<Join>()
   for at, line in lines {
     invariant joins.size == at and every done in 0..at { is_allowed(lines, done, joins[done]) }
@@ -233,19 +238,6 @@ fn joins_of(lines: [Str]) -> List<Join> {
   }
 
   joins
-}
-
-// Whether each line of a block is laid out as the start of a paragraph.
-fn set_off_lines(block: [Str]) -> List<Bool> {
-  is_unwrapped = block.any(line => line.char_count() > widest_wrapped_line)
-  margin = block.map(indent_of).min() else panic("a block has a line")
-
-  // One space is no indent: wrapping leaves it from the two that some put after a sentence.
-  block.map(line => is_unwrapped or indent_of(line) > margin + 1)
-}
-
-fn indent_of(line: Str) -> Int {
-  line[..line.size - line.trim_start().size].replace("\t", "    ").size
 }
 
 spec fn is_sentence_end(line: [Char]) -> Bool {

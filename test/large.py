@@ -1,5 +1,6 @@
 #!/usr/bin/env python3
 # Runs the built program on a long book: as many chapters, and as one file edited throughout.
+# Then on a shorter one that has no blank lines.
 import itertools
 import os
 import pathlib
@@ -19,7 +20,7 @@ def paragraphs(count):
     return [" ".join(rng.choices(vocabulary, cum_weights=weights, k=n)) + "." for n in lengths]
 
 
-def write_chapter(folder, title, original, stray):
+def write_chapter(folder, title, original, stray, between="\n\n"):
     working = [text.replace(" ", ", ", 1) if at % 3 == 0 else text for at, text in enumerate(original)]
     files = {
         f"{title} original.txt": original,
@@ -30,7 +31,7 @@ def write_chapter(folder, title, original, stray):
     }
     folder.mkdir(exist_ok=True)
     for name, texts in files.items():
-        (folder / name).write_text("\n\n".join(texts))
+        (folder / name).write_text(between.join(texts))
 
 
 def sweep(folder, chapter_count, paragraph_count):
@@ -52,3 +53,7 @@ sweep(chapters, 100, 10_000)
 whole = pathlib.Path("whole")
 write_chapter(whole, "book", paragraphs(10_000), stray="book final.txt")
 sweep(whole, 1, 10_000)
+
+dense = pathlib.Path("dense")
+write_chapter(dense, "book", paragraphs(2_000), stray="book final.txt", between="\n")
+sweep(dense, 1, 2_000)

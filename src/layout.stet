@@ -1,0 +1,91 @@
+// Finds the lines that are laid out as the start of a paragraph. Some manuscripts have no blank
+// lines, and give each paragraph an indent or one long line.
+
+// No editor wraps text this wide, so a longer line is a whole paragraph that was never wrapped.
+const widest_wrapped_line = 200
+
+// This many letters tell one place in a book from another.
+const seam_size = 40
+
+// A seam is where two paragraphs meet with nothing but a line break between them. Once the text is
+// wrapped, only the letters on either side can tell it from any other line break.
+pub type Seams { before: Set<List<u8>> = Set(), after: Set<List<u8>> = Set() }
+
+pub fn Seams.new() -> Seams { Seams {} }
+
+pub fn Seams.is_empty(self) -> Bool { @before.is_empty() }
+
+pub fn Seams.add(edit self, lines: [Str]) {
+  letters = Letters(lines)
+  for at, cue in cues_of(lines) {
+    if cue is :line_of_its_own {
+      @before.add(letters.before(at))
+      @after.add(letters.after(at))
+    }
+  }
+}
+
+pub fn set_off_lines(lines: [Str], known: Seams) -> List<Bool> {
+  cues = cues_of(lines)
+  var are_set_off = cues.map(cue => cue is not :nothing)
+  letters = Letters(lines)
+
+  // One side is enough, since the other may have been edited.
+  seams = List.filled_by(lines.size, at => at).filter(at => {
+    not lines[at].is_blank()
+      and (known.before.has(letters.before(at)) or known.after.has(letters.after(at)))
+  })
+
+  // If this text marks most of them with a blank line or an indent, it has joined the rest.
+  if 2 * seams.count(at => cues[at] is :blank_line | :indent) < seams.size {
+    for at in seams { are_set_off[at] = true }
+  }
+
+  are_set_off
+}
+
+// What sets a line off from the one above.
+type Cue = nothing | blank_line | indent | line_of_its_own
+
+fn cues_of(lines: [Str]) -> List<Cue> {
+  lines.chunks_by(line => line.is_blank()).flat_map(cues_in_block)
+}
+
+fn cues_in_block(block: [Str]) -> List<Cue> {
+  is_unwrapped = block.any(line => line.char_count() > widest_wrapped_line)
+  margin = block.map(indent_of).min() else panic("a block has a line")
+
+  // One space is no indent: wrapping leaves it from the two that some put after a sentence.
+  List.filled_by(block.size, at => {
+    if at == 0 or block[at].is_blank() {
+      Cue.blank_line
+    } else if indent_of(block[at]) > margin + 1 {
+      Cue.indent
+    } else if is_unwrapped {
+      Cue.line_of_its_own
+    } else {
+      Cue.nothing
+    }
+  })
+}
+
+fn indent_of(line: Str) -> Int {
+  line[..line.size - line.trim_start().size].replace("\t", "    ").size
+}
+
+// A text without its white space, and where each of its lines starts in that.
+type Letters { bytes: List<u8>, starts: List<Size> }
+
+fn Letters.new(lines: [Str]) -> Letters {
+  var bytes = List<u8>(), starts = List<Size>()
+  for line in lines {
+    starts.push(bytes.size)
+    for word in line.words() { bytes.extend(word) }
+  }
+
+  Letters { bytes, starts }
+}
+
+fn Letters.before(self, line: Int) -> [u8] { @bytes[..@starts[line]].last_items(seam_size) }
+
+fn Letters.after(self, line: Int) -> [u8] { @bytes[@starts[line]..].first_items(seam_size) }
