@@ -99,3 +99,8 @@ test "any text can be split, and reads as itself" (text: Text) {
   expect reads_the_same(text, text)
   expect texts(text).all(paragraph => not paragraph.trim().is_empty())
 }
+
+test "a typed dash may start a line, and a list item may hang" {
+  expect reads_the_same("then\n--now", "then--now")
+  expect reads_the_same("- It rained.\n  We left.", "- It rained. We left.")
+}
