@@ -104,3 +104,25 @@ test "a typed dash may start a line, and a list item may hang" {
   expect reads_the_same("then\n--now", "then--now")
   expect reads_the_same("- It rained.\n  We left.", "- It rained. We left.")
 }
+
+test "a line may break on either side of an em dash, however it's typed" {
+  dash = each("—", "--", "---", "——")
+  (before, after) = (each("then", "then,”"), each("now", "“Now"))
+  broken = each("{before}\n{dash}{after}", "{before}{dash}\n{after}")
+  expect reads_the_same(broken, "{before}{dash}{after}")
+}
+
+test "no wrapping of a list's items is an edit" {
+  bullet = each("- ", "* ", "+ ", "1. ", "12) ", "-   ")
+  hang = "\n" + " ".repeat(bullet.size)
+  gaps = [each(" ", hang), each(" ", hang), each(" ", hang)]
+  item = "{bullet}Rain.{gaps[0]}We{gaps[1]}told{gaps[2]}Mara."
+  whole = "{bullet}Rain. We told Mara."
+  between = each("\n", "\n\n")
+  expect reads_the_same("{item}{between}{item}", "{whole}{between}{whole}")
+}
+
+test "an indent that doesn't hang under a bullet still starts a paragraph" {
+  expect texts("- Rain.\n{each("\tWe", "    We", "  - We")} left.").size == 2
+  expect texts("- Rain.\nIt fell.\n  We left.").size == 2
+}
