@@ -62,7 +62,8 @@
 - If a file that's sure to stay has a paragraph on each line, a wrapped copy is split where that one is,
   going by the 40 letters on either side. That's unless the copy has a blank line or an indent at half
   those places or more. A stand-in working chapter only guides this if `--working` names it.
-- A line may be wrapped after a hyphen, at a dash, or between Chinese or Japanese characters.
+- A line may be wrapped after a hyphen, at a dash, or between Chinese or Japanese characters. A list
+  item's later lines may hang under its first word.
 
 **Moving**
 - DATE is the local date. A file keeps its name, so if that's taken it goes to DATE-2, and so on. A

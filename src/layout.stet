@@ -55,18 +55,37 @@ fn cues_in_block(block: [Str]) -> List<Cue> {
   is_unwrapped = block.any(line => line.char_count() > widest_wrapped_line)
   margin = block.map(indent_of).min() else panic("a block has a line")
 
-  // One space is no indent: wrapping leaves it from the two that some put after a sentence.
-  List.filled_by(block.size, at => {
-    if at == 0 or block[at].is_blank() {
-      Cue.blank_line
-    } else if indent_of(block[at]) > margin + 1 {
-      Cue.indent
-    } else if is_unwrapped {
-      Cue.line_of_its_own
-    } else {
-      Cue.nothing
-    }
-  })
+  var cues = List<Cue>(), item_indent: Int? = none
+  for at, line in block {
+    // A list item's later lines hang under its first word.
+    own_indent = indent_after_bullet(line)
+    is_hanging =
+      own_indent is none and not line.starts_with("\t") and item_indent == indent_of(line)
+    if not is_hanging { item_indent = own_indent }
+
+    // One space is no indent: wrapping leaves it from the two that some put after a sentence.
+    cues.push(
+      if at == 0 or line.is_blank() {
+        :blank_line
+      } else if indent_of(line) > margin + 1 and not is_hanging {
+        :indent
+      } else if is_unwrapped {
+        :line_of_its_own
+      } else {
+        :nothing
+      }
+    )
+  }
+
+  cues
+}
+
+// Where the first word is, if the line starts with a list's bullet or number.
+fn indent_after_bullet(line: Str) -> Int? {
+  (bullet, rest) = line.trim_start().cut(' ')
+  number = bullet.strip_suffix(".") else bullet.strip_suffix(")")
+  if bullet is not "-" | "*" | "+" and number?.to_u64() is none { return none }
+  line.size - (try rest).trim_start().size
 }
 
 fn indent_of(line: Str) -> Int {

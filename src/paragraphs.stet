@@ -264,8 +264,9 @@ spec fn is_at_dash_or_unspaced(above: Str, below: Str) -> Bool {
     if is_dash(last) or is_unspaced(last) { return true }
   }
 
-  below.trim_start().chars.remaining().first() is some(first)
-    and (first == '—' or is_unspaced(first))
+  below.trim_start().starts_with("--")
+    or (below.trim_start().chars.remaining().first() is some(first)
+      and (first == '—' or is_unspaced(first)))
 }
 
 // Lines are also wrapped where there was no space: at a dash that touches a word, and anywhere in
@@ -275,8 +276,9 @@ fn may_lack_space(above: Str, below: Str) -> Bool {
 
   last = above.trim_end().char_list().last() else panic("the line isn't blank")
   first = below.trim_start().char_list().first() else panic("the line isn't blank")
+  starts_with_dash = first == '—' or below.trim_start().starts_with("--")
   breaks_at_dash = (is_dash(last) and has_more_than_dashes(above.words().last()))
-    or (first == '—' and has_more_than_dashes(below.words().first()))
+    or (starts_with_dash and has_more_than_dashes(below.words().first()))
   breaks_at_dash or is_unspaced(last) or is_unspaced(first)
 }
 
