@@ -115,6 +115,14 @@ test "a chapter with no blank lines can be wrapped" with scenarios {
   })
 }
 
+test "a variant that starts a new paragraph after broken-off speech isn't swept" with scenarios {
+  with_book(() => {
+    write_file("book/two.txt", unwrapped + " “But I--” She left.")
+    write_file("book/two copy.txt", unwrapped + " “But I--”\nShe left.")
+    expect run_command("book").stdout.contains("  gathered two copy.txt")
+  })
+}
+
 type SentenceCount = Int where 1 <= it <= 9
 type Width = Int where 20 <= it <= 120
 data Part { sentences: SentenceCount, has_blank_line: Bool }
