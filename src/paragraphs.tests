@@ -126,3 +126,14 @@ test "an indent that doesn't hang under a bullet still starts a paragraph" {
   expect texts("- Rain.\n{each("\tWe", "    We", "  - We")} left.").size == 2
   expect texts("- Rain.\nIt fell.\n  We left.").size == 2
 }
+
+test "a paragraph that's set off is split from the one before, however that ends" (ending: Char) {
+  (text, gap) = each(("On " + "and on ".repeat(30), "\n"), ("On ", "\n\t"), ("On ", "\n  "))
+  next = each("She left.", "“Go.”", "1914 came.", "* * *", "वह गया।")
+  expect texts("{text}{"{ending}".trim()}{gap}{next}").last() == next
+}
+
+test "one long line in wrapped text doesn't start a paragraph at each name" {
+  long = "and on ".repeat(30)
+  expect texts("It went\n{long}\nuntil at last\nMara came\nhome.").size == 1
+}
