@@ -9,9 +9,12 @@
 - **How are the working chapter and the original known?** The spec only rules out timestamps. They're
   known by name, or the editor names them. If that doesn't settle it, the variants stay where they are.
 - **Is a line break in verse an edit?** It can't be told from wrapping, so it isn't.
-- **Is a line break after a sentence wrapping, or a new paragraph?** Some manuscripts have no blank
-  lines. So it starts a paragraph if the next line is indented, or if a line between the same blank
-  lines has over 200 characters. Text wrapped that oddly may be gathered when it could have been swept.
+- **Is a single line break wrapping, or a new paragraph?** Some manuscripts have no blank lines. So it
+  starts a paragraph if the next line is indented, or if a line between the same blank lines has over 200
+  characters, unless a sentence goes on there in lower case. If most such breaks are like that, only one
+  after a sentence counts. So text that's wrapped wider than 200, or is unwrapped where no kept file is,
+  may be gathered when it could have been swept. And where all the lines are short and equally indented,
+  a variant that only splits or joins paragraphs is swept.
 - **Is text in other encodings "plain text"?** Only UTF-8 is read, since a wrong guess would garble
   the very punctuation that's being compared. Other files are reported and left alone.
 

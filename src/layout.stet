@@ -1,5 +1,6 @@
 // Finds the lines that are laid out as the start of a paragraph. Some manuscripts have no blank
 // lines, and give each paragraph an indent or one long line.
+import ./sentences
 
 // No editor wraps text this wide, so a longer line is a whole paragraph that was never wrapped.
 const widest_wrapped_line = 200
@@ -17,17 +18,20 @@ pub fn Seams.is_empty(self) -> Bool { @before.is_empty() }
 
 pub fn Seams.add(edit self, lines: [Str]) {
   letters = Letters(lines)
-  for at, cue in cues_of(lines) {
-    if cue is :line_of_its_own {
+  for at, shape in shapes_of(lines) {
+    if shape.cue is :line_of_its_own and shape.set_off is :clearly {
       @before.add(letters.before(at))
       @after.add(letters.after(at))
     }
   }
 }
 
-pub fn set_off_lines(lines: [Str], known: Seams) -> List<Bool> {
-  cues = cues_of(lines)
-  var are_set_off = cues.map(cue => cue is not :nothing)
+// It's doubtful if most of the lines that are set off in its block just continue a sentence.
+pub type SetOff = no | doubtfully | clearly
+
+pub fn set_off_lines(lines: [Str], known: Seams) -> List<SetOff> {
+  shapes = shapes_of(lines)
+  var set_off = shapes.map(shape => shape.set_off)
   letters = Letters(lines)
 
   // One side is enough, since the other may have been edited.
@@ -37,18 +41,31 @@ pub fn set_off_lines(lines: [Str], known: Seams) -> List<Bool> {
   })
 
   // If this text marks most of them with a blank line or an indent, it has joined the rest.
-  if 2 * seams.count(at => cues[at] is :blank_line | :indent) < seams.size {
-    for at in seams { are_set_off[at] = true }
+  if 2 * seams.count(at => shapes[at].cue is :blank_line | :indent) < seams.size {
+    for at in seams { set_off[at] = :clearly }
   }
 
-  are_set_off
+  set_off
 }
 
 // What sets a line off from the one above.
 type Cue = nothing | blank_line | indent | line_of_its_own
 
-fn cues_of(lines: [Str]) -> List<Cue> {
-  lines.chunks_by(line => line.is_blank()).flat_map(cues_in_block)
+data Shape { cue: Cue, set_off: SetOff }
+
+fn shapes_of(lines: [Str]) -> List<Shape> {
+  lines.chunks_by(line => line.is_blank()).flat_map(shapes_in_block)
+}
+
+fn shapes_in_block(block: [Str]) -> List<Shape> {
+  cues = cues_in_block(block)
+  cued = List.filled_by(block.size, at => at).filter(at => cues[at] is :indent | :line_of_its_own)
+  looks_wrapped =
+    2 * cued.count(at => sentences.continues_sentence(block[at - 1], block[at])) > cued.size
+  cues.map(cue => Shape {
+    cue,
+    set_off: if cue is :nothing { :no } else if looks_wrapped { :doubtfully } else { :clearly },
+  })
 }
 
 fn cues_in_block(block: [Str]) -> List<Cue> {

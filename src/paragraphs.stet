@@ -2,6 +2,7 @@
 part proofs/paragraphs
 
 import ./layout { Seams }
+import ./sentences { continues_sentence, ends_sentence, is_sentence_end, starts_in_lower_case }
 
 // What comes before a letter. `either` is a line break that may or may not stand for a space, such
 // as the one after the hyphen in "well-known" or in "pre- and post-war".
@@ -111,8 +112,9 @@ spec fn joins_in_lines(lines: [Str], firsts: [Join], count: Int) -> [Join] {
   joins_in_lines(lines, firsts, count - 1) + joins_in_line(lines[count - 1], firsts[count - 1])
 }
 
-// What a line break may stand for. A blank line always parts paragraphs, and otherwise only the end
-// of a sentence can. Any other break is a space, unless text can be wrapped there without one.
+// What a line break may stand for. A blank line always parts paragraphs, and a sentence that goes
+// on in lower case is never parted. Any other break is a space, unless text can be wrapped there
+// without one.
 spec fn are_allowed(lines: [Str], firsts: [Join]) -> Bool {
   firsts.size == lines.size and every at in 0..lines.size { is_allowed(lines, at, firsts[at]) }
 }
@@ -123,7 +125,8 @@ spec fn is_allowed(lines: [Str], at: Int, first: Join) -> Bool {
   }
 
   match first {
-    :new_paragraph => is_sentence_end(lines[at - 1].chars.remaining())
+    :new_paragraph =>
+      is_sentence_end(lines[at - 1].chars.remaining()) or not starts_in_lower_case(lines[at])
     :wrapped(:nothing) => false
     :wrapped(gap) => gap is :space or is_at_dash_or_unspaced(lines[at - 1], lines[at])
   }
@@ -218,11 +221,11 @@ fn split_lines(lines: [Str], known: Seams) -> List<Paragraph> {
 }
 
 // Returns a Join for each line. Blank lines always part paragraphs. A line that's set off in some
-// other way starts one too, at the end of a sentence.
+// other way starts one too, unless it seems to go on with a sentence.
 fn joins_of(lines: [Str], known: Seams) -> List<Join> {
   claim are_allowed(lines, result)
 
-  are_set_off = layout.set_off_lines(lines, known)
+  set_off = layout.set_off_lines(lines, known)
   var joins = List<Join>()
   for at, line in lines {
     invariant joins.size == at and every done in 0..at { is_allowed(lines, done, joins[done]) }
@@ -230,7 +233,8 @@ fn joins_of(lines: [Str], known: Seams) -> List<Join> {
     if at == 0
         or line.is_blank()
         or lines[at - 1].is_blank()
-        or (are_set_off[at] and ends_sentence(lines[at - 1])) {
+        or (set_off[at] is :clearly and not continues_sentence(lines[at - 1], line))
+        or (set_off[at] is :doubtfully and ends_sentence(lines[at - 1])) {
       joins.push(:new_paragraph)
     } else {
       joins.push(:wrapped(if may_lack_space(lines[at - 1], line) { :either } else { :space }))
@@ -238,25 +242,6 @@ fn joins_of(lines: [Str], known: Seams) -> List<Join> {
   }
 
   joins
-}
-
-spec fn is_sentence_end(line: [Char]) -> Bool {
-  any at in 0..line.size {
-    line[at] is '.' | '!' | '?' | ':' | '…' | '—' | '。' | '！' | '？'
-      and every later in at + 1..line.size { line[later].is_space() or is_closer(line[later]) }
-  }
-}
-
-fn ends_sentence(line: Str) -> Bool {
-  claim result == is_sentence_end(line.chars.remaining())
-
-  chars = line.char_list()
-  at = chars.find_last_where(c => not c.is_space() and not is_closer(c)) else return false
-  chars[at] is '.' | '!' | '?' | ':' | '…' | '—' | '。' | '！' | '？'
-}
-
-fn is_closer(c: Char) -> Bool {
-  c is '"' | '\'' | '”' | '’' | '»' | ')' | ']' | '*' | '_' | '」'
 }
 
 spec fn is_at_dash_or_unspaced(above: Str, below: Str) -> Bool {

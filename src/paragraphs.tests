@@ -40,8 +40,10 @@ test "a line is too long to be wrapped from 201 characters, and only in its own 
 
 test "a sentence may end inside quotes or brackets" {
   closer = each("", " ", `"`, "'", "”", "’", "»", ")", "]", "*", "_", "」", "’ ”")
-  expect texts("Go{each(".", "!", "?", ":", "…", "—", "。", "！", "？")}{closer}\n  Now").size == 2
-  expect texts("Go{each("", ",", ";", ".5")}{closer}\n  Now").size == 1
+  expect texts(
+    "Go{each(".", "!", "?", ":", "…", "—", "。", "！", "？")}{closer}\n  {each("Now", "now")}"
+  ).size == 2
+  expect texts("Go{each("", ",", ";", ".5")}{closer}\n  now").size == 1
 }
 
 test "a line may break at a dash, or between Chinese characters" {
