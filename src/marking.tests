@@ -61,3 +61,16 @@ test "a mix of the kept files has no marks, until any one word is dropped or dou
     expect has_marks(mix[..=at] + mix[at..], passage)
   }
 }
+
+test "a word that only one kept file has isn't marked, wherever the other differences are" {
+  (long, short) = ("saw a very dark quay", "saw a dark quay")
+  (ours, theirs) = each((long, short), (short, long))
+  (start, end) = (each("", ","), each("", ","))
+  (our_start, our_end) = (each("So", "Then"), each("too", "again"))
+  marked = mark(
+    "{our_start}{start} she {theirs} there{end} {our_end}",
+    "{our_start} she {ours} there {our_end}",
+    "So she {theirs} there too",
+  )
+  expect marked.contains(" she {theirs} there")
+}
