@@ -14,6 +14,16 @@ fn Hunk.includes(self, part: Hunk) -> Bool {
   @added.contains(part.added) and part.added.words().count() == part.removed.words().count()
 }
 
+// Whether two changes give the same text from nearby places, as " very" and "very " may.
+fn Hunk.slides_to(self, later: Hunk, base: [u8]) -> Bool {
+  (start, offset) = (@start_in_base, later.start_in_base - @start_in_base)
+  end = start + @removed.size
+  (@removed.size, @added.size) == (later.removed.size, later.added.size)
+    and 0 < offset <= max(@removed.size, @added.size)
+    and concat([@added, base[end..end + offset]])
+      == concat([base[start..start + offset], later.added])
+}
+
 // A paragraph on one line. `breaks` has the places in `text` where it was wrapped, if that may or
 // may not stand for a space.
 pub data Line { text: Text, breaks: Set<Size> = Set() }
@@ -50,7 +60,11 @@ pub fn compare(variant: Line, base: Line, other: Line?) -> List<Span> {
     (from_other, to_other) = (hunks(line, variant), hunks(base, line))
     own.retain(hunk => {
       from_other.any(near => near.start <= hunk.end and hunk.start <= near.end)
-        or not to_other.any(theirs => theirs.includes(hunk))
+        or not to_other.any(theirs => {
+          theirs.includes(hunk)
+            or theirs.slides_to(hunk, base.text)
+            or hunk.slides_to(theirs, base.text)
+        })
     })
   }
 
