@@ -153,6 +153,24 @@ test "a wrapped copy of any manuscript is swept" (
   })
 }
 
+test "a new paragraph in a wrapped copy is an edit, if its first word had room on the line above" (
+  width: Width,
+) with scenarios {
+  text = unwrapped_text(List.filled(2, Part { sentences: 9, has_blank_line: false }))
+  before = text.cut_text(" Then lamp {each(1..9)} of quay 1").0
+  above = wrap(before, width)
+  split = above + "\n" + wrap(text[before.size + 1..], width)
+  widest = split.lines().map(line => line.size).max() else 0
+
+  // Some put two spaces after a sentence.
+  if "{above.lines().last() else ""}  Then".size > widest { return }
+  with_book(() => {
+    write_file("book/two.txt", text)
+    write_file("book/two copy.txt", split)
+    expect run_command("book").stdout.contains("  gathered two copy.txt")
+  })
+}
+
 test "joining paragraphs is an edit, though the original has only a line break there"
     with scenarios {
   with_book(() => {
