@@ -13,8 +13,8 @@
   starts a paragraph if the next line is indented, or if a line between the same blank lines has over 200
   characters, unless a sentence goes on there in lower case. If most such breaks are like that, only one
   after a sentence counts. So text that's wrapped wider than 200, or is unwrapped where no kept file is,
-  may be gathered when it could have been swept. And where all the lines are short and equally indented,
-  a variant that only splits or joins paragraphs is swept.
+  may be gathered when it could have been swept. And a variant that only splits or joins paragraphs is
+  swept if nothing shows it: the break is at the end of a full line, or no kept file marks its paragraphs.
 - **Is text in other encodings "plain text"?** Only UTF-8 is read, since a wrong guess would garble
   the very punctuation that's being compared. Other files are reported and left alone.
 
@@ -63,8 +63,9 @@
 - Line endings, indents, a byte-order mark and the number of spaces between words aren't edits. Case,
   curly quotes, no-break spaces, and splitting or joining words or paragraphs are.
 - If a file that's sure to stay has a paragraph on each line, a wrapped copy is split where that one is,
-  going by the 40 letters on either side. That's unless the copy has a blank line or an indent at half
-  those places or more. A stand-in working chapter only guides this if `--working` names it.
+  going by the 40 letters on either side, and also after a line that ends early. That's unless the copy
+  has a blank line or an indent at half those places or more. A stand-in working chapter only guides this
+  if `--working` names it.
 - A line may be wrapped after a hyphen, at a dash, or between Chinese or Japanese characters. A list
   item's later lines may hang under its first word.
 

@@ -1,5 +1,7 @@
 // Finds the lines that are laid out as the start of a paragraph. Some manuscripts have no blank
 // lines, and give each paragraph an indent or one long line.
+import unicode
+import ./paragraphs
 import ./sentences
 
 // No editor wraps text this wide, so a longer line is a whole paragraph that was never wrapped.
@@ -35,17 +37,52 @@ pub fn set_off_lines(lines: [Str], known: Seams) -> List<SetOff> {
   letters = Letters(lines)
 
   // One side is enough, since the other may have been edited.
-  seams = List.filled_by(lines.size, at => at).filter(at => {
+  seams = Set.of(List.filled_by(lines.size, at => at).filter(at => {
     not lines[at].is_blank()
       and (known.before.has(letters.before(at)) or known.after.has(letters.after(at)))
-  })
+  }))
 
   // If this text marks most of them with a blank line or an indent, it has joined the rest.
-  if 2 * seams.count(at => shapes[at].cue is :blank_line | :indent) < seams.size {
-    for at in seams { set_off[at] = :clearly }
+  if 2 * seams.count(at => shapes[at].cue is :blank_line | :indent) >= seams.size { return set_off }
+
+  // Where a line break is all that parts paragraphs, a new one only shows by the short line above.
+  var first = 0
+  for block in lines.chunks_by(line => line.is_blank()) {
+    are_seams = List.filled_by(block.size, at => at > 0 and seams.has(first + at))
+    if are_seams.has(true) {
+      by_bytes = early_breaks(block, text => text.size)
+      by_chars = early_breaks(block, text => text.char_count())
+      for at, is_seam in are_seams {
+        if is_seam or (by_bytes[at] and by_chars[at]) { set_off[first + at] = :clearly }
+      }
+    }
+
+    first += block.size
   }
 
   set_off
+}
+
+// Whether each line's first word would have fit on the line above, even after two spaces. Some
+// programs leave that much room anyway, which shows in the breaks that are inside sentences.
+fn early_breaks(block: [Str], width_of: fn(Str) -> Int) -> List<Bool> {
+  needed = List.filled_by(
+    block.size - 1,
+    at => width_of(block[at]) + 2 + width_of(first_word(block[at + 1])),
+  )
+  var room = block.map(width_of).max() else panic("a block has a line")
+  for at, width in needed {
+    if sentences.continues_sentence(block[at], block[at + 1]) { room = min(room, width - 1) }
+  }
+
+  [false] + needed.map(width => width <= room)
+}
+
+fn first_word(line: Str) -> Str {
+  unicode.split_prefix_where(
+    line.trim_start(),
+    c => not c.is_space() and not paragraphs.is_unspaced(c),
+  ).0
 }
 
 // What sets a line off from the one above.
