@@ -168,6 +168,11 @@ pub fn Mover.start_review(self, variants: [Frozen<Document>], kept: Kept) -> Rev
 }
 
 fn Mover.save_note(self, variants: [Frozen<Document>], kept: Kept) -> Review {
+  // The note gets the mode that's proved to keep its quotes private.
+  claim before io.Folder.save_new(_, _, _, mode, _) {
+    any privacy.mode_behind(_, _) returned chosen { mode == Int(chosen) }
+  }
+
   file_names = variants.map(variant => variant.file_name)
   chapter = names.stem(kept.working.file_name)
   path =
