@@ -17,6 +17,19 @@
   swept if nothing shows it: the break is at the end of a full line, or no kept file marks its paragraphs.
 - **Is text in other encodings "plain text"?** Only UTF-8 is read, since a wrong guess would garble
   the very punctuation that's being compared. Other files are reported and left alone.
+- **Can a copy of the original be the working chapter?** With no plainly named chapter, "one original
+  (2).txt" ties with "one final.txt", and the run asks for `--working`. It could always lose that tie.
+- **Should an empty or wholly rewritten working chapter need attention?** Its copies share no paragraphs
+  with it, so they're left as "not a variant", and the exit code is 0. It could be 1.
+- **Should a variant be checked in a third place before it's swept?** If it's saved in the instant of its
+  move, and then there's a crash, it stays in swept/. A stop on the way would strand it there instead.
+- **What else isn't an edit?** These all are, so the variant is gathered: a break after a slash, inside
+  Thai or between two quotation marks, a Markdown ">" on a wrapped line, and an accent that's encoded
+  another way, which looks the same in the note.
+- **With several originals, which does the note go by?** The first that has the passage. So it may mark
+  words that another has.
+- **Are "one.txt.orig" and "Original one.txt" originals?** No. The first is ignored, and the second is a
+  chapter. `--original` can name them.
 
 ## Rules that must always hold
 1. A variant with a paragraph found in no kept file is never swept away.
@@ -38,7 +51,7 @@
 - A variant is being edited if it's open for writing, or has a Vim, Emacs, LibreOffice or Kate marker.
 
 **Names**
-- A name is a title and its marks. Case, separators and the extension don't count.
+- A name is a title and its marks. Case, separators and a plain text extension don't count.
 - The marks at a name's end are *final*, *copy*, *original*, *orig*, a counter such as (2), parentheses
   with one of those words in them, and the conflict suffixes of Dropbox, Nextcloud, ownCloud, Syncthing
   and Seafile. A number or a version may follow one. At its start, they're *final* and *copy of*.
@@ -68,6 +81,7 @@
   if `--working` names it.
 - A line may be wrapped after a hyphen, at a dash, or between Chinese or Japanese characters. A list
   item's later lines may hang under its first word.
+- The note quotes a break after a hyphen as no space, so "pre-" and "and post-war" are run together.
 
 **Moving**
 - DATE is the local date. A file keeps its name, so if that's taken it goes to DATE-2, and so on. A

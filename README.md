@@ -49,8 +49,9 @@ Both options can be repeated.
     tmp/sweep tmp/book --working one.txt --original 'one original.txt'
 
 It exits with 0 when it's done, with 1 if a variant needs your attention (it's in use, it can't be read
-or moved, or its working chapter is in doubt), and with 2 if it couldn't start. NOTES.md has the finer
-rules.
+or moved, or its working chapter or original is in doubt), and with 2 if it couldn't start. If the report
+can't be written, it exits with 101, or with 141 for a closed pipe, and may have moved some files.
+NOTES.md has the finer rules.
 
 ## What's proved
 
@@ -60,12 +61,12 @@ are made.
 - **A variant is swept only if each of its paragraphs matches one in the working chapter or an
   original,** as they were read. A match has the same letters and punctuation, byte for byte, and
   spaces in the same places, except at a line break that may stand for no space.
-- **Splitting a file into paragraphs hides no edit.** It leaves out nothing but white space and a
-  byte-order mark. Within a line, it keeps a space just where there's white space, and starts no
-  paragraph. A blank line always starts one, and any other line break can only after the end of a
-  sentence. A break that doesn't is a space, unless it's at a dash or a Chinese or Japanese character.
-  Which of those breaks do start a paragraph, or may stand for no space, is only tested. So are the lists
-  of dashes, closing quotes and Chinese and Japanese characters.
+- **Splitting a file into paragraphs hides no edit within a line.** It leaves out nothing but white space
+  and a byte-order mark. Within a line, it keeps a space just where there's white space, and starts no
+  paragraph. A blank line always starts one, and a sentence that goes on in lower case is never parted. A
+  break that starts none is a space, unless it's at a dash or a Chinese or Japanese character. That any
+  single line break does start a paragraph, or may stand for no space, is only tested. So are the lists
+  of dashes, closing quotes and Chinese and Japanese characters, and telling lower case.
 - **No file that a chapter keeps is moved in that run,** including a marked file that stands in as the
   working chapter. Nor is a file that you named in an option, one whose name has no mark, or one named
   as an original and not as a copy of another. Reading a name, telling a copy's from its source's, and
@@ -73,9 +74,9 @@ are made.
 - **An original serves another title's chapter only if no chapter has its own title.** That covers
   plainly named chapters and all that have variants. That it serves the chapters that it should, and a
   lone marked file's hold on its title, are only tested.
-- **A variant is gathered only once a note is saved in its new folder, which quotes each paragraph of its
-  own in full.** The layout of a quote, what's marked in it, and the name and line above it are only
-  tested.
+- **A variant is gathered only once a note is saved in its new folder, which has a quote made from each
+  paragraph of its own.** That the quote still has every word once it's laid out is only tested. So are
+  what's marked in it, and the name and line above it.
 - **The checks below are made on the variant, the working chapter and every original,** before each
   move and after it. If they fail afterward, it tries to move the variant back. Looking for editors'
   markers and links is only tested.
@@ -97,8 +98,9 @@ again, the variant can be left where it was moved to. The report says so, except
 ## What else is only tested
 
 - That wrapping is never an edit, in a comparison or in the note.
-- Which chapter a variant joins, and that it lands in the right dated folder.
+- Which chapter a variant joins, that it stays if the original is unreadable, and that it lands in the
+  right dated folder.
 - That timestamps decide nothing. Grouping can't read the disk or the clock, and is given no times.
 - What the report says, and which passage an edit is set beside.
 - Crashes, power cuts, a failing disk, two runs at once, and files saved or opened during a run.
-- Size: five versions of a 600,000-word book take 10 to 15 seconds and under 200 MB.
+- Size: five versions of a 600,000-word book take 10 to 15 seconds and up to about 200 MB.
