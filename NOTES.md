@@ -23,9 +23,9 @@
   with it, so they're left as "not a variant", and the exit code is 0. It could be 1.
 - **Should a variant be checked in a third place before it's swept?** If it's saved in the instant of its
   move, and then there's a crash, it stays in swept/. A stop on the way would strand it there instead.
-- **What else isn't an edit?** These all are, so the variant is gathered: a break after a slash, inside
-  Thai or between two quotation marks, a Markdown ">" on a wrapped line, and an accent that's encoded
-  another way, which looks the same in the note.
+- **Should these count as edits?** They do, so the variant is gathered: a break after a slash, inside Thai
+  or between two quotation marks, a Markdown ">" on a wrapped line, and an accent that's encoded another
+  way, which looks the same in the note.
 - **With several originals, which does the note go by?** The first that has the passage. So it may mark
   words that another has.
 - **Are "one.txt.orig" and "Original one.txt" originals?** No. The first is ignored, and the second is a
