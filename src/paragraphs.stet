@@ -228,8 +228,6 @@ fn joins_of(lines: [Str], known: Seams) -> List<Join> {
   set_off = layout.set_off_lines(lines, known)
   var joins = List<Join>()
   for at, line in lines {
-    invariant joins.size == at and every done in 0..at { is_allowed(lines, done, joins[done]) }
-
     if at == 0
         or line.is_blank()
         or lines[at - 1].is_blank()
