@@ -303,6 +303,73 @@ test "a file that stands in as the working chapter stays, with its original, run
   })
 }
 
+// Does a dry run on a folder that has just these files.
+fn expect_dry_run(held: [(Str, Str)], expected: CommandResult, options: Str = "") {
+  scenarios.run(main, autostart: false, () => {
+    for (name, text) in held { write_file("book/{name}", text) }
+    expect run_command("book --dry-run {options}") == expected
+  })
+}
+
+const rain = "The rain fell all night on the harbour.\n\nMara counted the lamps and went home.\n"
+
+const authors_rain =
+  "The rain fell all nite on the harbour.\n\nMara counted the lamps and went home.\n"
+
+test "an emptied working chapter needs attention" with scenarios {
+  expect_dry_run([("one.txt", ""), ("one (conflicted copy 2027-01-03).txt", rain)], CommandResult {
+    exit_code: 1,
+    stdout: """
+      one.txt (no original found)
+        left one (conflicted copy 2027-01-03).txt: its working chapter is empty
+      Dry run: 0 to sweep, 0 to gather, 1 left alone.
+
+      """,
+  })
+}
+
+test "an empty working chapter holds back only its own variants that have text" with scenarios {
+  held: List<(Str, Str)> = [
+    ("one.txt", "\n  \n"),
+    ("one original.txt", authors_rain),
+    ("one (2).txt", ""),
+    ("one copy.txt", authors_rain),
+    ("one final.txt", rain),
+    ("two.txt", "A letter came by the early road.\n"),
+    ("two copy.txt", "A letter came by the early road.\n"),
+  ]
+
+  expect_dry_run(held, CommandResult {
+    exit_code: 1,
+    stdout: """
+      one.txt (original: one original.txt)
+        would sweep one (2).txt
+        left one copy.txt: its working chapter is empty
+        left one final.txt: its working chapter is empty
+      two.txt (no original found)
+        would sweep two copy.txt
+      Dry run: 2 to sweep, 0 to gather, 2 left alone.
+
+      """,
+  })
+}
+
+test "--working can name a file to go by in place of an empty one" with scenarios {
+  named = each("one final.txt", "rescued.txt")
+  expect_dry_run(
+    [("one.txt", ""), (named, rain), ("one copy.txt", rain)],
+    CommandResult {
+      stdout: """
+        {named} (no original found)
+          would sweep one copy.txt
+        Dry run: 1 to sweep, 0 to gather, 0 left alone.
+
+        """,
+    },
+    options: "--working '{named}'",
+  )
+}
+
 test "the original may be in a folder below" with scenarios {
   with_book(() => {
     write_file("book/from author/first.txt", edited)
