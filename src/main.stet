@@ -68,6 +68,11 @@ fn run(options: Options) -> Report {
     documents.is_all_kept(variant, kept) or moving.was_noted(variant, kept, to)
   }
 
+  // While a working chapter is empty, any text in a variant may be the only current one.
+  claim before Mover.move(_, variant, kept, _) {
+    kept.working.paragraphs.size > 0 or variant.paragraphs.size == 0
+  }
+
   claim grouping.group.calls.size <= 1
   claim before Mover.move(_, variant, kept, _) {
     any grouping.group(files, _, choices) returned plan {

@@ -370,6 +370,51 @@ test "--working can name a file to go by in place of an empty one" with scenario
   )
 }
 
+table Blank | text: Str {
+  no_bytes  | ""
+  spaces    | " \r\n\t\n"
+  marked    | "\u{feff}\n"
+}
+
+table Holding   | text: Str {
+  nothing       | "\n"
+  current       | rain
+  authors       | authors_rain
+  other_chapter | unwrapped
+  unrelated     | "A letter came by the early road."
+}
+
+type Holdings = List<Holding> where 1 <= it.size <= 4
+
+test "every copy of an empty working chapter stays if it has text, whatever that is" (
+  blank: Blank,
+  copies: Holdings,
+  is_stand_in: Bool,
+  has_original: Bool,
+) with scenarios {
+  scenarios.run(main, autostart: false, () => {
+    chapter = if is_stand_in { "one final.txt" } else { "one.txt" }
+    write_file("book/{chapter}", blank.text)
+    write_file("book/two.txt", unwrapped)
+    if has_original { write_file("book/one original.txt", authors_rain) }
+    for at, held in copies { write_file("book/one final ({at}).txt", held.text) }
+
+    ran = run_command("book")
+    expect ran.exit_code == if copies.all(held => held is :nothing) { 0 } else { 1 }
+    report = ran.stdout.lines()
+    expect report.size == copies.size + 2 and report[0].starts_with("{chapter} (")
+    for at, held in copies {
+      name = "one final ({at}).txt"
+      if held is :nothing {
+        expect report[at + 1] == "  swept {name} to swept/{today}/"
+      } else {
+        expect report[at + 1] == "  left {name}: its working chapter is empty"
+        expect folders_with(name, held.text) == ["book"]
+      }
+    }
+  })
+}
+
 test "the original may be in a folder below" with scenarios {
   with_book(() => {
     write_file("book/from author/first.txt", edited)
