@@ -19,8 +19,6 @@
   the very punctuation that's being compared. Other files are reported and left alone.
 - **Can a copy of the original be the working chapter?** With no plainly named chapter, "one original
   (2).txt" ties with "one final.txt", and the run asks for `--working`. It could always lose that tie.
-- **Should an empty or wholly rewritten working chapter need attention?** Its copies share no paragraphs
-  with it, so they're left as "not a variant", and the exit code is 0. It could be 1.
 - **Should a variant be checked in a third place before it's swept?** If it's saved in the instant of its
   move, and then there's a crash, it stays in swept/. A stop on the way would strand it there instead.
 - **Should these count as edits?** They do, so the variant is gathered: a break after a slash, inside Thai
@@ -39,6 +37,8 @@
 5. No file is deleted, overwritten or changed, even if the run is cut short. A dry run moves nothing.
 6. A variant that's gathered has a note beside it, which shows every paragraph of its own.
 7. A file that's being edited, or that changes during the run, stays where it is.
+8. While a working chapter is empty, no variant of it that has any text is moved, and a run that leaves
+   one exits with 1.
 
 ## Other rules
 **Files**
@@ -64,6 +64,11 @@
 - A paragraph is shared if the other file has it, or one with about a third of the same pairs of words.
 - A variant joins the chapter of its title if it's empty, or if shared paragraphs make up a quarter of
   the shorter file. Otherwise it joins the chapter with which it shares most of both files.
+- A working chapter is empty if it has no paragraphs, whether or not it's a stand-in. Every copy with its
+  title is then its variant, unless it fits a file that `--working` names. One that has text is left,
+  with "its working chapter is empty". An empty one is swept, and the exit code is 0 if that's all.
+- A wholly rewritten working chapter shares no paragraphs with its copies. So they're left as "not a
+  variant", and the exit code is 0.
 - If several chapters fit, it stays, unless `--working` names just one of them.
 - If no plainly named chapter fits, the file that the others' names extend is the working chapter, as
   "one final.txt" is for "one final copy.txt".

@@ -48,9 +48,13 @@ Both options can be repeated.
 
     tmp/sweep tmp/book --working one.txt --original 'one original.txt'
 
+If a working chapter is empty, as after a failed sync, its copies that have text stay where they are.
+Put its text back, or name the copy to go by with `--working`.
+
 It exits with 0 when it's done, with 1 if a variant needs your attention (it's in use, it can't be read
-or moved, or its working chapter or original is in doubt), and with 2 if it couldn't start. If the report
-can't be written, it exits with 101, or with 141 for a closed pipe, and may have moved some files.
+or moved, its working chapter is empty, or that or its original is in doubt), and with 2 if it couldn't
+start. If the report can't be written, it exits with 101, or with 141 for a closed pipe, and may have
+moved some files.
 NOTES.md has the finer rules.
 
 ## What's proved
@@ -71,6 +75,8 @@ are made.
   working chapter. Nor is a file that you named in an option, one whose name has no mark, or one named
   as an original and not as a copy of another. Reading a name, telling a copy's from its source's, and
   choosing the stand-in are only tested.
+- **No variant that has text is moved while its working chapter is empty.** That every copy with the
+  chapter's title counts as its variant, and that the run then exits with 1, are only tested.
 - **An original serves another title's chapter only if no chapter has its own title.** That covers
   plainly named chapters and all that have variants. That it serves the chapters that it should, and a
   lone marked file's hold on its title, are only tested.

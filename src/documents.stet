@@ -47,6 +47,8 @@ pub fn Document.new(file_name: Str, contents: Str, known: Seams = Seams()) -> Do
   }
 }
 
+pub fn Document.is_empty(self) -> Bool { @paragraphs.is_empty() }
+
 pub fn seams_of(files: [Frozen<Document>]) -> Seams {
   var seams = Seams()
   for file in files {

@@ -297,7 +297,7 @@ fn place(
   for at, stray in strays {
     invariant are_parted(strays[..at], chapters, homeless)
 
-    homes = homes_of(stray, chapters, choices)
+    homes = homes_of(stray, strays, chapters, choices)
     match homes {
       [] => homeless.push(stray)
       [home] => chapters[home].variants.push(stray)
@@ -311,15 +311,34 @@ fn place(
   homeless
 }
 
-fn homes_of(stray: Document, chapters: [Chapter], choices: Choices) -> List<Int> {
+fn homes_of(
+  stray: Document,
+  strays: [Frozen<Document>],
+  chapters: [Chapter],
+  choices: Choices,
+) -> List<Int> {
   positions = List.filled_by(chapters.size, at => at)
+  named = positions.filter(at => choices.working.has(chapters[at].kept.working.file_name))
   var homes = positions.filter(at => fits_by_name(stray, chapters[at].kept))
-  if homes.is_empty() {
-    homes = positions.filter(at => chapters[at].kept.all().any(file => is_mostly(stray, file)))
+  if homes.all(at => chapters[at].kept.working.is_empty()) {
+    // An empty chapter keeps the copies of its title, unless the editor names another to go by.
+    is_held = not homes.is_empty() or awaits_empty_stand_in(stray.name.title, strays, chapters)
+    for at in if is_held { named } else { positions } {
+      if chapters[at].kept.all().any(file => is_mostly(stray, file)) { homes.push_unique(at) }
+    }
   }
 
-  chosen = homes.filter(at => choices.working.has(chapters[at].kept.working.file_name))
+  chosen = homes.filter(at => named.has(at))
   if chosen.is_empty() { homes } else { chosen }
+}
+
+// Whether no chapter has this title yet, and an empty file has copies that it may stand in for.
+fn awaits_empty_stand_in(title: Str, strays: [Frozen<Document>], chapters: [Chapter]) -> Bool {
+  not chapters.any(chapter => chapter.kept.working.name.title == title) and strays.any(file => {
+    file.is_empty()
+      and file.name.title == title
+      and strays.any(other => other.name.derives_from(file.name))
+  })
 }
 
 fn without_variants(chapter: Chapter, stand_ins: [Chapter]) -> Unplaced {
@@ -331,10 +350,13 @@ fn without_variants(chapter: Chapter, stand_ins: [Chapter]) -> Unplaced {
   Unplaced { file_name: file.file_name, doubt }
 }
 
-// The title isn't enough, since "chapter (2).txt" may be the second chapter.
+// The title isn't enough, since "chapter (2).txt" may be the second chapter. But an empty file
+// has nothing else to go by.
 fn fits_by_name(stray: Document, kept: Kept) -> Bool {
   stray.name.title == kept.working.name.title
-    and (stray.paragraphs.is_empty() or kept.all().any(file => overlaps(stray, file)))
+    and (stray.is_empty()
+      or kept.working.is_empty()
+      or kept.all().any(file => overlaps(stray, file)))
 }
 
 // Whether shared paragraphs make up a quarter of the shorter file.

@@ -44,7 +44,19 @@ test "a variant may resemble only the original" {
 test "a shared title or a place in the book doesn't make a variant" {
   expect outline([("part", rain), ("part (2)", ferry)]) == ["part (2): no chapter"]
   expect outline([("book", "{rain}\n\n{ferry}"), ("2 final", ferry)]) == ["2 final: no chapter"]
-  expect outline([("1", ""), ("1 copy", rain)]) == ["1 copy: no chapter"]
+}
+
+test "an empty chapter has every copy of its title, and takes no other's" {
+  expect outline([("1", ""), ("1 copy", rain)]) == ["1 [] <- 1 copy"]
+  expect outline([("1", ""), ("2 copy", rain)]) == ["2 copy: no chapter"]
+  expect outline([("1.md", rain), ("1.txt", ""), ("1 copy", rain)]) == ["1 copy: 1.md or 1.txt"]
+}
+
+test "an empty file that isn't a working chapter holds no copy back" {
+  expect outline([("1", rain), ("final", rain), ("final copy", "")])
+    == ["1 [] <- final", "final copy: no chapter"]
+  expect outline([("1", rain), ("2", ferry), ("2 final", ""), ("2 final copy", rain)])
+    == ["1 [] <- 2 final copy", "2 [] <- 2 final"]
 }
 
 // A text with 20 letters that are the same in each, and then this many of its own.

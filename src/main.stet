@@ -128,6 +128,11 @@ fn tidy(
   for variant in chapter.variants {
     invariant every waiting in to_review { documents.is_among(waiting, chapter.variants) }
 
+    if kept.working.is_empty() and not variant.is_empty() {
+      outcome.held_back(variant.file_name)
+      continue
+    }
+
     {
       mover.check(variant, kept)
       if variant.adds_nothing_to(kept) {

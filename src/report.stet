@@ -69,6 +69,12 @@ pub fn Report.undecided(edit self, file_name: Str, unread_original: Str) {
   print("  left {file_name}: its original may be {unread_original}, which wasn't read")
 }
 
+pub fn Report.held_back(edit self, file_name: Str) {
+  @left_count += 1
+  @needs_attention = true
+  print("  left {file_name}: its working chapter is empty")
+}
+
 pub fn Report.unplaced(edit self, file: Unplaced) {
   reason = match file.doubt {
     :no_chapter => "it isn't a variant of any chapter here"
