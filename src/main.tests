@@ -415,6 +415,48 @@ test "every copy of an empty working chapter stays if it has text, whatever that
   })
 }
 
+const harbour = """
+  It was late when Mara came down to the harbour, and the lamps along the
+  quay had already been lit. She counted them, as she always did, and
+  found one missing, and stood for a long time under it in the rain.
+  """
+
+test "unwrapping the paragraph under a heading isn't an edit" with scenarios {
+  copied = "# Chapter One\n{harbour.replace("\n", " ")}\n\nShe went home.\n"
+  held: List<(Str, Str)> = [
+    ("one.md", "# Chapter One\n{harbour}\n\nShe went home.\n"),
+    ("one copy.md", copied),
+    ("one final.md", copied.replace("missing,", "missing")),
+  ]
+
+  expect_dry_run(held, CommandResult {
+    stdout: """
+      one.md (no original found)
+        would sweep one copy.md
+        would gather one final.md (1 paragraph of its own)
+      Dry run: 1 to sweep, 1 to gather, 0 left alone.
+
+      """,
+  })
+}
+
+test "an unwrapped copy that really splits a paragraph is gathered" with scenarios {
+  (tide, home) = ("The tide went out, and the boats lay down in the mud.", "She went home.")
+  held: List<(Str, Str)> = [
+    ("one.txt", "{harbour}\nNobody came. {tide}\n\n{home}\n"),
+    ("one copy.txt", "{harbour.replace("\n", " ")} Nobody came.\n{tide}\n\n{home}\n"),
+  ]
+
+  expect_dry_run(held, CommandResult {
+    stdout: """
+      one.txt (no original found)
+        would gather one copy.txt (2 paragraphs of its own)
+      Dry run: 0 to sweep, 1 to gather, 0 left alone.
+
+      """,
+  })
+}
+
 test "the original may be in a folder below" with scenarios {
   with_book(() => {
     write_file("book/from author/first.txt", edited)
