@@ -457,6 +457,105 @@ test "an unwrapped copy that really splits a paragraph is gathered" with scenari
   })
 }
 
+// The kept file that shows how a chapter is laid out, and the working chapter if that's another.
+table Guide | file_name: Str     | working: Str {
+  plain     | "two.txt"          | "two.txt"
+  stand_in  | "two final.txt"    | "two final.txt"
+  authors   | "two original.txt" | "two.txt"
+}
+
+fn expect_swept(copied: Str, kept: Str, guide: Guide, is_swept: Bool = true) {
+  scenarios.run(main, autostart: false, () => {
+    write_file("book/{guide.working}", "A letter came by the early road.")
+    write_file("book/{guide.file_name}", kept)
+    write_file("book/two final copy.txt", copied)
+    expect run_command("book").stdout.contains("  swept two final copy.txt") == is_swept
+  })
+}
+
+test "an unwrapped copy is swept just if a kept line ends early at each of its breaks" (
+  parts: Manuscript,
+  width: Width,
+  guide: Guide,
+) with scenarios {
+  text = "# Two\n" + unwrapped_text(parts)
+  has_split = text.split_text("\n\n").any(block => {
+    lines = block.lines()
+    longest = wrap(block, width).lines().map(line => line.size).max() else 0
+    lines.any(line => line.size > 200) and lines[..lines.size - 1].any(line => {
+      "{wrap(line, width).lines().last() else ""} Then".size > longest
+    })
+  })
+
+  expect_swept(text, wrap(text, width), guide, is_swept: not has_split)
+}
+
+test "wrapping the paragraph under a heading isn't an edit, whichever kept file has it unwrapped" (
+  width: Width,
+) with scenarios {
+  text = "# Two\n{unwrapped}"
+  expect_swept(wrap(text, width), text, each(Guide.all))
+}
+
+test "a line ends early if the next word would just have fit" with scenarios {
+  // The longest line has 71 characters, so one of 66 has room for " Then".
+  (length, start) = (each(66, 67), each("O", "Ö"))
+  above = "{start}{"h".repeat(length - 2)}!"
+  kept = "{above}{each("", "  ")}\nThen she left.\n{harbour}".replace("\n", each("\n", "\r\n"))
+  copied = "{above}\nThen she left. {harbour.replace("\n", " ")}"
+  expect_swept(copied, kept, :plain, is_swept: length == 66)
+}
+
+test "a line that ends early doesn't excuse a blank line, or a break at other words like its own"
+    with scenarios {
+  (whole, told) = (harbour.replace("\n", " "), "So they told it, again and again, for years.")
+  kept = "{told}\n{harbour}\n\n{wrap("Once. {told} {whole}", 72)}"
+  (first, second, is_swept) = each(("\n", " ", true), ("\n\n", " ", false), ("\n", "\n", false))
+  expect_swept("{told}{first}{whole}\n\nOnce. {told}{second}{whole}", kept, :plain, is_swept)
+}
+
+// A chapter's section. Its text is the author's if it has "nite".
+fn section(number: Int, gap: Str, night: Str) -> Text {
+  "# Part {number} of a tale that goes on{gap}By {night} {number}, {harbour} That was {number}."
+}
+
+test "a copy may follow either kept file in each section, however they set off the headings"
+    with scenarios {
+  scenarios.run(main, autostart: false, () => {
+    for (name, night) in [("two.txt", "night"), ("two original.txt", "nite")] {
+      sections = [1, 2].map(number => section(number, each("\n", "\n\n"), night))
+      write_file("book/{name}", sections.join("\n\n"))
+    }
+
+    copied = [1, 2].map(number => section(number, "|", each("night", "nite")).replace("\n", " "))
+    write_file("book/two copy.txt", copied.join("\n\n").replace("|", "\n"))
+    expect run_command("book").stdout.contains("  swept two copy.txt")
+  })
+}
+
+test "the note marks only the edit in a paragraph that's unwrapped under a heading" with scenarios {
+  with_book(() => {
+    write_file("book/two.txt", "# Two\n{harbour}")
+    (word, other) = each(("Two", "Too"), ("late", "dark"), ("missing", "gone"))
+    write_file("book/two copy.txt", "# Two\n{harbour.replace("\n", " ")}".replace(word, other))
+    expect run_command("book").exit_code == 0
+    text = read_file("book/review/{today}/two/NOTE.txt") else panic("there's no note")
+    expect text.count("two copy.txt, line") == 1 and text.contains("[-{word}-]\{+{other}+}")
+  })
+}
+
+test "an original that marks no paragraphs doesn't run an edited copy's together" with scenarios {
+  with_book(() => {
+    indented = unwrapped.lines().map(line => wrap(line, 72)).join("\n\t")
+    write_file("book/two original.txt", wrap(unwrapped, 72))
+    write_file("book/two.txt", indented)
+    write_file("book/two copy.txt", indented.replace("paid", "fed"))
+    expect run_command("book").exit_code == 0
+    expect read_file("book/review/{today}/two/NOTE.txt") is some(text)
+      and text.contains(": edited\n    By morning the crew had been [-paid-]\{+fed+}")
+  })
+}
+
 test "the original may be in a folder below" with scenarios {
   with_book(() => {
     write_file("book/from author/first.txt", edited)
