@@ -82,8 +82,12 @@
   curly quotes, no-break spaces, and splitting or joining words or paragraphs are.
 - If a file that's sure to stay has a paragraph on each line, a wrapped copy is split where that one is,
   going by the 40 letters on either side, and also after a line that ends early. That's unless the copy
-  has a blank line or an indent at half those places or more. A stand-in working chapter only guides this
-  if `--working` names it.
+  has a blank line or an indent at half those places or more. A stand-in working chapter guides this for
+  its own variants alone.
+- A copy's single line break, with or without an indent, starts no paragraph where one of its kept files
+  has a line that ends early inside a paragraph. A line ends early if a space and the next word would have
+  fit, going by the characters in the longest line between the same blank lines. If the kept files
+  disagree there, the copy is read in the way that leaves it the least wording of its own.
 - A line may be wrapped after a hyphen, at a dash, or between Chinese or Japanese characters. A list
   item's later lines may hang under its first word.
 - The note quotes a break after a hyphen as no space, so "pre-" and "and post-war" are run together.

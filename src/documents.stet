@@ -1,6 +1,6 @@
 // A manuscript file's contents, and the rule that says whether it has wording of its own. A
 // Document holds no timestamp, so no decision can depend on one.
-import ./layout { Seams }
+import ./layout { Break, Known, Seams }
 import ./likeness
 import ./names
 import ./paragraphs { Paragraph }
@@ -22,7 +22,7 @@ spec fn is_indexed(found: [Paragraph], by_letters: Map<List<u8>, List<Size>>) ->
   }
 }
 
-pub fn Document.new(file_name: Str, contents: Str, known: Seams = Seams()) -> Document {
+pub fn Document.new(file_name: Str, contents: Str, known: Known = :seams(Seams())) -> Document {
   claim result.file_name == file_name and result.contents == contents
   claim identical(result.paragraphs, paragraphs.split(contents.trim_prefix("\u{feff}"), known))
   claim paragraphs.all_letters(result.paragraphs)
@@ -45,6 +45,20 @@ pub fn Document.new(file_name: Str, contents: Str, known: Seams = Seams()) -> Do
     paragraphs: found,
     by_letters,
   }
+}
+
+pub spec fn is_same_file(one: Document, other: Document) -> Bool {
+  one.file_name == other.file_name and one.name == other.name and one.contents == other.contents
+}
+
+pub fn Document.split_again(self, known: Known) -> Document {
+  claim is_same_file(result, self)
+
+  Document { ..Document(@file_name, @contents, known), name: @name }
+}
+
+pub fn Document.single_breaks(self) -> List<Break> {
+  paragraphs.single_breaks(@contents.trim_prefix("\u{feff}"))
 }
 
 pub fn Document.is_empty(self) -> Bool { @paragraphs.is_empty() }
@@ -100,6 +114,11 @@ pub fn Kept.has(self, paragraph: Paragraph) -> Bool {
   claim result == is_kept(paragraph, self)
 
   @working.has(paragraph) or @originals.any(original => original.has(paragraph))
+}
+
+// Whether a kept paragraph has just these letters, wherever its spaces are.
+pub fn Kept.has_letters(self, letters: [u8]) -> Bool {
+  @all().any(file => file.by_letters.has(letters))
 }
 
 pub fn Document.adds_nothing_to(self, kept: Kept) -> Bool {

@@ -2,7 +2,9 @@
 part proofs/grouping
 
 import ./documents { Document, Kept, have_own_names, is_among }
+import ./layout { Known }
 import ./names
+import ./rereading
 
 // The files that the editor has named, whatever their names would suggest.
 pub data Choices { working: List<Text> = [], originals: List<Text> = [] }
@@ -125,11 +127,12 @@ pub fn align(edit files: List<Frozen<Document>>, choices: Choices) {
   claim have_own_names(files)
 
   named = choices.working + choices.originals
-  known = documents.seams_of(files.filter(file => {
+  seams = documents.seams_of(files.filter(file => {
     not file.name.is_marked() or named.has(file.file_name) or is_named_original(file, files)
   }))
 
-  if known.is_empty() { return }
+  if seams.is_empty() { return }
+  known = Known.seams(seams)
   for edit file in files {
     file = Frozen.of(Document(file.file_name, file.contents, known))
   }
@@ -312,7 +315,7 @@ fn place(
 }
 
 fn homes_of(
-  stray: Document,
+  stray: Frozen<Document>,
   strays: [Frozen<Document>],
   chapters: [Chapter],
   choices: Choices,
@@ -352,11 +355,16 @@ fn without_variants(chapter: Chapter, stand_ins: [Chapter]) -> Unplaced {
 
 // The title isn't enough, since "chapter (2).txt" may be the second chapter. But an empty file
 // has nothing else to go by.
-fn fits_by_name(stray: Document, kept: Kept) -> Bool {
+fn fits_by_name(stray: Frozen<Document>, kept: Kept) -> Bool {
   stray.name.title == kept.working.name.title
     and (stray.is_empty()
       or kept.working.is_empty()
-      or kept.all().any(file => overlaps(stray, file)))
+      or overlaps_kept(stray, kept)
+      or overlaps_kept(rereading.against(stray, kept), kept))
+}
+
+fn overlaps_kept(stray: Document, kept: Kept) -> Bool {
+  kept.all().any(file => overlaps(stray, file))
 }
 
 // Whether shared paragraphs make up a quarter of the shorter file.

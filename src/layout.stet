@@ -31,7 +31,20 @@ pub fn Seams.add(edit self, lines: [Str]) {
 // It's doubtful if most of the lines that are set off in its block just continue a sentence.
 pub type SetOff = no | doubtfully | clearly
 
-pub fn set_off_lines(lines: [Str], known: Seams) -> List<SetOff> {
+// What other files have shown of where a text's paragraphs start.
+pub type Known =
+  | seams(Seams)      // at these, and where its own layout says
+  | starts(Set<Int>)  // at just these lines, counted from 1
+
+pub fn set_off_lines(lines: [Str], known: Known) -> List<SetOff> {
+  match known {
+    :seams(seams) => set_off_by_layout(lines, seams)
+    :starts(starts) =>
+      List.filled_by(lines.size, at => if starts.has(at + 1) { :clearly } else { :no })
+  }
+}
+
+fn set_off_by_layout(lines: [Str], known: Seams) -> List<SetOff> {
   shapes = shapes_of(lines)
   var set_off = shapes.map(shape => shape.set_off)
   letters = Letters(lines)
@@ -76,6 +89,34 @@ fn early_breaks(block: [Str], width_of: fn(Str) -> Int) -> List<Bool> {
   }
 
   [false] + needed.map(width => width <= room)
+}
+
+// A line break with text on both sides, above `line`. `offset` letters come before it in the text.
+pub data Break { line: Int, offset: Size, before: List<u8>, after: List<u8>, is_early: Bool }
+
+// A line ends early if the next word would have fit, going by its block's longest line. Unlike
+// `early_breaks`, this leaves no slack, since it never makes a paragraph of a wrapped line.
+pub fn single_breaks(lines: [Str]) -> List<Break> {
+  letters = Letters(lines)
+  var breaks = List<Break>(), first = 0
+  for block in lines.chunks_by(line => line.is_blank()) {
+    widths = block.map(line => line.trim_end().char_count())
+    longest = widths.max() else panic("a block has a line")
+    for at in 1..block.size {
+      if block[at].is_blank() { break }
+      breaks.push(Break {
+        line: first + at + 1,
+        offset: letters.starts[first + at],
+        before: letters.before(first + at),
+        after: letters.after(first + at),
+        is_early: widths[at - 1] + 1 + first_word(block[at]).char_count() <= longest,
+      })
+    }
+
+    first += block.size
+  }
+
+  breaks
 }
 
 fn first_word(line: Str) -> Str {

@@ -8,6 +8,7 @@ import ./grouping { Chapter, Choices }
 import ./moving { Mover }
 import ./reading
 import ./report { Report }
+import ./rereading
 
 // Sweeps away the copies of a chapter that add nothing, and gathers the rest for review.
 data Options {
@@ -111,6 +112,10 @@ fn run(options: Options) -> Report {
   outcome
 }
 
+spec fn is_variant_of(file: Document, chapter: Chapter) -> Bool {
+  any listed in chapter.variants { documents.is_same_file(file, listed) }
+}
+
 fn tidy(
   chapter: Chapter,
   unread_original: Text?,
@@ -119,15 +124,16 @@ fn tidy(
   edit outcome: Report,
 ) {
   claim before Mover.move(_, variant, kept, _) {
-    documents.is_among(variant, chapter.variants) and identical(kept, chapter.kept)
+    is_variant_of(variant, chapter) and identical(kept, chapter.kept)
   }
 
   kept = chapter.kept
   report.print_heading(kept)
   var to_review = List<Frozen<Document>>()
-  for variant in chapter.variants {
-    invariant every waiting in to_review { documents.is_among(waiting, chapter.variants) }
+  for listed in chapter.variants {
+    invariant every waiting in to_review { is_variant_of(waiting, chapter) }
 
+    variant = rereading.against(listed, kept)
     if kept.working.is_empty() and not variant.is_empty() {
       outcome.held_back(variant.file_name)
       continue

@@ -185,7 +185,8 @@ test "joining paragraphs is an edit, though the original has only a line break t
 
 test "a variant's own paragraph break isn't read into the working chapter" with scenarios {
   with_book(() => {
-    write_file("book/two.txt", wrap(unwrapped, 72).replace("\n“Stop", "\n\n“Stop"))
+    joined = unwrapped.replace("\nBy", " By")
+    write_file("book/two.txt", wrap(joined, 72).replace("\n“Stop", "\n\n“Stop"))
     write_file("book/two copy.txt", unwrapped)
     expect run_command("book").stdout.contains("  gathered two copy.txt")
   })

@@ -1,7 +1,7 @@
 // Splits a manuscript into paragraphs, in a form that doesn't depend on how its lines are wrapped.
 part proofs/paragraphs
 
-import ./layout { Seams }
+import ./layout { Break, Known, Seams }
 import ./sentences { continues_sentence, ends_sentence, is_sentence_end, starts_in_lower_case }
 
 // What comes before a letter. `either` is a line break that may or may not stand for a space, such
@@ -133,7 +133,7 @@ spec fn is_allowed(lines: [Str], at: Int, first: Join) -> Bool {
 }
 
 // `known` has the places where other files show that a paragraph starts.
-pub fn split(text: Str, known: Seams = Seams()) -> List<Paragraph> {
+pub fn split(text: Str, known: Known = :seams(Seams())) -> List<Paragraph> {
   // Nothing but white space is left out, so no edit can hide from the comparison.
   claim all_letters(result) == without_white_space(text.bytes)
 
@@ -151,6 +151,11 @@ pub fn split(text: Str, known: Seams = Seams()) -> List<Paragraph> {
 pub fn add_seams(text: Str, edit seams: Seams) {
   unified = with_line_feeds(text)
   seams.add(lines_of(unified))
+}
+
+pub fn single_breaks(text: Str) -> List<Break> {
+  unified = with_line_feeds(text)
+  layout.single_breaks(lines_of(unified))
 }
 
 fn with_line_feeds(text: Str) -> Text {
@@ -171,7 +176,7 @@ fn lines_of(text: Str) -> List<Str> {
   text.split('\n').list()
 }
 
-fn split_lines(lines: [Str], known: Seams) -> List<Paragraph> {
+fn split_lines(lines: [Str], known: Known) -> List<Paragraph> {
   claim all_letters(result) == letters_in(lines)
   claim any firsts: List<Join> {
     are_allowed(lines, firsts) and all_joins(result) == joins_in_lines(lines, firsts, lines.size)
@@ -222,7 +227,7 @@ fn split_lines(lines: [Str], known: Seams) -> List<Paragraph> {
 
 // Returns a Join for each line. Blank lines always part paragraphs. A line that's set off in some
 // other way starts one too, unless it seems to go on with a sentence.
-fn joins_of(lines: [Str], known: Seams) -> List<Join> {
+fn joins_of(lines: [Str], known: Known) -> List<Join> {
   claim are_allowed(lines, result)
 
   set_off = layout.set_off_lines(lines, known)

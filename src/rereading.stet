@@ -1,0 +1,116 @@
+// Reads a variant's single line breaks again, once it's known which files are kept for it. A break
+// is no edit where a kept file has a line that ends early, as one does under a heading.
+import ./documents { Document, Kept }
+import ./layout { Break }
+import ./paragraphs { Paragraph }
+
+pub fn against(variant: Frozen<Document>, kept: Kept) -> Frozen<Document> {
+  claim documents.is_same_file(result, variant)
+
+  if variant.adds_nothing_to(kept) { return variant }
+
+  // When the files were first split, a stand-in wasn't sure to stay, so its seams weren't used.
+  if kept.working.name.is_marked() {
+    seams = documents.seams_of(kept.all())
+    if not seams.is_empty() {
+      return rejoined(Frozen.of(variant.split_again(:seams(seams))), kept)
+    }
+  }
+
+  rejoined(variant, kept)
+}
+
+// Neighboring paragraphs of a variant that are read as one.
+type Group = [Paragraph]
+
+fn rejoined(variant: Frozen<Document>, kept: Kept) -> Frozen<Document> {
+  claim documents.is_same_file(result, variant)
+
+  breaks = Map.of(variant.single_breaks(), found => (found.line, found))
+  if not variant.paragraphs.any(paragraph => breaks.has(paragraph.line)) { return variant }
+
+  guides = kept.all().map(file => EarlyEnds(file))
+  var starts = Set<Int>()
+  for run in groups(variant.paragraphs, line => guides.any(ends => ends.are_at(breaks, line))) {
+    // The kept files may not agree on these breaks, so it goes by the one that explains the most.
+    readings =
+      [groups(run, _ => false)] + guides.map(ends => groups(run, line => ends.are_at(breaks, line)))
+    best = readings
+        .filter(reading => reading.all(group => not hides_split(group, kept, guides)))
+        .min_by(reading => own_wording(reading, kept))
+      else panic("joining nothing hides no split")
+    starts.extend(best.map(group => group[0].line))
+  }
+
+  if starts.size == variant.paragraphs.size { return variant }
+  Frozen.of(variant.split_again(:starts(starts)))
+}
+
+// `goes_on` says whether the paragraph that starts at a line is part of the one above.
+fn groups(found: [Paragraph], goes_on: fn(Int) -> Bool) -> List<Group> {
+  var all = List<Group>(), first = 0
+  for next in 1..=found.size {
+    if next == found.size or not goes_on(found[next].line) {
+      all.push(found[first..next])
+      first = next
+    }
+  }
+
+  all
+}
+
+fn letters_of(group: Group) -> List<u8> { group.flat_map(paragraph => paragraph.letters) }
+
+// How many letters, and then how many paragraphs, the kept files lack.
+fn own_wording(reading: [Group], kept: Kept) -> (Int, Int) {
+  own = reading.map(group => letters_of(group)).filter(letters => not kept.has_letters(letters))
+  (own.sum(letters => letters.size), own.size)
+}
+
+// The letters beside a break may be repeated elsewhere. So a group only passes for a kept paragraph
+// if that paragraph's own lines end early at just those places.
+fn hides_split(group: Group, kept: Kept, guides: [EarlyEnds]) -> Bool {
+  letters = letters_of(group)
+  if not kept.has_letters(letters) { return false }
+  var offset = 0
+  for paragraph in group[..group.size - 1] {
+    offset += paragraph.letters.size
+    if not guides.any(ends => ends.offsets.get(letters)?.has(offset) == true) { return true }
+  }
+
+  false
+}
+
+// The places inside a file's paragraphs where a line ends early. `offsets` has them by the letters
+// of each paragraph, as the number of those that come first.
+type EarlyEnds {
+  before: Set<List<u8>> = Set(),
+  after: Set<List<u8>> = Set(),
+  offsets: Map<List<u8>, Set<Int>> = Map(),
+}
+
+fn EarlyEnds.new(file: Document) -> EarlyEnds {
+  early = file.single_breaks().filter(found => found.is_early)
+  var ends = EarlyEnds {}, start = 0
+  for paragraph in file.paragraphs {
+    end = start + paragraph.letters.size
+    first = early.partition_point(found => found.offset <= start)
+    inside = early[first..early.partition_point(found => found.offset < end)]
+    if not inside.is_empty() {
+      ends.before.extend(inside.map(found => found.before))
+      ends.after.extend(inside.map(found => found.after))
+      ends.offsets.get_or_insert(paragraph.letters, Set())
+        .extend(inside.map(found => found.offset - start))
+    }
+
+    start = end
+  }
+
+  ends
+}
+
+// Whether one of them is at the break above this line. One side is enough, since the other may have
+// been edited.
+fn EarlyEnds.are_at(self, breaks: Map<Int, Break>, line: Int) -> Bool {
+  breaks.get(line) is some(found) and (@before.has(found.before) or @after.has(found.after))
+}
