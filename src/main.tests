@@ -557,6 +557,42 @@ test "an original that marks no paragraphs doesn't run an edited copy's together
   })
 }
 
+test "a second download of the original isn't a rival to the working chapter" with scenarios {
+  held: List<(Str, Str)> = [
+    ("one original.txt", authors_rain),
+    ("one original (2).txt", authors_rain),
+    ("one final.txt", rain),
+  ]
+
+  expect_dry_run(held, CommandResult {
+    stdout: """
+      one final.txt (original: one original.txt)
+        would sweep one original (2).txt
+      Dry run: 1 to sweep, 0 to gather, 0 left alone.
+
+      """,
+  })
+}
+
+test "a copy of the original that has a paragraph of its own still ties" with scenarios {
+  held: List<(Str, Str)> = [
+    ("one original.txt", authors_rain),
+    ("one original (2).txt", authors_rain.replace("lamps", "lamps,")),
+    ("one final.txt", rain),
+  ]
+
+  choice = "choose its chapter with --working: one final.txt or one original (2).txt"
+  expect_dry_run(held, CommandResult {
+    exit_code: 1,
+    stdout: """
+      left one final.txt: {choice}
+      left one original (2).txt: {choice}
+      Dry run: 0 to sweep, 0 to gather, 2 left alone.
+
+      """,
+  })
+}
+
 test "the original may be in a folder below" with scenarios {
   with_book(() => {
     write_file("book/from author/first.txt", edited)
