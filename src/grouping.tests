@@ -138,6 +138,56 @@ test "a tie is left for the editor to settle" {
   expect outline(twins, Choices { working: ["1.txt"] }) == ["1.txt [] <- 1 copy.txt"]
 }
 
+table Download | file_name: Str {
+  second       | "1 original (2)"
+  third        | "1 original (3)"
+  of_second    | "1 original (2) copy"
+  copied       | "Copy of 1 original"
+  conflicted   | "1 original (Ann's conflicted copy)"
+}
+
+table Wording | text: Str                       | is_own: Bool {
+  same        | rain                            | false
+  rewrapped   | rain.replace(" the ", " the\n") | false
+  cut         | rain.cut_text("\n\n").0         | false
+  blank       | ""                              | false
+  longer      | rain + "\n\nThe end."           | true
+  as_final    | edited_rain                     | true
+}
+
+type Downloads = List<(Download, Wording)> where it.size > 0
+
+test "copies of the original tie with a marked file just if one has a paragraph of its own" (
+  drawn: Downloads,
+) {
+  downloads = Map.of_pairs(drawn)
+  var files: List<(Str, Str)> = [("1 final", edited_rain), ("1 original", rain)]
+  for download, wording in downloads { files.push((download.file_name, wording.text)) }
+
+  found = outline(files)
+  if downloads.any((_, wording) => wording.is_own) {
+    expect found.size == downloads.size + 1 and found.all(line => line.contains(": 1 final or "))
+  } else {
+    variants = downloads.map((download, _) => download.file_name).join(", ")
+    expect found == ["1 final [1 original] <- {variants}"]
+  }
+}
+
+test "a copy of the original loses to any rival of its title, and to nothing else" {
+  pair: List<(Str, Str)> = [("1 original", rain), ("1 original (2)", rain)]
+  expect outline(pair + [("1 original (3)", edited_rain)])
+    == ["1 original (3) [1 original] <- 1 original (2)"]
+  expect outline(pair + [("1 copy", rain), ("1 final", rain)])
+    .all(line => line.ends_with(": 1 copy or 1 final"))
+  expect outline(pair + [("1 final", ""), ("1 original (3)", ferry + rain), ("2", ferry + rain)])
+    .all(line => line.ends_with(": 1 final or 1 original (3)"))
+  expect outline(pair + [("1 original (2) copy", edited_rain), ("2 final", ferry)])
+    == ["1 original (2) [1 original] <- 1 original (2) copy", "2 final: no chapter"]
+  expect outline([("1", rain), ("1 (2)", rain), ("1 final", edited_rain)], Choices {
+    originals: ["1"],
+  }) == ["1 final [1] <- 1 (2)"]
+}
+
 test "the editor may say that the plain name is the original" {
   choices = Choices { working: ["1 final"], originals: ["1"] }
   expect outline([("1", rain), ("1 copy", rain), ("1 final", edited_rain)], choices)
