@@ -17,8 +17,6 @@
   swept if nothing shows it: the break is at the end of a full line, or no kept file marks its paragraphs.
 - **Is text in other encodings "plain text"?** Only UTF-8 is read, since a wrong guess would garble
   the very punctuation that's being compared. Other files are reported and left alone.
-- **Can a copy of the original be the working chapter?** With no plainly named chapter, "one original
-  (2).txt" ties with "one final.txt", and the run asks for `--working`. It could always lose that tie.
 - **Should a variant be checked in a third place before it's swept?** If it's saved in the instant of its
   move, and then there's a crash, it stays in swept/. A stop on the way would strand it there instead.
 - **Should these count as edits?** They do, so the variant is gathered: a break after a slash, inside Thai
@@ -72,6 +70,9 @@
 - If several chapters fit, it stays, unless `--working` names just one of them.
 - If no plainly named chapter fits, the file that the others' names extend is the working chapter, as
   "one final.txt" is for "one final copy.txt".
+- If such files tie, the run asks for `--working`. But one that's named as a copy of an original, and has
+  no paragraph beyond the original's, loses to any that isn't like that, and is a variant. So "one
+  original (2).txt" ties with "one final.txt" only if it has a paragraph of its own.
 - A variant stays if its name extends that of a file that couldn't be read.
 - If a chapter has no original, and a file that may be it couldn't be read, no variant of it is gathered.
 - An original serves the chapter of its title. If there's none, it serves each that it overlaps. A marked

@@ -221,9 +221,10 @@ fn stand_in_chapters(
       }
   }
 
+  sources = names_of_sources(homeless, originals)
   var stand_ins =
-    chapters_of(homeless.filter(file => not is_copy(file, homeless)), originals, titles)
-  copies = homeless.filter(file => is_copy(file, homeless))
+    chapters_of(homeless.filter(file => sources.has(file.file_name)), originals, titles)
+  copies = homeless.filter(file => not sources.has(file.file_name))
   for file in place(copies, edit stand_ins, edit unplaced, choices) {
     unplaced.push(Unplaced { file_name: file.file_name, doubt: :no_chapter })
   }
@@ -237,6 +238,29 @@ fn stand_in_chapters(
     chapter => not chapter.variants.is_empty() or not chapter.kept.working.name.is_original
   )
   stand_ins
+}
+
+// The files that aren't copies of the others. One that only repeats the original gives way to any
+// other of its title, and then doesn't count as the source of its own copies.
+fn names_of_sources(homeless: [Frozen<Document>], originals: [Frozen<Document>]) -> Set<Text> {
+  contested = Set.of(
+    homeless
+      .filter(file => not is_copy(file, homeless) and not repeats_original(file, originals))
+      .map(file => file.name.title)
+  )
+
+  left = homeless.filter(
+    file => not (contested.has(file.name.title) and repeats_original(file, originals))
+  )
+  Set.of(left.filter(file => not is_copy(file, left)).map(file => file.file_name))
+}
+
+// Whether it's named as a copy of an original, and has no paragraph beyond the original's.
+fn repeats_original(file: Frozen<Document>, originals: [Frozen<Document>]) -> Bool {
+  sources = originals.filter(original => file.name.derives_from(original.name))
+  if sources.is_empty() { return false }
+  kept = Kept { working: sources[0], originals: sources[1..] }
+  rereading.against(file, kept).adds_nothing_to(kept)
 }
 
 fn is_copy(file: Document, files: [Frozen<Document>]) -> Bool {
@@ -335,13 +359,16 @@ fn homes_of(
   if chosen.is_empty() { homes } else { chosen }
 }
 
-// Whether no chapter has this title yet, and an empty file has copies that it may stand in for.
+// Whether no chapter has this title yet, and an empty file may stand in for one: for its own
+// copies, or for those of the original.
 fn awaits_empty_stand_in(title: Str, strays: [Frozen<Document>], chapters: [Chapter]) -> Bool {
-  not chapters.any(chapter => chapter.kept.working.name.title == title) and strays.any(file => {
-    file.is_empty()
-      and file.name.title == title
-      and strays.any(other => other.name.derives_from(file.name))
-  })
+  if chapters.any(chapter => chapter.kept.working.name.title == title) { return false }
+  titled = strays.filter(file => file.name.title == title)
+  titled.any(
+    file => file.is_empty() and titled.any(other => {
+      other.name.derives_from(file.name) or (other.name.is_original and not file.name.is_original)
+    })
+  )
 }
 
 fn without_variants(chapter: Chapter, stand_ins: [Chapter]) -> Unplaced {

@@ -290,8 +290,8 @@ test "a file that stands in as the working chapter stays, with its original, run
     remove_file("book/one copy.txt")
     write_file("book/one final copy.txt", edited)
 
-    // No one name is extended by both of the others, so this is a tie.
-    write_file("book/one original (2).txt", original)
+    // No one name is extended by both of the others, and this has a paragraph of its own: a tie.
+    write_file("book/one original (2).txt", working)
     before = files()
     expect run_command("book").exit_code == 1 and files() == before
 
