@@ -593,6 +593,17 @@ test "a copy of the original that has a paragraph of its own still ties" with sc
   })
 }
 
+test "an accent that's encoded another way is an edit, which the note spells out" with scenarios {
+  with_book(() => {
+    write_file("book/two.txt", "{rain}\nThe caf\u{e9} shut.\n")
+    write_file("book/two copy.txt", "{rain}\nThe cafe\u{301} shut.\n")
+    expect run_command("book").stdout
+      .contains("  gathered two copy.txt to review/{today}/two/ (1 paragraph of its own)\n")
+    expect read_file("book/review/{today}/two/NOTE.txt") is some(text)
+      and text.contains("The [-caf\u{e9}-]\{+cafe<U+0301>+} shut.")
+  })
+}
+
 test "the original may be in a folder below" with scenarios {
   with_book(() => {
     write_file("book/from author/first.txt", edited)
