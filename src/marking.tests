@@ -74,3 +74,32 @@ test "a word that only one kept file has isn't marked, wherever the other differ
   )
   expect marked.contains(" she {theirs} there")
 }
+
+// A letter with its accents built in, with them apart, and with those spelled out.
+table Letter | whole: Str | apart: Str        | spelled: Str {
+  plain      | "n"        | "n"               | "n"
+  acute      | "\u{e9}"   | "e\u{301}"        | "e<U+0301>"
+  doubled    | "\u{1ec7}" | "e\u{323}\u{302}" | "e<U+0323><U+0302>"
+  reordered  | "\u{1ec7}" | "e\u{302}\u{323}" | "e<U+0302><U+0323>"
+  cyrillic   | "\u{439}"  | "\u{438}\u{306}"  | "\u{438}<U+0306>"
+  tamil      | "\u{b94}"  | "\u{b92}\u{bd7}"  | "\u{b92}<U+0BD7>"
+}
+
+data Spelling { letter: Letter, is_apart: [Bool; 2] }
+type Spellings = List<Spelling> where 1 <= it.size <= 5
+
+fn written(word: Spellings, side: Int, apart: fn(Letter) -> Str) -> Text {
+  word.map(one => if one.is_apart[side] { apart(one.letter) } else { one.letter.whole }).join("")
+}
+
+test "separate accents are spelled out just where nothing else tells a change's sides apart" (
+  word: Spellings,
+) {
+  (before, after) = (written(word, 0, one => one.apart), written(word, 1, one => one.apart))
+  (taken_out, put_in) = (written(word, 0, one => one.spelled), written(word, 1, one => one.spelled))
+  shown = if before == after { after } else { "[-{taken_out}-]\{+{put_in}+}" }
+  rest = " by the cafe\u{301}"
+  expect mark("A {after}{rest}!", "A {before}{rest}.", none) == "A {shown}{rest}[-.-]\{+!+}"
+  expect mark("A {after}s", "A {before}", none) == "A [-{before}-]\{+{after}s+}"
+  expect mark("A {after}", "A", none) == "A\{+ {after}+}"
+}
