@@ -20,8 +20,7 @@
 - **Should a variant be checked in a third place before it's swept?** If it's saved in the instant of its
   move, and then there's a crash, it stays in swept/. A stop on the way would strand it there instead.
 - **Should these count as edits?** They do, so the variant is gathered: a break after a slash, inside Thai
-  or between two quotation marks, a Markdown ">" on a wrapped line, and an accent that's encoded another
-  way, which looks the same in the note.
+  or between two quotation marks, and a Markdown ">" on a wrapped line.
 - **With several originals, which does the note go by?** The first that has the passage. So it may mark
   words that another has.
 - **Are "one.txt.orig" and "Original one.txt" originals?** No. The first is ignored, and the second is a
@@ -91,6 +90,8 @@
   disagree there, the copy is read in the way that leaves it the least wording of its own.
 - A line may be wrapped after a hyphen, at a dash, or between Chinese or Japanese characters. A list
   item's later lines may hang under its first word.
+- An accent that's encoded another way is an edit. Where that's all that differs between the two sides of
+  a marked change, the note writes each separate accent as its code, as in `[-café-]{+cafe<U+0301>+}`.
 - The note quotes a break after a hyphen as no space, so "pre-" and "and post-war" are run together.
 
 **Moving**

@@ -84,13 +84,18 @@ pub fn compare(variant: Line, base: Line, other: Line?) -> List<Span> {
 }
 
 pub fn show(spans: [Span]) -> Text {
-  shown = spans.map(span => match span {
+  shown = List.filled_by(spans.size, at => match spans[at] {
     :same(text) => text
-    :taken_out(text) => "[-{visible(text)}-]"
-    :put_in(text) => "\{+{visible(text)}+}"
+    :taken_out(text) => "[-{visible(text, accents: only_recodes(spans[at..]))}-]"
+    :put_in(text) => "\{+{visible(text, accents: at > 0 and only_recodes(spans[at - 1..]))}+}"
   })
 
   shown.join("")
+}
+
+// Whether these start with a change whose two sides differ only in how their accents are encoded.
+fn only_recodes(spans: [Span]) -> Bool {
+  spans is [:taken_out(before), :put_in(after), ..] and unicode.nfd(before) == unicode.nfd(after)
 }
 
 fn hunks(base: Line, variant: Line) -> List<Hunk> {
@@ -125,11 +130,15 @@ fn hunks(base: Line, variant: Line) -> List<Hunk> {
   found
 }
 
-// Spells out what a reader couldn't see, such as a no-break space or a soft hyphen.
-fn visible(text: Str) -> Text {
+// Spells out what a reader couldn't see, such as a no-break space or a soft hyphen. With
+// `accents`, that includes each separate accent.
+fn visible(text: Str, accents: Bool) -> Text {
   var shown = ""
   for c in text.chars {
-    if (c.is_space() and c != ' ') or c.is_unsafe_to_print() or unicode.is_default_ignorable(c) {
+    if (c.is_space() and c != ' ')
+        or c.is_unsafe_to_print()
+        or unicode.is_default_ignorable(c)
+        or (accents and is_accent(c)) {
       shown.add("<U+{Int(c).hex(4).upper_ascii()}>")
     } else {
       shown.push_char(c)
@@ -137,4 +146,8 @@ fn visible(text: Str) -> Text {
   }
 
   shown
+}
+
+fn is_accent(c: Char) -> Bool {
+  unicode.category(c) is :nonspacing_mark | :spacing_mark | :enclosing_mark
 }
