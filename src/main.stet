@@ -124,7 +124,9 @@ fn tidy(
   edit outcome: Report,
 ) {
   claim before Mover.move(_, variant, kept, _) {
-    is_variant_of(variant, chapter) and identical(kept, chapter.kept)
+    is_variant_of(variant, chapter)
+      and identical(kept, chapter.kept)
+      and (kept.working.paragraphs.size > 0 or variant.paragraphs.size == 0)
   }
 
   kept = chapter.kept
