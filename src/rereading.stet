@@ -72,10 +72,11 @@ fn own_wording(reading: [Group], kept: Kept) -> (Int, Int) {
 fn hides_split(group: Group, kept: Kept, guides: [EarlyEnds]) -> Bool {
   letters = letters_of(group)
   if not kept.has_letters(letters) { return false }
+  allowed = guides.filter_map(ends => ends.offsets.get(letters))
   var offset = 0
   for paragraph in group[..group.size - 1] {
     offset += paragraph.letters.size
-    if not guides.any(ends => ends.offsets.get(letters)?.has(offset) == true) { return true }
+    if not allowed.any(offsets => offsets.has(offset)) { return true }
   }
 
   false

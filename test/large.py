@@ -1,6 +1,6 @@
 #!/usr/bin/env python3
 # Runs the built program on a long book: as many chapters, and as one file edited throughout.
-# Then on a shorter one that has no blank lines.
+# Then on a shorter one that has no blank lines, and on copies that unwrap a wrapped book.
 import itertools
 import os
 import pathlib
@@ -57,3 +57,17 @@ sweep(whole, 1, 10_000)
 dense = pathlib.Path("dense")
 write_chapter(dense, "book", paragraphs(2_000), stray="book final.txt", between="\n")
 sweep(dense, 1, 2_000)
+
+# A heading's line ends early. With no blank lines, the whole book is kept as one paragraph.
+for name, between in [("headed", "\n\n"), ("unmarked", "\n")]:
+    folder = pathlib.Path(name)
+    folder.mkdir()
+    texts = [text.capitalize() for text in paragraphs(10_000)]
+    kept = [textwrap.fill(text, 60) + "\nSo it was." for text in texts]
+    copied = [text + " So it was." for text in texts]
+    for file_name, bodies in [("book.txt", kept), ("book copy.txt", copied)]:
+        (folder / file_name).write_text(between.join(f"# {at}\n{body}" for at, body in enumerate(bodies)))
+    started = time.monotonic()
+    report = subprocess.check_output([os.environ["PROGRAM"], folder], text=True).splitlines()
+    print(f"{folder}: {time.monotonic() - started:.1f} s")
+    assert report[-1] == "1 swept, 0 gathered for review, 0 left alone.", report
