@@ -15,6 +15,8 @@ pub type Document {
   index: likeness.Index,
 }
   claim is_indexed(@paragraphs, @by_letters)
+  claim paragraphs.all_letters(@paragraphs)
+    == paragraphs.without_white_space(@contents.trim_prefix("\u{feff}").bytes)
 
 spec fn is_indexed(found: [Paragraph], by_letters: Map<List<u8>, List<Size>>) -> Bool {
   every at in 0..found.size {
@@ -25,8 +27,6 @@ spec fn is_indexed(found: [Paragraph], by_letters: Map<List<u8>, List<Size>>) ->
 pub fn Document.new(file_name: Str, contents: Str, known: Known = :seams(Seams())) -> Document {
   claim result.file_name == file_name and result.contents == contents
   claim identical(result.paragraphs, paragraphs.split(contents.trim_prefix("\u{feff}"), known))
-  claim paragraphs.all_letters(result.paragraphs)
-    == paragraphs.without_white_space(contents.trim_prefix("\u{feff}").bytes)
 
   found = paragraphs.split(contents.trim_prefix("\u{feff}"), known)
   var by_letters = Map<List<u8>, List<Size>>()
@@ -53,6 +53,7 @@ pub spec fn is_same_file(one: Document, other: Document) -> Bool {
 
 pub fn Document.split_again(self, known: Known) -> Document {
   claim is_same_file(result, self)
+  claim identical(result.paragraphs, paragraphs.split(@contents.trim_prefix("\u{feff}"), known))
 
   Document { ..Document(@file_name, @contents, known), name: @name }
 }
