@@ -1,34 +1,9 @@
 # Notes
 
-## Open questions about the spec
-- **Is a variant that only cuts, repeats or reorders whole paragraphs swept?** The spec sweeps those
-  that "add nothing", so it is. But a cut can be a deliberate edit, so the report says so beside the
-  file's name.
-- **Which files count as "kept"?** Only the working chapter and the author's originals. Two variants
-  that share an edit are both gathered, since the editor may throw either away after review.
-- **How are the working chapter and the original known?** The spec only rules out timestamps. They're
-  known by name, or the editor names them. If that doesn't settle it, the variants stay where they are.
-- **Is a line break in verse an edit?** It can't be told from wrapping, so it isn't.
-- **Is a single line break wrapping, or a new paragraph?** Some manuscripts have no blank lines. So it
-  starts a paragraph if the next line is indented, or if a line between the same blank lines has over 200
-  characters, unless a sentence goes on there in lower case. If most such breaks are like that, only one
-  after a sentence counts. So text that's wrapped wider than 200, or is unwrapped where no kept file is,
-  may be gathered when it could have been swept. And a variant that only splits or joins paragraphs is
-  swept if nothing shows it: the break is at the end of a full line, or no kept file marks its paragraphs.
-- **Is text in other encodings "plain text"?** Only UTF-8 is read, since a wrong guess would garble
-  the very punctuation that's being compared. Other files are reported and left alone.
-- **Should a variant be checked in a third place before it's swept?** If it's saved in the instant of its
-  move, and then there's a crash, it stays in swept/. A stop on the way would strand it there instead.
-- **Should these count as edits?** They do, so the variant is gathered: a break after a slash, inside Thai
-  or between two quotation marks, and a Markdown ">" on a wrapped line.
-- **With several originals, which does the note go by?** The first that has the passage. So it may mark
-  words that another has.
-- **Are "one.txt.orig" and "Original one.txt" originals?** No. The first is ignored, and the second is a
-  chapter. `--original` can name them.
-
 ## Rules that must always hold
 1. A variant with a paragraph found in no kept file is never swept away.
-2. Line wrapping alone is never an edit. A change of punctuation always is.
+2. A copy that differs only in wrapping is swept, within the limits that README.md gives. A change of
+   punctuation is always an edit.
 3. A timestamp never decides which file is the working chapter.
 4. The working chapter and the author's original stay where they are.
 5. No file is deleted, overwritten or changed, even if the run is cut short. A dry run moves nothing.
@@ -39,6 +14,10 @@
 
 ## Other rules
 **Files**
+- The kept files are the working chapter and the author's originals. Two variants that share an edit are
+  both gathered, since the editor may throw either away after review.
+- Only UTF-8 is read, since a wrong guess would garble the very punctuation that's being compared. Other
+  files are reported and left alone.
 - Only files directly in the folder are looked at, and only those that end in .txt, .text, .md or
   .markdown or have no extension. A dot before a space starts no extension. Hidden files and editors'
   backups are ignored.
@@ -48,11 +27,14 @@
 - A variant is being edited if it's open for writing, or has a Vim, Emacs, LibreOffice or Kate marker.
 
 **Names**
+- The working chapter and the original are known by name, or the editor names them. If that doesn't
+  settle it, the variants stay where they are.
 - A name is a title and its marks. Case, separators and a plain text extension don't count.
 - The marks at a name's end are *final*, *copy*, *original*, *orig*, a counter such as (2), parentheses
   with one of those words in them, and the conflict suffixes of Dropbox, Nextcloud, ownCloud, Syncthing
   and Seafile. A number or a version may follow one. At its start, they're *final* and *copy of*.
 - *Original* doesn't count inside a sync service's parentheses, where it's part of someone's name.
+- "one.txt.orig" is ignored, and "Original one.txt" is a chapter. `--original` can name either.
 - A file with no mark is never moved. So "one v2.txt" and "one final JS.txt" are chapters of their own.
 - A copy of the original, such as "one original (2).txt", is a variant. "one author's original.txt"
   isn't a copy of "one original.txt", so both stay.
@@ -80,6 +62,12 @@
 **Comparing**
 - Line endings, indents, a byte-order mark and the number of spaces between words aren't edits. Case,
   curly quotes, no-break spaces, and splitting or joining words or paragraphs are.
+- A variant that only cuts, repeats or reorders whole paragraphs is swept. A cut can be deliberate, so the
+  report says so beside the file's name.
+- A line break in verse can't be told from wrapping, so it isn't an edit.
+- A single line break starts a paragraph if the next line is indented, or if a line between the same blank
+  lines has over 200 characters, unless a sentence goes on there in lower case. If most such breaks are
+  like that, only one after a sentence counts.
 - If a file that's sure to stay has a paragraph on each line, a wrapped copy is split where that one is,
   going by the 40 letters on either side, and also after a line that ends early. That's unless the copy
   has a blank line or an indent at half those places or more. A stand-in working chapter guides this for
@@ -92,12 +80,16 @@
   item's later lines may hang under its first word.
 - An accent that's encoded another way is an edit. Where that's all that differs between the two sides of
   a marked change, the note writes each separate accent as its code, as in `[-café-]{+cafe<U+0301>+}`.
+- With several originals, the note goes by the first that has the passage. So it may mark words that
+  another has.
 - The note quotes a break after a hyphen as no space, so "pre-" and "and post-war" are run together.
 
 **Moving**
 - DATE is the local date. A file keeps its name, so if that's taken it goes to DATE-2, and so on. A
   chapter's second review of the day does too.
 - The kept files, and their names, are synced to the disk before a sweep. If that fails, the variant stays.
+- A variant is checked just before its move and just after it, with no stop on the way. If it's saved in
+  the instant of its move, and then there's a crash, it stays in swept/.
 - A note is written once, before its variants are moved. It may list one that then had to stay.
 - A note is no more readable to others than the files that it quotes, going by their modes, their groups
   and the folders that they're in. If there's an access control list, only its owner can read it.

@@ -57,6 +57,33 @@ start. If the report can't be written, it exits with 101, or with 141 for a clos
 moved some files.
 NOTES.md has the finer rules.
 
+## Limits
+
+**A copy that only splits or joins paragraphs is swept where its layout can't show that.** A blank line
+always starts a paragraph, but a single line break can pass for wrapping. So these are swept:
+
+- A split in a wrapped copy, with no blank line or indent. A short line gives it away only if the chapter
+  is kept with a paragraph on each line and no blank lines. Even then, a split or a join at the end of a
+  full line is swept.
+- A join, if the kept file that the copy matches doesn't mark its paragraphs there, by a blank line, an
+  indent or one long line each.
+- A split with no blank line, where a kept file has a line that ends early, as under a heading. A line
+  ends early if the next word would have fit, going by the longest line between the same blank lines.
+- A split with no blank line, where the sentence goes on in lower case.
+
+If such an edit matters, look for the copy in `swept/`.
+
+**Some wrapping counts as an edit, so the copy is gathered,** though its words are the same:
+
+- A break after a slash, inside Thai or between two quotation marks.
+- A Markdown ">" on a rewrapped line.
+- Text that's wrapped wider than 200 characters.
+- A paragraph on each line, where the kept files are wrapped and end one at a full line, with no blank
+  line or indent.
+
+A copy like the last two is left as "not a variant" if too few of its paragraphs match. So may be one
+with a paragraph on each line and another title in its name, if the kept files mark no paragraphs.
+
 ## What's proved
 
 Each point says where its proof stops. They rule out wrong moves, and only tests show that the right ones
@@ -103,10 +130,11 @@ again, the variant can be left where it was moved to. The report says so, except
 
 ## What else is only tested
 
-- That wrapping is never an edit, in a comparison or in the note.
+- That wrapping is no edit within the limits above, in a comparison or in the note. That includes where
+  a line ends early.
 - Which chapter a variant joins, that it stays if the original is unreadable, and that it lands in the
   right dated folder.
 - That timestamps decide nothing. Grouping can't read the disk or the clock, and is given no times.
-- What the report says, and which passage an edit is set beside.
+- What the report says, which passage an edit is set beside, and how the note spells out an accent.
 - Crashes, power cuts, a failing disk, two runs at once, and files saved or opened during a run.
 - Size: five versions of a 600,000-word book take 10 to 15 seconds and up to about 200 MB.

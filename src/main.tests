@@ -604,6 +604,51 @@ test "an accent that's encoded another way is an edit, which the note spells out
   })
 }
 
+test "a split is swept where the copy's layout can't show it" with scenarios {
+  (lit, counted) = ("The lamps along the quay had been lit.", "She counted them, and went home.")
+  split = "{lit}\n{counted}"
+  (copied, kept) = each(
+    (wrap("{split}\n{unwrapped}", lit.size), "{lit} {counted}\n{unwrapped}"),
+    ("{split}\n{harbour}", wrap("{lit} {counted}", 50) + "\n{harbour}"),
+  )
+
+  expect_swept(copied, kept, :plain)
+}
+
+test "a break after a slash or inside Thai, or a rewrapped quotation, is gathered" with scenarios {
+  (kept, copied) = each(
+    ("It was rain and/or snow.", "It was rain and/\nor snow."),
+    ("ฝนตกทั้งคืน", "ฝนตก\nทั้งคืน"),
+    ("“She said ‘Go.’”", "“She said ‘Go.’\n”"),
+    ("> It was rain or snow.", "> It was rain\n> or snow."),
+  )
+
+  expect_dry_run(
+    [("one.md", "{rain}\n{kept}"), ("one copy.md", "{rain}\n{copied}")],
+    CommandResult {
+      stdout: """
+        one.md (no original found)
+          would gather one copy.md (1 paragraph of its own)
+        Dry run: 0 to sweep, 1 to gather, 0 left alone.
+
+        """,
+    },
+  )
+}
+
+test "a wholly rewritten working chapter needs no attention" with scenarios {
+  expect_dry_run(
+    [("one.txt", "A letter came by the early road."), ("one copy.txt", rain)],
+    CommandResult {
+      stdout: """
+        left one copy.txt: it isn't a variant of any chapter here
+        Dry run: 0 to sweep, 0 to gather, 1 left alone.
+
+        """,
+    },
+  )
+}
+
 test "the original may be in a folder below" with scenarios {
   with_book(() => {
     write_file("book/from author/first.txt", edited)
