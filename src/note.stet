@@ -59,7 +59,11 @@ fn entries_by_passage(kept: Kept, variants: [Frozen<Document>]) -> Map<Passage, 
   claim every variant in variants { are_listed(variant, kept, result) }
 
   var by_passage = Map<Passage, Entries>()
-  for variant in variants { add_entries(variant, kept, edit by_passage) }
+  for at, variant in variants {
+    invariant every done in variants[..at] { are_listed(done, kept, by_passage) }
+
+    add_entries(variant, kept, edit by_passage)
+  }
 
   by_passage
 }
