@@ -73,6 +73,7 @@ fn add_entries(variant: Document, kept: Kept, edit by_passage: Map<Passage, Entr
 
   all_found = edits.find(variant, kept)
   for index, found in all_found {
+    // Adding an entry never drops one, so the variants before this one stay listed.
     invariant keeps_entries(old by_passage, by_passage)
     invariant every done in all_found[..index] {
       if done.change is :wording(at, _) {
