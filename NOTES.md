@@ -1,16 +1,25 @@
 # Notes
 
+## Open questions
+- If the editor and a variant each add an unlike paragraph in the same place, is that a clash? Here the
+  variant's is new, as a note shows it, and goes before the editor's. It never replaces it.
+
 ## Rules that must always hold
 1. A variant with a paragraph found in no kept file is never swept away.
 2. A copy that differs only in wrapping is swept, within the limits that README.md gives. A change of
    punctuation is always an edit.
 3. A timestamp never decides which file is the working chapter.
 4. The working chapter and the author's original stay where they are.
-5. No file is deleted, overwritten or changed, even if the run is cut short. A dry run moves nothing.
+5. No file is deleted, overwritten or changed, even if the run is cut short, except that a take replaces
+   the working chapter. A dry run moves and writes nothing.
 6. A variant that's gathered has a note beside it, which shows every paragraph of its own.
 7. A file that's being edited, or that changes during the run, stays where it is.
 8. While a working chapter is empty, no variant of it that has any text is moved, and a run that leaves
    one exits with 1.
+9. A take changes no other paragraph, and never undoes a change that the editor made to the original's
+   wording.
+10. Even if a take is cut short, or the editor saves during it, the working chapter is in its place and
+    whole, and no version of it is lost.
 
 ## Other rules
 **Files**
@@ -94,3 +103,12 @@
 - A note is no more readable to others than the files that it quotes, going by their modes, their groups
   and the folders that they're in. If there's an access control list, only its owner can read it.
 - Runs on the same folder wait their turn.
+
+**Taking**
+- One paragraph of a variant's own, in the place of just one that it lacks, is an edit of that one, in a
+  note and in a take. If the editor cut that one, it clashes.
+- A paragraph is left if a note would say that the variant lacks the one before or after it, or if two
+  were made from one. That reason comes before a clash of words.
+- An edit to a paragraph that the variant also moved is made where the working chapter has it.
+- Whatever would stop a variant being gathered stops a take, and so does an editor's marker for the
+  working chapter. A file's markers are looked for in its own folder.
