@@ -5,9 +5,10 @@ import printf
 import unicode
 import unicode/wrapping
 import ./documents { Document, Kept }
-import ./edits { Change, Passage, Source }
+import ./edits { Change, Passage }
 import ./marking { Line, Span }
 import ./paragraphs { Paragraph }
+import ./tracing { Source }
 
 pub const file_name = "NOTE.txt"
 const width = 76.0
