@@ -107,6 +107,8 @@
 **Taking**
 - One paragraph of a variant's own, in the place of just one that it lacks, is an edit of that one, in a
   note and in a take. If the editor cut that one, it clashes.
+- If the editor rewrote a paragraph and the variant's is still like the original's, the note marks it
+  against the original.
 - A paragraph is left if a note would say that the variant lacks the one before or after it, or if two
   were made from one. That reason comes before a clash of words.
 - An edit to a paragraph that the variant also moved is made where the working chapter has it.

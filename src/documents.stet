@@ -89,6 +89,10 @@ pub fn Document.counterpart(self, at: Size, other: Document, near: Int) -> Size?
   @index.counterpart(at, other.index, near)
 }
 
+pub fn Document.sample(self, at: Size) -> likeness.Sample {
+  @index.sample(at, @paragraphs[at].letters)
+}
+
 pub spec fn have_own_names(files: [Frozen<Document>]) -> Bool {
   files.all_distinct(file => file.file_name)
 }

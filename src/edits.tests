@@ -51,3 +51,41 @@ test "the working chapter's own changes aren't a variant's edits" {
   expect outline(original, working, original).is_empty()
   expect outline(working, working, original).is_empty()
 }
+
+const said = "“Nobody,” said Tom."
+const turned = "“Nobody,” Tom said."
+
+test "one paragraph in the place of just one is an edit of it, however unlike" {
+  before = each(List<Str>(), [rain])
+  after = each(List<Str>(), [crew])
+  (working, variant, at) = (before + [said] + after, before + [turned] + after, before.size)
+  expect outline(variant, working) == ["at {at}: wording {at}"]
+  expect outline(variant, working, original: working) == ["at {at}: wording {at} from {at}"]
+}
+
+test "it's an edit of that one even if the editor rewrote it, or added a paragraph beside it" {
+  original: List<Str> = [rain, said, crew]
+  expect outline([rain, each("“Nobody!” said Tom.", "Hush."), crew], [rain, turned, crew], original)
+    == ["at 1: wording 1 from 1"]
+  expect outline([rain, turned, crew], [rain, ferry, said, crew], original)
+    == ["at 2: wording 1 from 1"]
+}
+
+test "its place counts for more than its likeness to a paragraph that's edited elsewhere" {
+  expect outline(
+    [rain, "“No,” he said.", crew, "“Yes!” he said."],
+    [rain, said, crew, "“Yes,” he said."],
+  ) == ["at 1: wording 1", "at 3: wording 3"]
+}
+
+test "one in the place of two, or two in the place of one, are new paragraphs and a cut" {
+  expect outline([rain, turned, crew], [rain, said, ferry, crew])
+    == ["before 1: wording 1", "at 1: cut 2"]
+  expect outline([rain, turned, ferry, crew], [rain, said, crew])
+    == ["before 1: wording 1", "before 1: wording 2", "at 1: cut 1"]
+}
+
+test "a new paragraph isn't an edit of one that the editor added in the same place" {
+  expect outline([rain, said, crew], [rain, ferry, crew], original: [rain, crew])
+    == ["before 1: wording 1"]
+}

@@ -1,11 +1,13 @@
 // Finds the paragraph that another is an edited version of, by the pairs of words that they share.
-// It only groups files and lays out notes. Whether a variant may be swept never rests on it.
+// It only groups files and traces edits. Whether a variant may be swept never rests on it.
 import fnv
 import unicode
 import ./paragraphs { Paragraph }
 
+const least_likeness = 1.0 / 3.0
+
 // The hash of two neighboring words, whatever their case and punctuation.
-type Pair = u32
+pub type Pair = u32
 
 // `pairs` has each paragraph's pairs, and `places` has each pair with its paragraph, in order.
 pub type Index { pairs: List<List<Pair>>, places: List<(Pair, Size)> }
@@ -33,11 +35,37 @@ pub fn Index.counterpart(self, at: Size, other: Index, near: Int) -> Size? {
   }
 
   alike = shared.filter_map((holder, count) => {
-    likeness = F64(2 * count) / F64(@pairs[at].size + other.pairs[holder].size)
-    if likeness >= 1.0 / 3.0 { some((holder, likeness)) } else { none }
+    likeness = share_of(count, @pairs[at], other.pairs[holder])
+    if likeness >= least_likeness { some((holder, likeness)) } else { none }
   })
 
   (try alike.min_by(((holder, likeness)) => (-likeness, (holder - near).abs()))).0
+}
+
+fn share_of(count: Int, one: [Pair], other: [Pair]) -> F64 {
+  F64(2 * count) / F64(one.size + other.size)
+}
+
+// A paragraph, as far as likeness goes.
+pub type Sample { letters: [u8], pairs: [Pair] }
+
+pub fn Index.sample(self, at: Size, letters: [u8]) -> Sample {
+  Sample { letters, pairs: @pairs[at] }
+}
+
+pub fn Sample.is_like(self, other: Sample) -> Bool {
+  share_of(@pairs.count(pair => other.has(pair)), @pairs, other.pairs) >= least_likeness
+}
+
+// Whether this is mostly text that `whole` has and `rest` doesn't, as when `whole` was split into
+// the two. A short piece is too unlike the whole to be its counterpart.
+pub fn Sample.is_piece_of(self, whole: Sample, rest: Sample) -> Bool {
+  2 * @pairs.count(pair => whole.has(pair) and not rest.has(pair)) >= @pairs.size
+    or (whole.letters.contains(@letters) and not rest.letters.contains(@letters))
+}
+
+fn Sample.has(self, pair: Pair) -> Bool {
+  @pairs.get(@pairs.partition_point(held => held < pair)) == pair
 }
 
 // The first and last words are also paired with nothing, so that even one word can be matched.

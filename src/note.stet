@@ -5,7 +5,7 @@ import printf
 import unicode
 import unicode/wrapping
 import ./documents { Document, Kept }
-import ./edits { Change, Passage }
+import ./edits { Change, Edit, Passage }
 import ./marking { Line, Span }
 import ./paragraphs { Paragraph }
 import ./tracing { Source }
@@ -82,7 +82,7 @@ fn add_entries(variant: Document, kept: Kept, edit by_passage: Map<Passage, Entr
       }
     }
 
-    entry = entry_for(variant, found.change, paragraph_at(kept.working, found.passage))
+    entry = entry_for(variant, found.change, marked_against(kept.working, variant, found))
     spec before = by_passage
     by_passage
       .get_or_insert(found.passage, Map())
@@ -141,8 +141,17 @@ fn reading_order(passage: Passage) -> (Size, Bool) {
   }
 }
 
-fn paragraph_at(working: Document, passage: Passage) -> Line? {
-  if passage is :at(at) { Line(working.paragraphs[at]) } else { none }
+// It's none if the editor rewrote the paragraph and the variant kept close to the original, since
+// the variant's own edits then only show against that.
+fn marked_against(working: Document, variant: Document, found: Edit) -> Line? {
+  :at(place) = found.passage else return none
+  if found.change is :wording(at, some(source))
+      and not variant.sample(at).is_like(working.sample(place))
+      and variant.sample(at).is_like(source.file.sample(source.at)) {
+    return none
+  }
+
+  Line(working.paragraphs[place])
 }
 
 fn context(working: Document, passage: Passage) -> Text {
@@ -163,7 +172,7 @@ fn place_in(variant: Document, change: Change) -> Text {
   }
 }
 
-// `working` is the working chapter's paragraph that the change was made to, if there is one.
+// `working` is the working chapter's paragraph to mark the change against, if there is one.
 fn entry_for(variant: Document, change: Change, working: Line?) -> Entry {
   claim if change is :wording(at, _) {
     at < variant.paragraphs.size and reads_as(result.quoted, variant.paragraphs[at])

@@ -121,3 +121,12 @@ test "taking out a doubled word is marked, whatever else the original has" {
   expect write(kept, [file("a copy", "That night she saw the lamps go out.")])
     .ends_with(": edited\n    That night she saw the [-the -]lamps go out.\n")
 }
+
+test "words that change places are shown as an edit, and not as a new paragraph and a cut" {
+  chapter = "Rain.\n\n“Nobody,” said Tom.\n\nShe left."
+  note = write(Kept { working: file("a", chapter), originals: [] }, [
+    file("a copy", chapter.replace("said Tom", "Tom said")),
+  ])
+  expect note.contains("    “Nobody,” said Tom.\n\na copy, line 3: edited\n")
+    and note.count("\n== ") == 1
+}
