@@ -1,0 +1,120 @@
+// Lines up three versions of a paragraph, word by word: the original's, the editor's and a
+// variant's.
+import diff
+import ./tokens { Token }
+
+// What each version has in one place. `base` is the original, and `mine` the working chapter.
+pub data Column { base: Token?, mine: Token?, theirs: Token? }
+
+// The search takes a step for each three tokens, so this allows about 100 in each version.
+const most_steps = 1_000_000
+
+// Returns none if both sides changed a stretch that's too long to search, with nothing in it that
+// all three share.
+pub fn columns(base: [Token], mine: [Token], theirs: [Token]) -> List<Column>? {
+  (in_mine, in_theirs, across) = (matches(base, mine), matches(base, theirs), matches(mine, theirs))
+  var found = List<Column>(), done = (0, 0, 0)
+  for b, token in base {
+    // Two diffs may pick different copies of a repeated word, so the third has to agree with them.
+    (some(m), some(t)) = (in_mine[b], in_theirs[b]) else continue
+    if across[m] != t { continue }
+    found.append(try stretch(base[done.0..b], mine[done.1..m], theirs[done.2..t]))
+    found.push(Column { base: token, mine: mine[m], theirs: theirs[t] })
+    done = (b + 1, m + 1, t + 1)
+  }
+
+  found.append(try stretch(base[done.0..], mine[done.1..], theirs[done.2..]))
+  found
+}
+
+fn texts(run: [Token]) -> List<Text> { run.map(token => Text(token.text)) }
+
+// Where each token of `from` is in `to`, if it's still there.
+pub fn matches(from: [Token], to: [Token]) -> List<Size?> {
+  var places = List<Size?>.filled(from.size, none)
+  for item in diff.items(texts(from), texts(to)) {
+    if item is :same(before, after) { places[before] = after }
+  }
+
+  places
+}
+
+// Lines up what's between two tokens that all three share.
+fn stretch(base: [Token], mine: [Token], theirs: [Token]) -> List<Column>? {
+  if texts(base) == texts(mine) or texts(base) == texts(theirs) or texts(mine) == texts(theirs) {
+    return List.filled_by(max(base.size, max(mine.size, theirs.size)), at => {
+      Column { base: base.get(at), mine: mine.get(at), theirs: theirs.get(at) }
+    })
+  }
+
+  if (base.size + 1) * (mine.size + 1) > most_steps / (theirs.size + 1) { return none }
+  cheapest(base, mine, theirs)
+}
+
+// How many tokens a column takes from each version.
+type Shape = (Int, Int, Int)
+
+const shapes: List<Shape> = [
+  (1, 1, 1),
+  (1, 1, 0),
+  (1, 0, 1),
+  (0, 1, 1),
+  (1, 0, 0),
+  (0, 1, 0),
+  (0, 0, 1),
+]
+
+// Finds the columns that differ least, as an edit distance does for two texts. All three are
+// compared at once, so that a change that both sides made is lined up with itself.
+fn cheapest(base: [Token], mine: [Token], theirs: [Token]) -> List<Column> {
+  row = theirs.size + 1
+  plane = (mine.size + 1) * row
+
+  // For the first b, m and t tokens, this has the least cost and the shape of the last column.
+  var best = List<(Int, Shape)>()
+  for b in 0..=base.size {
+    for m in 0..=mine.size {
+      for t in 0..=theirs.size {
+        ways = shapes.filter(shape => shape.0 <= b and shape.1 <= m and shape.2 <= t).map(shape => {
+          earlier = best[best.size - shape.0 * plane - shape.1 * row - shape.2].0
+          (earlier + last_column(base[..b], mine[..m], theirs[..t], shape).cost(), shape)
+        })
+
+        best.push(ways.min_by(way => way.0) else (0, (0, 0, 0)))
+      }
+    }
+  }
+
+  var found = List<Column>(), b = base.size, m = mine.size, t = theirs.size
+  while b + m + t > 0 {
+    shape = best[b * plane + m * row + t].1
+    found.push(last_column(base[..b], mine[..m], theirs[..t], shape))
+    (b, m, t) = (b - shape.0, m - shape.1, t - shape.2)
+  }
+
+  found.reversed()
+}
+
+fn last_column(base: [Token], mine: [Token], theirs: [Token], shape: Shape) -> Column {
+  Column {
+    base: base.last_items(shape.0).first(),
+    mine: mine.last_items(shape.1).first(),
+    theirs: theirs.last_items(shape.2).first(),
+  }
+}
+
+fn Column.cost(self) -> Int {
+  distance(@base, @mine) + distance(@base, @theirs) + distance(@mine, @theirs)
+}
+
+// Any replacement costs less than a removal and an addition, or it could slip past the other side's
+// change to the same word.
+fn distance(one: Token?, other: Token?) -> Int {
+  match (one, other) {
+    (none, none) => 0
+    (none, _) | (_, none) => 4
+    (some(a), some(b)) if a.text == b.text => 0
+    (some(a), some(b)) if a.is_like(b) => 5
+    (some(a), some(b)) => if a.is_word == b.is_word { 6 } else { 7 }
+  }
+}
