@@ -103,8 +103,9 @@ fn last_column(base: [Token], mine: [Token], theirs: [Token], shape: Shape) -> C
   }
 }
 
+// Each side was made from the original, so that likeness counts for more than the one between them.
 fn Column.cost(self) -> Int {
-  distance(@base, @mine) + distance(@base, @theirs) + distance(@mine, @theirs)
+  2 * distance(@base, @mine) + 2 * distance(@base, @theirs) + distance(@mine, @theirs)
 }
 
 // Any replacement costs less than a removal and an addition, or it could slip past the other side's
@@ -112,9 +113,9 @@ fn Column.cost(self) -> Int {
 fn distance(one: Token?, other: Token?) -> Int {
   match (one, other) {
     (none, none) => 0
-    (none, _) | (_, none) => 4
+    (none, _) | (_, none) => 8
     (some(a), some(b)) if a.text == b.text => 0
-    (some(a), some(b)) if a.is_like(b) => 5
-    (some(a), some(b)) => if a.is_word == b.is_word { 6 } else { 7 }
+    (some(a), some(b)) if a.is_like(b) => 6
+    (some(a), some(b)) => if a.is_word == b.is_word { 9 } else { 15 }
   }
 }
