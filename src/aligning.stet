@@ -12,39 +12,62 @@ const most_steps = 1_000_000
 // Returns none if both sides changed a stretch that's too long to search, with nothing in it that
 // all three share.
 pub fn columns(base: [Token], mine: [Token], theirs: [Token]) -> List<Column>? {
-  (in_mine, in_theirs, across) = (matches(base, mine), matches(base, theirs), matches(mine, theirs))
+  around_shared(base, mine, theirs, token => (token.text, token.context.host), stretch)
+}
+
+// A token's text, and its host if that has to match too.
+type Label = (Text, u32)
+
+// Lines up the tokens that all three share, going by `label_of`, and leaves the rest to `fill`.
+fn around_shared(
+  base: [Token],
+  mine: [Token],
+  theirs: [Token],
+  label_of: fn(Token) -> Label,
+  fill: fn([Token], [Token], [Token]) -> List<Column>?,
+) -> List<Column>? {
+  labels = [base, mine, theirs].map(run => run.map(label_of))
+  (in_mine, in_theirs, across) =
+    (matches(labels[0], labels[1]), matches(labels[0], labels[2]), matches(labels[1], labels[2]))
   var found = List<Column>(), done = (0, 0, 0)
   for b, token in base {
     // Two diffs may pick different copies of a repeated word, so the third has to agree with them.
     (some(m), some(t)) = (in_mine[b], in_theirs[b]) else continue
     if across[m] != t { continue }
-    found.append(try stretch(base[done.0..b], mine[done.1..m], theirs[done.2..t]))
+    found.append(try fill(base[done.0..b], mine[done.1..m], theirs[done.2..t]))
     found.push(Column { base: token, mine: mine[m], theirs: theirs[t] })
     done = (b + 1, m + 1, t + 1)
   }
 
-  found.append(try stretch(base[done.0..], mine[done.1..], theirs[done.2..]))
+  found.append(try fill(base[done.0..], mine[done.1..], theirs[done.2..]))
   found
 }
 
-fn texts(run: [Token]) -> List<Text> { run.map(token => Text(token.text)) }
+fn texts(run: [Token]) -> List<Str> { run.map(token => token.text) }
 
-// Where each token of `from` is in `to`, if it's still there.
-pub fn matches(from: [Token], to: [Token]) -> List<Size?> {
+// Where each item of `from` is in `to`, if it's still there.
+fn matches(from: [Label], to: [Label]) -> List<Size?> {
   var places = List<Size?>.filled(from.size, none)
-  for item in diff.items(texts(from), texts(to)) {
+  for item in diff.items(from, to) {
     if item is :same(before, after) { places[before] = after }
   }
 
   places
 }
 
+fn side_by_side(base: [Token], mine: [Token], theirs: [Token]) -> List<Column>? {
+  List.filled_by(max(base.size, max(mine.size, theirs.size)), at => {
+    Column { base: base.get(at), mine: mine.get(at), theirs: theirs.get(at) }
+  })
+}
+
 // Lines up what's between two tokens that all three share.
 fn stretch(base: [Token], mine: [Token], theirs: [Token]) -> List<Column>? {
+  if [base, mine, theirs].all(run => run.is_empty()) { return List<Column>() }
+
+  // If two are the same, the wording doesn't depend on how they're lined up.
   if texts(base) == texts(mine) or texts(base) == texts(theirs) or texts(mine) == texts(theirs) {
-    return List.filled_by(max(base.size, max(mine.size, theirs.size)), at => {
-      Column { base: base.get(at), mine: mine.get(at), theirs: theirs.get(at) }
-    })
+    return around_shared(base, mine, theirs, token => (token.text, 0), side_by_side)
   }
 
   if (base.size + 1) * (mine.size + 1) > most_steps / (theirs.size + 1) { return none }
@@ -105,7 +128,14 @@ fn last_column(base: [Token], mine: [Token], theirs: [Token], shape: Shape) -> C
 
 // Each side was made from the original, so that likeness counts for more than the one between them.
 fn Column.cost(self) -> Int {
-  2 * distance(@base, @mine) + 2 * distance(@base, @theirs) + distance(@mine, @theirs)
+  are_unrelated = @base is none and @mine?.text != @theirs?.text
+  between = if are_unrelated {
+    distance(@mine, none) + distance(none, @theirs)
+  } else {
+    distance(@mine, @theirs)
+  }
+
+  2 * distance(@base, @mine) + 2 * distance(@base, @theirs) + between
 }
 
 // Any replacement costs less than a removal and an addition, or it could slip past the other side's
@@ -113,9 +143,26 @@ fn Column.cost(self) -> Int {
 fn distance(one: Token?, other: Token?) -> Int {
   match (one, other) {
     (none, none) => 0
-    (none, _) | (_, none) => 8
-    (some(a), some(b)) if a.text == b.text => 0
-    (some(a), some(b)) if a.is_like(b) => 6
-    (some(a), some(b)) => if a.is_word == b.is_word { 9 } else { 15 }
+    (none, _) | (_, none) => 80
+    (some(a), some(b)) => {
+      other_neighbors = [a.context.left != b.context.left, a.context.right != b.context.right]
+      replacement_cost(
+        a.is_word == b.is_word,
+        a.context.host == b.context.host,
+        a.text == b.text,
+        a.is_like(b),
+      ) + other_neighbors.count(differs => differs)
+    }
   }
+}
+
+// The same mark beside another word is barely closer than a different one, since every sentence has
+// a full stop.
+table replacement_cost(same_kind: Bool, same_host: Bool, same_text: Bool, is_like: Bool) -> Int {
+  false | _     | _     | _     => 150
+  true  | false | false | _     => 130
+  true  | false | true  | _     => 129
+  true  | true  | false | false => 90
+  true  | true  | false | true  => 60
+  true  | true  | true  | _     => 0
 }

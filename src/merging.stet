@@ -174,11 +174,8 @@ fn gap_between(left: Choice, right: Choice) -> Gap? {
   is_untouched = are_neighbors[Int(Side.mine)]
     and not Side.theirs.alone_changed(left.column)
     and not Side.theirs.alone_changed(right.column)
-  var wanted = List<Gap>()
-  for (mark, gaps) in [
-    (left, Gaps(left.column, token => token.after)),
-    (right, Gaps(right.column, token => token.before)),
-  ] {
+  var wanted = List<Gap?>()
+  for (mark, gaps) in [(left, gaps_after(left.column)), (right, gaps_before(right.column))] {
     if mark.token.is_word { continue }
     is_new_in_both = is_agreed(mark.column) and mark.column.base?.text != mark.token.text
     if is_new_in_both and not are_neighbors.has(false) and differ(gaps.mine, gaps.theirs) {
@@ -194,19 +191,19 @@ fn gap_between(left: Choice, right: Choice) -> Gap? {
 // The gap on one side of a mark, in each version that has something in its column.
 data Gaps { base: Gap?, mine: Gap?, theirs: Gap? }
 
-fn Gaps.new(column: Column, gap_of: fn(Token) -> Gap) -> Gaps {
-  Gaps {
-    base: column.base.map(gap_of),
-    mine: column.mine.map(gap_of),
-    theirs: column.theirs.map(gap_of),
-  }
+fn gaps_before(column: Column) -> Gaps {
+  Gaps { base: column.base?.before, mine: column.mine?.before, theirs: column.theirs?.before }
+}
+
+fn gaps_after(column: Column) -> Gaps {
+  Gaps { base: column.base?.after, mine: column.mine?.after, theirs: column.theirs?.after }
 }
 
 // If neither side surely changed it, it's the editor's, unless the variant changed what's beside
 // it.
-fn Gaps.merged(self, is_untouched: Bool) -> Gap {
+fn Gaps.merged(self, is_untouched: Bool) -> Gap? {
   is_mine = differ(@base, @mine) or (is_untouched and not differ(@base, @theirs))
-  (if is_mine { @mine } else { @theirs else @mine }) else panic("one side has the mark")
+  if is_mine { @mine } else { @theirs else @mine }
 }
 
 fn differ(one: Gap?, other: Gap?) -> Bool {

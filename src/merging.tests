@@ -21,6 +21,14 @@ const merges: List<(Text, Text, Text, Text)> = [
   ("oh no no no", "Oh no no", "oh no no", "Oh no no"),
   ("the boat lay", "the old ship lay", "the old ship, lay", "the old ship, lay"),
   ("so count jump", "so add — dive,", "so — count jump", "so — add — dive,"),
+  ("It fell.", "It fell!", "It fell. She left.", "It fell! She left."),
+  ("It fell.", "It fell!", "It fell! She left.", "It fell! She left."),
+  ("It fell.", "It fell hard.", "It fell. She left.", "It fell hard. She left."),
+  ("It fell.", "It fell hard.", "It fell!", "It fell hard!"),
+  ("It fell.", "It fell!", "It rose. She left.", "It rose! She left."),
+  ("It fell. She left.", "It fell.", "It fell! She left.", "It fell!"),
+  ("“Go.”", "‘Go.’", "“Stop.” “Go.”", "“Stop.” ‘Go.’"),
+  ("rain — snow", "rain fell — snow", "rain—snow", "rain fell—snow"),
   ("so he jump", "so he jump —", "so he — jumped", "so he — jumped —"),
   ("a very big", "A very very big", "a very very big!", "A very very big!"),
   ("rain — snow", "Rain — snow", "rain—snow", "Rain—snow"),
@@ -42,6 +50,18 @@ test "a change that's been taken isn't made again" {
   expect merged(base, both, each(one, other)) == both
 }
 
+test "a sentence can be added beside one that's cut" {
+  (base, cut, added) = ("It fell. She left.", "It fell.", "It fell. She left. Hush.")
+  expect merged(base, cut, added) == "It fell. Hush."
+    and merged(base, added, cut) == "It fell. Hush."
+}
+
+test "of two copies of a word, the original's is the one that has the same neighbor" {
+  (base, changed, added) = ("He went.", "She went.", "He sat. He went.")
+  expect merged(base, changed, added) == "He sat. She went."
+  expect merged(base, added, changed) == "He sat. She went."
+}
+
 test "different changes to one word, mark or place clash" {
   (base, one, other) = each(
     ("all nite on", "all night on", "all evening on"),
@@ -55,6 +75,9 @@ test "different changes to one word, mark or place clash" {
     ("the boat", "the old boat", "the old red boat"),
     ("rain, snow", "rain — snow", "rain—snow"),
     ("It fell. She went home.", "It fell.", "It fell. She went straight home."),
+    ("It fell.", "It fell?", "It fell! She left."),
+    ("It fell. She left.", "It fell.", "It fell. She left!"),
+    ("It fell.", "It fell. He sat.", "It fell. She left."),
     ("rain snow", "rain", "snow"),
   )
 
