@@ -55,6 +55,12 @@ fn matches(from: [Label], to: [Label]) -> List<Size?> {
   places
 }
 
+// How many tokens either has that the other lacks.
+pub fn difference(one: [Token], other: [Token]) -> Int {
+  diff.items(one.map(token => Text(token.text)), other.map(token => Text(token.text)))
+    .count(item => item is not :same(_, _))
+}
+
 fn side_by_side(base: [Token], mine: [Token], theirs: [Token]) -> List<Column>? {
   List.filled_by(max(base.size, max(mine.size, theirs.size)), at => {
     Column { base: base.get(at), mine: mine.get(at), theirs: theirs.get(at) }

@@ -19,12 +19,15 @@ pub spec fn has_wording(edits: [Edit], at: Int) -> Bool {
 }
 
 pub fn find(variant: Document, kept: Kept) -> List<Edit> {
+  along(Traces(variant, kept), variant, kept)
+}
+
+pub fn along(traces: Traces, variant: Document, kept: Kept) -> List<Edit> {
   // However the paragraphs are traced, each of the variant's own is listed.
   claim every at, paragraph in variant.paragraphs {
     documents.is_kept(paragraph, kept) or has_wording(result, at)
   }
 
-  traces = Traces(variant, kept)
   Traces { working, originals } = traces
   var edits = List<Edit>(), next: Size = 0
   for at, paragraph in variant.paragraphs {

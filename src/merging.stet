@@ -5,7 +5,7 @@ import ./tokens { Token }
 
 // A word or mark of the result, and the gap before it. `in_mine` is where it, or the one that it
 // replaces, starts among the letters of the editor's paragraph.
-pub data Piece { text: Str, gap: Gap, in_mine: Size? }
+pub data Piece { text: Text, gap: Gap, in_mine: Size? }
 
 // The pieces on one line.
 pub fn text_of(pieces: [Piece]) -> Text {

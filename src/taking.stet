@@ -1,0 +1,169 @@
+// Decides what a take does with each of a variant's paragraphs.
+import ./aligning
+import ./documents { Document, Kept }
+import ./edits { Passage }
+import ./merging { Piece }
+import ./paragraphs { Paragraph }
+import ./tokens
+import ./tracing { Trace, Traces }
+
+// `at` and `before` are positions of the working chapter's paragraphs.
+pub type Outcome =
+  | edited(at: Size, pieces: List<Piece>)
+  | added(before: Size)
+  | clashes
+  | reshapes  // it splits, joins or cuts paragraphs
+  | nothing
+
+pub data Decision { paragraph: read Paragraph, outcome: Outcome }
+
+pub fn Decision.is_taken(self) -> Bool { @outcome is :edited(_, _) | :added(_) }
+
+// Decides on the paragraphs that start at these lines, or with no lines, on all the variant's own.
+pub fn decide(variant: Document, kept: Kept, lines: [Int]) -> List<Decision> {
+  claim every decision in result {
+    (lines.size == 0 or lines.has(decision.paragraph.line))
+      and (decision.outcome is :nothing or not documents.is_kept(decision.paragraph, kept))
+  }
+
+  comparison = Comparison(variant, kept)
+  var passages = Map<Size, Passage>()
+  for found in edits.along(comparison.traces, variant, kept) {
+    if found.change is :wording(at, _) { passages[at] = found.passage }
+  }
+
+  var decisions = List<Decision>()
+  for at, paragraph in variant.paragraphs {
+    is_own = not kept.has(paragraph)
+    if not (lines.has(paragraph.line) or (lines.is_empty() and is_own)) { continue }
+    outcome: Outcome = if is_own { comparison.outcome(at, passages[at]) } else { :nothing }
+    decisions.push(Decision { paragraph, outcome })
+  }
+
+  decisions
+}
+
+// `editors` traces the working chapter to each original. For each of the working chapter's
+// paragraphs, `parts` has the variant's that were made from it, however short they are.
+type Comparison {
+  variant: read Document,
+  kept: read Kept,
+  traces: Traces,
+  editors: List<Trace>,
+  parts: List<List<Size>>,
+}
+
+fn Comparison.new(variant: Document, kept: Kept) -> Comparison {
+  traces = Traces(variant, kept)
+  var parts = traces.working.made
+  for at, source in traces.working.sources {
+    if source is none and traces.working.split_from(variant, at) is some(whole) {
+      parts[whole].push(at)
+    }
+  }
+
+  Comparison { variant, kept, traces, editors: tracing.working_to_originals(kept), parts }
+}
+
+fn Comparison.outcome(self, at: Size, passage: Passage) -> Outcome {
+  match passage {
+    :at(source) if @was_dropped(at, source) => :clashes
+    :at(source) if @is_split(at, source) or @lacks(source - 1) or @lacks(source + 1) => :reshapes
+    :at(source) => @merge(at, source)
+    :before(_) if @traces.working.split_from(@variant, at) is not none => :reshapes
+    :before(_) if @traces.originals.any(original => original.sources[at] is not none) => :clashes
+    :before(next) if @lacks(next - 1) or @lacks(next) => :reshapes
+    :before(next) => :added(next)
+  }
+}
+
+fn Comparison.lacks(self, source: Int) -> Bool {
+  0 <= source < @kept.working.paragraphs.size and @traces.is_cut(source)
+}
+
+// Whether the editor cut the paragraph that this was made from, and `source` only looks like it.
+// If the editor joined the two instead, its words are still there.
+fn Comparison.was_dropped(self, at: Size, source: Size) -> Bool {
+  mine = @kept.working.sample(source)
+  for which, original in @kept.originals {
+    if (@traces.originals[which].sources[at], @editors[which].sources[source])
+          is (some(one), some(other))
+        and original.paragraphs[one].letters != original.paragraphs[other].letters
+        and not original.sample(one).is_piece_of(mine, original.sample(other)) {
+      return true
+    }
+  }
+
+  false
+}
+
+// Whether the variant made another paragraph from the same one. It didn't if the other is just the
+// author's, which the editor has since joined to this one or cut.
+fn Comparison.is_split(self, at: Size, source: Size) -> Bool {
+  @parts[source].any(other => {
+    were_apart = @traces.originals.any(original => {
+      (original.sources[at], original.sources[other]) is (some(one), some(two)) and one != two
+    })
+
+    other != at
+      and not @was_dropped(other, source)
+      and not (were_apart and @kept.has(@variant.paragraphs[other]))
+  })
+}
+
+fn Comparison.merge(self, at: Size, source: Size) -> Outcome {
+  mine = @kept.working.paragraphs[source]
+  theirs = @variant.paragraphs[at]
+  base = @base_of(at, source) else mine
+  pieces = merging.merge(base, mine, theirs) else return :clashes
+  text = merging.text_of(pieces)
+  if text == mine.text() { return :nothing }
+
+  // The variant's paragraph may cover several of the editor's. Then what it adds at either end must
+  // belong to this one, and not be there already.
+  (above, below) = (@covered(at, source, source - 1), @covered(at, source, source + 1))
+  if not above.is_empty() or not below.is_empty() {
+    joined = paragraphs.split("{above} {mine.text()} {below}")
+    whole = merging.merge(base, joined[0], theirs) else return :reshapes
+    if merging.text_of(whole).replace(" ", "") != "{above}{text}{below}".replace(" ", "") {
+      return :reshapes
+    }
+  }
+
+  :edited(source, pieces)
+}
+
+// The text of a neighbor of `source`, if the variant only has it as a part of this paragraph.
+fn Comparison.covered(self, at: Size, source: Size, neighbor: Int) -> Text {
+  working = @kept.working
+  is_covered = 0 <= neighbor < working.paragraphs.size
+    and not @traces.working.is_used(neighbor)
+    and working.sample(neighbor).is_piece_of(@variant.sample(at), working.sample(source))
+  if is_covered { working.paragraphs[neighbor].text() } else { "" }
+}
+
+// Of several originals, it goes by the closest to the variant. Otherwise their differences would
+// pass for its edits, and could undo the editor's.
+fn Comparison.base_of(self, at: Size, source: Size) -> read Paragraph? {
+  var found = List<(Size, Size)>()
+  for which, original in @traces.originals {
+    place = original.sources[at]
+      else @editors[which].sources[source]
+      else original.split_from(@variant, at)
+      else @editors[which].split_from(@kept.working, source)
+    if place is some(position) { found.push((which, position)) }
+  }
+
+  if found.size > 1 {
+    theirs = tokens.split(@variant.paragraphs[at])
+    found.sort_by(
+      ((which, position)) => aligning.difference(
+        tokens.split(@kept.originals[which].paragraphs[position]),
+        theirs,
+      )
+    )
+  }
+
+  (which, position) = try found.first()
+  @kept.originals[which].paragraphs[position]
+}

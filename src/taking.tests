@@ -1,0 +1,100 @@
+const rain = "The rain fell on the harbour all night."
+const lamps = "Mara counted the lamps along the quay."
+const comma = "Mara counted the lamps, along the quay."
+const ferry = "By morning a ferry had gone."
+const crew = "Nobody would say who paid its crew."
+const short = "It rang."
+
+fn document(texts: [Str]) -> Frozen<Document> { Frozen.of(Document("a", texts.join("\n\n"))) }
+
+fn outline_against(variant: [Str], kept: Kept) -> List<Text> {
+  copied = document(variant)
+  decide(copied, kept, []).map(decision => match decision.outcome {
+    :edited(at, pieces) => "{at}: {merging.text_of(pieces)}"
+    :added(before) => "before {before}"
+    :clashes => "clashes"
+    :reshapes => "reshapes"
+    :nothing => "nothing"
+  })
+}
+
+fn outline(variant: [Str], working: [Str], original: [Str] = []) -> List<Text> {
+  originals: List<Frozen<Document>> = if original.is_empty() { [] } else { [document(original)] }
+  outline_against(variant, Kept { working: document(working), originals })
+}
+
+test "a new paragraph goes where a note would put it, even beside one of the editor's" {
+  expect outline([ferry, rain, crew, short], [rain]) == ["before 0", "before 1", "before 1"]
+  expect outline([rain, short, crew], [rain, ferry, crew], original: [rain, crew]) == ["before 1"]
+}
+
+test "only the variant's own changes are carried over, unless no original has the passage" {
+  mine = lamps.replace("Mara", "She")
+  expect outline([comma], [mine], original: [lamps]) == ["0: {comma.replace("Mara", "She")}"]
+  expect outline([comma], [mine], original: each(List<Str>(), [rain, crew])) == ["0: {comma}"]
+  expect outline([comma], [comma.replace("Mara", "She")], original: [lamps]) == ["nothing"]
+}
+
+test "a paragraph in the place of just one is merged with it, however unlike" {
+  expect outline([rain, "“Nobody,” Tom said."], [rain, "“Nobody!” said Tom."], original: [
+    rain,
+    "“Nobody,” said Tom.",
+  ]) == ["1: “Nobody!” Tom said."]
+  expect outline([rain, ferry], [rain, crew], original: [rain, lamps]) == ["clashes"]
+}
+
+test "a paragraph that the editor cut stays cut" {
+  expect outline([rain, each(comma, short), crew], [rain, crew], original: [rain, lamps, crew])
+    == ["clashes"]
+  expect outline([rain, comma, crew], [rain, ferry, crew], original: [rain, lamps, ferry, crew])
+    == ["clashes"]
+}
+
+test "an edit to a paragraph that the editor cut isn't made in one that looks like it" {
+  boats = lamps.replace("lamps", "boats")
+  mine = boats.replace("Mara", "She")
+  expect outline([comma, boats], [mine], original: [lamps, boats]) == ["clashes"]
+  expect outline([comma, boats.replace(".", "!")], [mine], original: [lamps, boats])
+    == ["clashes", "0: {mine.replace(".", "!")}"]
+}
+
+test "a paragraph beside a cut is left, but one further from it isn't" {
+  expect outline([comma, ferry], [rain, lamps, ferry]) == ["reshapes"]
+  expect outline([rain, comma], [rain, lamps, ferry]) == ["reshapes"]
+  expect outline([rain, short], [rain, lamps, ferry]) == ["reshapes"]
+  expect outline([comma, ferry], [lamps, ferry, crew]) == ["0: {comma}"]
+}
+
+test "an edit is taken without its paragraph's move" {
+  expect outline([rain, ferry, crew, comma], [rain, lamps, ferry, crew]) == ["1: {comma}"]
+}
+
+test "a split or a join is left, however short a part is" {
+  part = each(ferry, short)
+  (first, second) = each((lamps, part), (part, lamps))
+  (joined, apart): (List<Text>, List<Text>) = ([rain, "{first} {second}"], [rain, first, second])
+  (one, two) = (joined.map(text => text[..]), apart.map(text => text[..]))
+  original = each(List<Str>(), one, two, [rain, lamps])
+  expect outline(two, one, original).all(outcome => outcome == "reshapes")
+  expect outline(one, two, original) == if original == one { List<Text>() } else { ["reshapes"] }
+}
+
+test "the editor's own split or join is kept" {
+  expect outline([comma, ferry], ["{lamps} {ferry}"], original: [lamps, ferry])
+    == ["0: {comma} {ferry}"]
+  part = each(ferry, short)
+  expect outline(["{comma} {part}"], [lamps, part], original: ["{lamps} {part}"]) == ["0: {comma}"]
+  expect outline(["{lamps} {part} Hush."], [lamps, part], original: ["{lamps} {part}"])
+    == ["reshapes"]
+}
+
+test "a short part that both split off still has its original" {
+  expect outline([lamps, "It rang!"], [lamps, "It rang out."], original: ["{lamps} {short}"])
+    == ["1: It rang out!"]
+}
+
+test "a second original's wording isn't taken for the variant's" {
+  (first, second) = (document([lamps]), document([lamps.replace("quay", "key")]))
+  kept = Kept { working: first, originals: each([first, second], [second, first]) }
+  expect outline_against([comma.replace("quay", "key")], kept) == ["0: {comma}"]
+}
