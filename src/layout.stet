@@ -5,7 +5,7 @@ import ./paragraphs
 import ./sentences
 
 // No editor wraps text this wide, so a longer line is a whole paragraph that was never wrapped.
-const widest_wrapped_line = 200
+pub const widest_wrapped_line = 200
 
 // This many letters tell one place in a book from another.
 const seam_size = 40

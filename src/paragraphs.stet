@@ -158,7 +158,7 @@ pub fn single_breaks(text: Str) -> List<Break> {
   layout.single_breaks(lines_of(unified))
 }
 
-fn with_line_feeds(text: Str) -> Text {
+pub fn with_line_feeds(text: Str) -> Text {
   claim result.bytes == text.bytes.replace("\r\n", "\n").replace("\r", "\n")
   claim without_white_space(result.bytes) == without_white_space(text.bytes)
 
@@ -259,7 +259,7 @@ spec fn is_at_dash_or_unspaced(above: Str, below: Str) -> Bool {
 
 // Lines are also wrapped where there was no space: at a dash that touches a word, and anywhere in
 // Chinese or Japanese.
-fn may_lack_space(above: Str, below: Str) -> Bool {
+pub fn may_lack_space(above: Str, below: Str) -> Bool {
   claim if result { is_at_dash_or_unspaced(above, below) }
 
   last = above.trim_end().char_list().last() else panic("the line isn't blank")

@@ -15,7 +15,8 @@ pub type Outcome =
   | reshapes  // it splits, joins or cuts paragraphs
   | nothing
 
-pub data Decision { paragraph: read Paragraph, outcome: Outcome }
+// `at` is the position of the paragraph in the variant.
+pub data Decision { at: Size, paragraph: read Paragraph, outcome: Outcome }
 
 pub fn Decision.is_taken(self) -> Bool { @outcome is :edited(_, _) | :added(_) }
 
@@ -37,7 +38,7 @@ pub fn decide(variant: Document, kept: Kept, lines: [Int]) -> List<Decision> {
     is_own = not kept.has(paragraph)
     if not (lines.has(paragraph.line) or (lines.is_empty() and is_own)) { continue }
     outcome: Outcome = if is_own { comparison.outcome(at, passages[at]) } else { :nothing }
-    decisions.push(Decision { paragraph, outcome })
+    decisions.push(Decision { at, paragraph, outcome })
   }
 
   decisions
