@@ -36,7 +36,7 @@ pub fn Document.new(file_name: Str, contents: Str, known: Known = :seams(Seams()
     by_letters.get_or_insert(paragraph.letters, []).push(at)
   }
 
-  name = names.parse(file_name.cut_last('/').1 else file_name)
+  name = names.parse(file_name)
   Document {
     file_name,
     name,

@@ -1,4 +1,7 @@
 // Moves variants out of the chapter folder. This is the only module that changes the disk.
+part replacing
+
+import big
 import file_details
 import io
 import system
@@ -11,7 +14,8 @@ import ./privacy
 const holding_folder = "swept"
 const review_folder = "review"
 
-// Why a variant wasn't moved, or was moved when it shouldn't have been.
+// Why a variant wasn't moved, or was moved when it shouldn't have been. The last four only stop a
+// take.
 pub type Obstacle =
   | being_written(file_name: Text)  // the variant, or a kept file
   | changed(file_name: Text)        // the same
@@ -20,6 +24,10 @@ pub type Obstacle =
   | failed(io.Error)
   | unconfirmed(to: Text, io.Error)  // the disk failed during the move, so it may have been made
   | stranded(to: Text)               // a file changed during the move, which couldn't be undone
+  | chapter_in_editor(file_name: Text, marker: Text)
+  | not_replaced(io.Error)
+  | cannot_swap
+  | maybe_replaced(other: Text)  // another version of the working chapter may be at this path
 
 // `linked` has the names that symbolic links in the folder point to.
 pub type Mover { folder: read io.Folder, today: time.Date, linked: Set<Text> }
@@ -70,15 +78,20 @@ spec fn were_all_intact(path: Str, variant: Document, kept: Kept) -> Bool {
 fn Mover.check_at(self, path: Str, variant: Document, kept: Kept) {
   claim if succeeds { were_all_intact(path, variant, kept) }
 
-  if @linked.has(variant.file_name) { fail Obstacle.linked }
-  beside = @folder.list_names() catch e { fail Obstacle.failed(e) }
-  if beside.first_where(name => is_editor_marker(name, variant.file_name)) is some(marker) {
-    fail Obstacle.in_editor(marker)
-  }
+  if @linked.has(names.without_folder(variant.file_name)) { fail Obstacle.linked }
+  if @editor_marker(variant.file_name) is some(marker) { fail Obstacle.in_editor(marker) }
 
   @check_holds(path, variant)
   @check_holds(kept.working.file_name, kept.working)
   for original in kept.originals { @check_holds(original.file_name, original) }
+}
+
+fn Mover.editor_marker(self, path: Str) -> Text? {
+  beside = @folder.list_names(folders_above(path).last() else "") catch e {
+    fail Obstacle.failed(e)
+  }
+
+  beside.first_where(name => is_editor_marker(name, names.without_folder(path)))
 }
 
 // Editors seldom keep a file open. Vim, Emacs, LibreOffice and Kate leave these beside it instead.

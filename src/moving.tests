@@ -111,3 +111,71 @@ test "a group can read the note if that's sure to be the note's group" {
 
   expect mode == expected
 }
+
+const snow = "The snow fell."
+
+fn book_to_revise(folder: io.Folder, chapter: Str = "one.txt") -> Kept {
+  folder.save("one copy.txt", snow)
+  Kept { working: save_unsynced(folder, chapter, rain), originals: [] }
+}
+
+fn take_snow(folder: io.Folder, kept: Kept) -> Text {
+  mover_in(folder).replace_chapter(snow, Document("one copy.txt", snow), kept)
+}
+
+test next_number {
+  []                       => "1"
+  ["9", "010", "2", "notes", "-30", "40.txt", "+50", "6_0"] => "11"
+  ["99999999999999999999"] => "100000000000000000000"
+}
+
+test "a replaced chapter keeps its permissions, and so does its earlier text" {
+  folder = io.Folder.open_or_create("book")
+  (kept, mode) = (book_to_revise(folder), each(0o600, 0o664, 0o444))
+  file_details.set_metadata(folder, "one.txt", mode: mode, group: 7)
+  expect take_snow(folder, kept) == "earlier/1/one.txt"
+  for (path, text) in [("one.txt", snow), ("earlier/1/one.txt", rain)] {
+    found = file_details.metadata_of(folder.open(path))
+    expect holds(path, text) and (found.mode, found.group) == (mode, 7)
+  }
+}
+
+test "the earlier text of a chapter in a folder below is private" {
+  folder = io.Folder.open_or_create("book")
+  expect take_snow(folder, book_to_revise(folder, "drafts/one.txt")) == "earlier/1/one.txt"
+  expect file_details.metadata_of(folder.subfolder("earlier/1")).mode == 0o700
+}
+
+test "a disk that's full, or can't swap two files, is left as it was" {
+  folder = io.Folder.open_or_create("book")
+  (kept, is_full) = (book_to_revise(folder), each(false, true))
+  if is_full {
+    Fs.free_bytes = 0
+    expect take_snow(folder, kept) fails :not_replaced(_)
+  } else {
+    Fs.supports_swaps = false
+    expect take_snow(folder, kept) fails :cannot_swap
+  }
+
+  expect holds("one.txt", rain) and folder.list_names() == ["one copy.txt", "one.txt"]
+}
+
+test "no power cut keeps a take but loses the chapter as it was" {
+  folder = io.Folder.open_or_create("book")
+  kept = book_to_revise(folder)
+  folder.sync_tree()
+  change = each(0..=2 * last_change)
+  Disk.power_loss_after = change
+  is_done = {
+    _ = take_snow(folder, kept)
+    true
+  } catch _ {
+    false
+  }
+
+  expect is_done or change < 2 * last_change  // So no change was left out.
+
+  Disk.restart(each(0..20))
+  expect (holds("one.txt", snow) and holds("earlier/1/one.txt", rain))
+    or (holds("one.txt", rain) and not is_done)
+}

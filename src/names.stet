@@ -21,8 +21,10 @@ pub fn stem(file_name: Str) -> Str {
   if extensions.has(extension.lower_ascii()) { before } else { file_name }
 }
 
-pub fn parse(file_name: Str) -> Name {
-  words = words_of(unicode.name_key(stem(file_name)))
+pub fn without_folder(path: Str) -> Str { path.cut_last('/').1 else path }
+
+pub fn parse(path: Str) -> Name {
+  words = words_of(unicode.name_key(stem(without_folder(path))))
   var end = 0
   while end < words.size and not are_marks(words[end..]) { end += 1 }
 

@@ -56,6 +56,11 @@ pub fn Report.stuck(edit self, file_name: Str, obstacle: Obstacle) {
     :stranded(to) => "it failed a last check, and couldn't be moved back from {to}/"
     :failed(e) => "it can't be moved ({e.unquoted()})"
     :unconfirmed(to, e) => "the disk failed, so it may be here or in {to}/ ({e.unquoted()})"
+    :chapter_in_editor(name, marker) => "{name} is open in an editor, going by {marker}"
+    :not_replaced(e) => "its working chapter can't be replaced ({e.unquoted()})"
+    :cannot_swap => "this disk can't replace its working chapter safely"
+    :maybe_replaced(other) =>
+      "the take may have been made, so compare its working chapter with {other}"
   }
 
   @left_count += 1
