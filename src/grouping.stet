@@ -150,6 +150,14 @@ pub fn unread_original(kept: Kept, files: [Frozen<Document>], unread: [Text]) ->
   })
 }
 
+// Whether a file that couldn't be read is named like a variant.
+pub fn may_be_variant(file_name: Str, files: [Frozen<Document>]) -> Bool {
+  name = names.parse(file_name)
+  name.is_marked()
+    and (not name.is_original
+      or files.any(other => other.name.is_original and name.derives_from(other.name)))
+}
+
 // A stray is named like a variant, and has yet to be placed.
 data Roles {
   working: List<Frozen<Document>> = [],

@@ -1,22 +1,29 @@
-// sweep FOLDER [--dry-run] [--working NAME]... [--original NAME]...
+// sweep FOLDER [--dry-run] [--working NAME]... [--original NAME]... [--take NAME [--line N]...]
 import cli
 import io
 import system
 import zone
 import ./documents { Document, Kept }
-import ./grouping { Chapter, Choices }
+import ./grouping { Chapter, Choices, Plan }
 import ./moving { Mover }
-import ./reading
+import ./reading { Found }
 import ./report { Report }
 import ./rereading
+import ./revising
+import ./taking
 
 // Sweeps away the copies of a chapter that add nothing, and gathers the rest for review.
 data Options {
   folder: cli.File,          // the folder of chapters
-  dry_run: Bool,             // say what would be moved, and move nothing
+  dry_run: Bool,             // say what would be done, and change nothing
   working: List<KeptName>,   // take this file in FOLDER as a working chapter
   original: List<KeptName>,  // take this file in FOLDER, or below it, as an author's original
-} where not working.any(name => original.has(name)), "a file can't be both --working and --original"
+  variant: Text?,            // take this variant's edits into its working chapter, and move nothing
+  lines: List<Int>,          // take only the paragraph that starts at this line of the variant
+}
+  where not working.any(name => original.has(name)),
+    "a file can't be both --working and --original",
+    lines.is_empty() or variant is not none, "--line needs --take"
 
 type KeptName = Text where not moving.is_set_aside(it), "can't be a file that was set aside"
 
@@ -24,10 +31,24 @@ Options is cli.Cli {
   folder as "FOLDER",
   dry_run as "-n --dry-run",
   working as "-w --working NAME",
-  original as "-o --original NAME"
+  original as "-o --original NAME",
+  variant as "--take NAME",
+  lines as "--line N"
 }
 
-// Nothing is deleted or overwritten, since these calls only read, or use a name that's free.
+type Mistake = no_variant(name: Text) | no_paragraph(line: Int)
+
+Mistake is Shown {
+  fn text(self) -> LogLine {
+    match self {
+      :no_variant(name) => "--take: {name} isn't a variant of any chapter here"
+      :no_paragraph(line) => "--line: no paragraph of the variant starts at line {line}"
+    }
+  }
+}
+
+// Outside a take, nothing is deleted or overwritten, since these calls only read, or use a name
+// that's free.
 claim never uses files except [
   files.read,
   io.Folder.open_to_edit,
@@ -36,10 +57,28 @@ claim never uses files except [
   io.Folder.make_folders,
   io.Folder.save_new,
   io.Folder.rename_new,
+  Mover.replace_chapter,
 ]
 
+// Nor does a take overwrite anything. The claims on `Mover.replace_chapter` cover the last four.
+claim never uses files except [
+  files.read,
+  io.Folder.open_to_edit,
+  io.Folder.lock,
+  io.Folder.sync,
+  io.Folder.make_folders,
+  io.Folder.remove_folder_if_empty,
+  io.Folder.save_new,
+  io.Folder.stage,
+  io.Folder.rename_new,
+  io.Folder.swap,
+  io.Folder.remove,
+]
+
+claim never uses Mover.replace_chapter except [run]
+
 // Every move is made by `Mover.move`, during `run`, so the rules on those two cover them all.
-claim never uses io.Folder.rename_new except [Mover.move]
+claim never uses io.Folder.rename_new except [Mover.move, Mover.replace_chapter]
 claim never uses Mover.move except [run]
 
 // Only these two call it, so `sweep`'s requirement covers all moves but those for review.
@@ -57,6 +96,14 @@ fn run(options: Options) -> Report {
     io.Folder.make_folders never called
       and io.Folder.save_new never called
       and io.Folder.rename_new never called
+      and Mover.replace_chapter never called
+  }
+
+  // Only a take changes a file, and a take moves none.
+  claim if options.variant is none {
+    Mover.replace_chapter never called
+  } else {
+    Mover.move never called
   }
 
   // A file that's moved isn't one that the editor named, an original, or kept by any chapter.
@@ -95,13 +142,24 @@ fn run(options: Options) -> Report {
     originals: options.original.map(name => Text(name)),
   }
 
-  var found = reading.read_all(folder, choices.working + choices.originals)
+  gathered: Str? = if options.variant is some(name) and moving.is_gathered(name) {
+    name
+  } else {
+    none
+  }
+
+  var found = reading.read_all(folder, choices.working + choices.originals, gathered)
   grouping.align(edit found.files, choices)
   unread = found.unread.map(file => file.file_name)
   plan = grouping.group(found.files, unread, choices)
 
   mover = Mover(folder, today)
-  var outcome = Report(options.dry_run)
+  var outcome = Report(options.dry_run, is_take: options.variant is not none)
+  if options.variant is some(name) {
+    take_from(name, options, found, plan, mover, edit outcome)
+    return outcome
+  }
+
   for chapter in plan.chapters {
     unread_original = grouping.unread_original(chapter.kept, found.files, unread)
     tidy(chapter, unread_original, mover, options.dry_run, edit outcome)
@@ -180,4 +238,79 @@ fn gather(variants: [Frozen<Document>], kept: Kept, mover: Mover, edit outcome: 
 
     outcome.gathered(variant, kept, review.path)
   }
+}
+
+fn take_from(
+  name: Str,
+  options: Options,
+  found: Found,
+  plan: Plan,
+  mover: Mover,
+  edit outcome: Report,
+) {
+  for chapter in plan.chapters {
+    listed = chapter.variants.first_where(file => file.file_name == name) else continue
+    kept = chapter.kept
+    variant = rereading.against(listed, kept)
+    check_lines(variant, options.lines)
+    report.print_heading(kept)
+    unread_original =
+      grouping.unread_original(kept, found.files, found.unread.map(file => file.file_name))
+    take_edits(variant, kept, unread_original, options, mover, edit outcome) catch obstacle {
+      outcome.stuck(name, obstacle)
+    }
+
+    return
+  }
+
+  if plan.unplaced.first_where(file => file.file_name == name) is some(unplaced)
+      and unplaced.doubt is not :no_chapter {
+    outcome.unplaced(unplaced)
+  } else if found.unread.first_where(file => file.file_name == name) is some(unread)
+      and grouping.may_be_variant(name, found.files) {
+    outcome.unread(unread)
+  } else {
+    fail Mistake.no_variant(name)
+  }
+}
+
+fn check_lines(variant: Document, lines: [Int]) {
+  starts = Set.of(variant.paragraphs.map(paragraph => paragraph.line))
+  if lines.first_where(line => not starts.has(line)) is some(line) {
+    fail Mistake.no_paragraph(line)
+  }
+}
+
+fn take_edits(
+  variant: Document,
+  kept: Kept,
+  unread_original: Text?,
+  options: Options,
+  mover: Mover,
+  edit outcome: Report,
+) {
+  // Nothing is written unless something is taken, nor while the chapter is empty or its original in
+  // doubt.
+  claim before Mover.replace_chapter(_, _, _, _) {
+    kept.working.paragraphs.size > 0
+      and unread_original is none
+      and any taking.decide(_, _, _) returned decisions {
+        any decision in decisions { decision.is_taken() }
+      }
+  }
+
+  if kept.working.is_empty() and not variant.is_empty() {
+    return outcome.held_back(variant.file_name)
+  }
+
+  mover.check_take(variant, kept)
+  if unread_original is some(original) { return outcome.undecided(variant.file_name, original) }
+
+  decisions = taking.decide(variant, kept, options.lines)
+  if not options.dry_run and decisions.any(decision => decision.is_taken()) {
+    revised = revising.revise(kept.working, variant, decisions)
+    outcome.replaced(mover.replace_chapter(revised, variant, kept))
+  }
+
+  for decision in decisions { outcome.decided(decision) }
 }

@@ -841,3 +841,288 @@ test "each variant ends up where a simple model says" (drafts: [Draft; 3]) with 
     }
   })
 }
+
+test "a gathered variant's edits can be taken one at a time" with scenarios {
+  scenarios.run(main, autostart: false, () => {
+    write_file(
+      "book/one original.txt",
+      """
+        Chapter One
+
+        Mara came down to the harbor and counted the lamps, as she always did.
+
+        The boat lay on its side in the mud.
+
+        """,
+    )
+    write_file(
+      "book/one.txt",
+      """
+        Chapter One
+
+        Mara came down to the harbour and counted
+        the lamps, as she always did.
+
+        The boat lay on its side in the mud.
+
+        """,
+    )
+    write_file(
+      "book/review/2027-01-05/one/one final.txt",
+      """
+        Chapter One
+
+        Mara came down to the harbor, and counted the lamps, as she often did.
+
+        One of them was out.
+
+        The boat lay on its side in the mud.
+
+        """,
+    )
+
+    before = files()
+    expect run_command("book --take 'review/2027-01-05/one/one final.txt' --dry-run")
+      == CommandResult {
+        stdout: """
+          one.txt (original: one original.txt)
+            would take line 3: Mara came down to the harbour, and counted the lamps, as she often did.
+            would take line 5: One of them was out.
+          Dry run: 2 to take, 0 left alone.
+
+          """,
+      }
+
+    expect files() == before
+    expect run_command("book --take 'review/2027-01-05/one/one final.txt' --line 3")
+      == CommandResult {
+        stdout: """
+          one.txt (original: one original.txt)
+            took line 3: Mara came down to the harbour, and counted the lamps, as she often did.
+          1 taken, 0 left alone. The earlier text is in earlier/1/one.txt.
+
+          """,
+      }
+
+    expect run_command("book --take 'review/2027-01-05/one/one final.txt'") == CommandResult {
+      stdout: """
+        one.txt (original: one original.txt)
+          nothing to take at line 3
+          took line 5: One of them was out.
+        1 taken, 0 left alone. The earlier text is in earlier/2/one.txt.
+
+        """,
+    }
+
+    expect files()["book/earlier/1/one.txt"] == before["book/one.txt"]
+    expect read_file("book/one.txt") == """
+      Chapter One
+
+      Mara came down to the harbour, and counted
+      the lamps, as she often did.
+
+      One of them was out.
+
+      The boat lay on its side in the mud.
+
+      """
+  })
+}
+
+test "a take leaves a clash and a join" with scenarios {
+  scenarios.run(main, autostart: false, () => {
+    write_file(
+      "book/one original.txt",
+      """
+        The rain fell all nite on the roofs of the town.
+
+        Nobody come to the door until the bell had rung twice.
+
+        The tide went out at six.
+
+        She put the letter on the table by the window.
+
+        It stayed there for a week, and then for another.
+
+        """,
+    )
+    write_file(
+      "book/one.txt",
+      """
+        The rain fell all night on the roofs of the town.
+
+        Nobody came to the door until the bell had rung twice.
+
+        The tide went out at six.
+
+        She put the letter on the table by the window.
+
+        It stayed there for a week, and then for another.
+
+        """,
+    )
+    write_file(
+      "book/one final.txt",
+      """
+        The rain fell all evening on the roofs of the town.
+
+        Nobody came to the door until the bell had rung three times.
+
+        The tide went out at six.
+
+        She put the letter on the table by the window. It stayed there for a week, and then for another.
+
+        """,
+    )
+
+    expect run_command("book --take 'one final.txt' --dry-run") == CommandResult {
+      exit_code: 1,
+      stdout: """
+        one.txt (original: one original.txt)
+          left line 1: it clashes with the working chapter
+          would take line 3: Nobody came to the door until the bell had rung three times.
+          left line 7: it splits, joins or cuts paragraphs
+        Dry run: 1 to take, 2 left alone.
+
+        """,
+    }
+  })
+}
+
+const tom_said = """
+  “Who put the lamp out?” she asked.
+
+  “Nobody,” Tom said.
+
+  She went down the steps to see for herself.
+
+  """
+
+const said_tom: Text = tom_said.replace("Tom said", "said Tom").replace("\n", "\r\n")
+
+test "an unlike paragraph is taken in its place, and its variant can then be swept" with scenarios {
+  scenarios.run(main, autostart: false, () => {
+    write_file("book/one.txt", said_tom)
+    write_file("book/one copy.txt", tom_said)
+    expect run_command("book --take 'one copy.txt'") == CommandResult {
+      stdout: """
+        one.txt (no original found)
+          took line 3: “Nobody,” Tom said.
+        1 taken, 0 left alone. The earlier text is in earlier/1/one.txt.
+
+        """,
+    }
+
+    expect read_file("book/one.txt") == tom_said.replace("\n", "\r\n")
+    expect run_command("book --dry-run") == CommandResult {
+      stdout: """
+        one.txt (no original found)
+          would sweep one copy.txt
+        Dry run: 1 to sweep, 0 to gather, 0 left alone.
+
+        """,
+    }
+  })
+}
+
+test "nothing is taken into a chapter that's open in an editor" with scenarios {
+  scenarios.run(main, autostart: false, () => {
+    write_file("book/one.txt", said_tom)
+    write_file("book/one copy.txt", tom_said)
+    write_file("book/.one.txt.swp", "swap\n")
+    before = files()
+    expect run_command("book --take 'one copy.txt'") == CommandResult {
+      exit_code: 1,
+      stdout: """
+        one.txt (no original found)
+          left one copy.txt: one.txt is open in an editor, going by .one.txt.swp
+        0 taken, 1 left alone.
+
+        """,
+    }
+
+    expect files() == before
+  })
+}
+
+const take_final = "book --take 'one final.txt'"
+const stopped = "0 taken, 1 left alone.\n"
+
+test "a name that's no variant, or a line that starts no paragraph, stops a take" with scenarios {
+  (options, message) = each(
+    ("--take 'one final.txt' --line 3 --line 2", "starts at line 2"),
+    ("--take 'one copy.txt' --line 2", "starts at line 2"),
+    ("--take 'one final.txt' --line 0", "starts at line 0"),
+    ("--line 3", "--line needs --take"),
+    ("--take one.txt", "isn't a variant"),
+    ("--take 'one original.txt'", "isn't a variant"),
+    ("--take 'one final.txt' --working 'one final.txt'", "isn't a variant"),
+    ("--take 'one (2).txt'", "isn't a variant"),
+    ("--take 'two copy.txt'", "isn't a variant"),
+    ("--take 'swept/one final.txt'", "isn't a variant"),
+    ("--take 'review/one final.txt'", "isn't a variant"),
+    ("--take 'review/NOTE.txt'", "isn't a variant"),
+    ("--take 'review/../one final.txt'", "one final.txt"),
+  )
+
+  with_book(() => {
+    write_file("book/two copy.txt", "A letter came by the early road.")
+    for path in ["swept/one final.txt", "review/NOTE.txt"] { write_file("book/{path}", edited) }
+    before = files()
+    ran = run_command("book {options}")
+    expect ran.exit_code == 2 and ran.stdout == "" and ran.stderr.contains(message)
+    expect files() == before
+  })
+}
+
+test "whatever would stop a variant being gathered stops its take, with the same line"
+    with scenarios {
+  (name, text) = each(
+    ("one.txt", ""),
+    ("one.txt", "\0"),
+    ("one.md", working),
+    ("one original.txt", "\0"),
+    ("one final.txt", "\0"),
+    (".one final.txt.swp", ""),
+  )
+
+  with_book(() => {
+    write_file("book/{name}", text)
+    before = files()
+    usual = run_command("book --dry-run").stdout
+    line = usual.lines().first_where(row => row.contains("left one final.txt: "))
+      else panic("it was gathered")
+    ran = run_command(take_final)
+    expect ran.exit_code == 1 and ran.stdout.ends_with("{line}\n{stopped}") and files() == before
+  })
+}
+
+test "a take looks for an editor's marker beside each file, in its own folder" with scenarios {
+  (marker, exit_code) = each(
+    ("review/a/.one final.txt.swp", 1),
+    ("drafts/.one.txt.swp", 1),
+    (".one final.txt.swp", 0),
+    (".one.txt.swp", 0),
+  )
+
+  with_book(() => {
+    write_file("book/drafts/one.txt", working)
+    write_file("book/review/a/one final.txt", edited)
+    write_file("book/{marker}", "")
+    expect run_command("book --take 'review/a/one final.txt' -w drafts/one.txt").exit_code
+      == exit_code
+    expect read_file("book/drafts/one.txt") == if exit_code == 0 { edited } else { working }
+    expect read_file("book/one.txt") == working
+  })
+}
+
+test "if nothing is taken, nothing is written" with scenarios {
+  with_book(() => {
+    before = main_host().edit_disk(disk => disk.changes_tried)
+    (heading, totals) = ("one.txt (original: one original.txt)\n", "0 taken, 0 left alone.\n")
+    expect run_command("book --take 'one copy.txt'") == CommandResult { stdout: heading + totals }
+    expect run_command("{take_final} --line 1 --line 1")
+      == CommandResult { stdout: "{heading}  nothing to take at line 1\n{totals}" }
+    expect main_host().edit_disk(disk => disk.changes_tried) == before
+  })
+}

@@ -41,6 +41,8 @@ pub fn is_set_aside(path: Str) -> Bool {
   path.cut('/') is (top, some(_)) and (top == holding_folder or top == review_folder)
 }
 
+pub fn is_gathered(path: Str) -> Bool { path.starts_with("{review_folder}/") }
+
 pub fn Mover.new(folder: io.Folder, today: time.Date) -> Mover {
   var linked = Set<Text>()
   for entry in folder.list() {

@@ -1,5 +1,6 @@
 // Reads the manuscript files in a chapter folder.
 import io
+import system
 import ./documents { Document }
 import ./names
 
@@ -7,15 +8,18 @@ pub data Unread { file_name: Text, reason: Text }
 pub data Found { files: List<Frozen<Document>> = [], unread: List<Unread> = [] }
 
 // Reads the plain text files that are directly in the folder, and the `named` ones. It fails if one
-// of those can't be read, since the editor is relying on it.
-pub fn read_all(folder: io.Folder, named: [Text]) -> Found {
+// of those can't be read, since the editor is relying on it. `gathered` is a path to read as if it
+// were in the folder.
+pub fn read_all(folder: io.Folder, named: [Text], gathered: Str?) -> Found {
   claim if succeeds { documents.have_own_names(result.files) }
 
   var file_names = Set.of(named)
   for entry in folder.list() {
-    if entry.stat.kind is not :folder and names.is_manuscript(entry.name) {
-      file_names.add(entry.name)
-    }
+    if is_looked_at(entry.name, entry.stat) { file_names.add(entry.name) }
+  }
+
+  if gathered is some(path) and folder.stat(path) is some(stat) and is_looked_at(path, stat) {
+    file_names.add(path)
   }
 
   var found = Found {}
@@ -33,6 +37,10 @@ pub fn read_all(folder: io.Folder, named: [Text]) -> Found {
   }
 
   found
+}
+
+fn is_looked_at(path: Str, stat: system.Stat) -> Bool {
+  stat.kind is not :folder and names.is_manuscript(names.without_folder(path))
 }
 
 fn read_document(folder: io.Folder, file_name: Str) -> Frozen<Document> {

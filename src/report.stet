@@ -3,20 +3,25 @@ import printf
 import ./documents { Document, Kept }
 import ./edits
 import ./grouping { Unplaced }
+import ./merging
 import ./moving { Obstacle }
 import ./names
 import ./reading { Unread }
+import ./taking { Decision }
 
 // `needs_attention` is whether a variant had to be left for a reason that the editor can mend.
 pub type Report {
   is_dry_run: Bool,
+  is_take: Bool,
   swept_count: Int = 0,
   gathered_count: Int = 0,
+  taken_count: Int = 0,
   left_count: Int = 0,
+  earlier_text: Text? = none,
   pub readonly needs_attention: Bool = false,
 }
 
-pub fn Report.new(is_dry_run: Bool) -> Report { Report { is_dry_run } }
+pub fn Report.new(is_dry_run: Bool, is_take: Bool) -> Report { Report { is_dry_run, is_take } }
 
 pub fn print_heading(kept: Kept) {
   originals = kept.originals.map(original => original.file_name).join(", ")
@@ -98,8 +103,37 @@ pub fn Report.unread(edit self, file: Unread) {
   print("left {file.file_name}: {file.reason}")
 }
 
+pub fn Report.decided(edit self, decision: Decision) {
+  line = decision.paragraph.line
+  match decision.outcome {
+    :edited(_, pieces) => @taken(line, merging.text_of(pieces))
+    :added(_) => @taken(line, decision.paragraph.text())
+    :clashes => @not_taken(line, "it clashes with the working chapter")
+    :reshapes => @not_taken(line, "it splits, joins or cuts paragraphs")
+    :nothing => print("  nothing to take at line {line}")
+  }
+}
+
+fn Report.taken(edit self, line: Int, text: Str) {
+  @taken_count += 1
+  print("  {if @is_dry_run { "would take" } else { "took" }} line {line}: {text}")
+}
+
+fn Report.not_taken(edit self, line: Int, reason: Str) {
+  @left_count += 1
+  @needs_attention = true
+  print("  left line {line}: {reason}")
+}
+
+pub fn Report.replaced(edit self, earlier_text: Str) { @earlier_text = earlier_text }
+
 pub fn Report.print_totals(self) {
-  if @is_dry_run {
+  if @is_take and @is_dry_run {
+    print("Dry run: {@taken_count} to take, {@left_count} left alone.")
+  } else if @is_take {
+    remark = if @earlier_text is some(path) { " The earlier text is in {path}." } else { "" }
+    print("{@taken_count} taken, {@left_count} left alone.{remark}")
+  } else if @is_dry_run {
     print(
       "Dry run: {@swept_count} to sweep, {@gathered_count} to gather, {@left_count} left alone."
     )
