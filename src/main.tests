@@ -1126,3 +1126,117 @@ test "if nothing is taken, nothing is written" with scenarios {
     expect main_host().edit_disk(disk => disk.changes_tried) == before
   })
 }
+
+// Runs a take, and `meanwhile` just before one of its file operations.
+fn take_interrupted(operation: Int, meanwhile: concurrent fn()) -> (CommandResult, Bool) {
+  (ran, interrupted) =
+    sim.pause_at_file_operation(operation, 1m, () => run_command(take_final), _ => meanwhile())
+  if operation == last_operation { expect interrupted is none }  // So no operation was left out.
+  (ran, interrupted is not none)
+}
+
+test "a chapter that's saved during a take keeps what was saved" with scenarios {
+  set_time_limit(120s)
+  with_book(() => {
+    fresh = working + "\nThe end."
+    (ran, was_saved) =
+      take_interrupted(each(1..=last_operation), () => write_file("book/one.txt", fresh))
+    (chapter, earlier) = (read_file("book/one.txt"), read_file("book/earlier/1/one.txt"))
+    if not was_saved {
+      expect ran.exit_code == 0 and chapter == edited and earlier == working
+    } else if ran.exit_code == 0 {
+      // The save came before the chapter was read, or after it was replaced.
+      expect (chapter == edited + "\nThe end." and earlier == fresh)
+        or (chapter == fresh and earlier == working)
+    } else {
+      expect ran.stdout.ends_with(
+        "  left one final.txt: one.txt changed during this run\n{stopped}"
+      )
+      expect ran.exit_code == 1 and chapter == fresh and earlier is none
+    }
+  })
+}
+
+test "a take and another run at once act as if one ran after the other" with scenarios {
+  set_time_limit(120s)
+  with_book(() => {
+    write_file("book/one copy.txt", working + "\nThe end.")
+    check_concurrent(take_final, each(take_final, "book --take 'one copy.txt'", "book"))
+  })
+}
+
+fn expect_chapter_kept() {
+  chapter = read_file("book/one.txt")
+  expect chapter == working or chapter == edited
+  expect not folders_with("one.txt", working).is_empty()
+  expect read_file("book/one final.txt") == edited
+    and read_file("book/one original.txt") == original
+}
+
+test "a crash or a failing disk in a take loses nothing, and a later take finishes it"
+    with scenarios {
+  set_time_limit(120s)
+  with_book(() => {
+    _ = simulate(() => run_command(take_final))
+    expect_chapter_kept()
+
+    expect run_command(take_final).exit_code == 0
+    power_loss()
+    expect_chapter_kept()
+
+    // The power cut may undo a take that was killed before it had synced, or reported anything.
+    expect run_command(take_final).exit_code == 0 and read_file("book/one.txt") == edited
+    expect_chapter_kept()
+  })
+}
+
+// What the editor and the variant each do to one of the original's paragraphs.
+type Mine = keeps_it | respells | cuts | adds_after
+type Theirs = keeps_it | respells | rewords | adds_comma
+data Fate { mine: Mine, theirs: Theirs, is_chosen: Bool }
+
+fn passage(at: Int, word: Str) -> Text { "Day{at} came{at} to{at} {word} and{at} went{at} on{at}." }
+
+test "a take gives the chapter and the report that a simple model says" (fates: [Fate; 4])
+    with scenarios {
+  var authors: List<Text> = ["Two"], mine = authors, theirs = authors, expected = copy authors
+  var options = "--line 1", results = "  nothing to take at line 1\n"
+  for at, fate in fates {
+    my_word = if fate.mine is :respells { "harbour" } else { "harbor" }
+    their_word = ["harbor", "harbour", "port", "harbor,"][Int(fate.theirs)]
+    both = if fate.theirs is :adds_comma { "{my_word}," } else { Text(their_word) }
+    var word = Text(my_word)
+    if fate.is_chosen {
+      line = 2 * at + 3
+      options = "--line {line} {options}"
+      if fate.theirs is :keeps_it or their_word == my_word {
+        results.add("  nothing to take at line {line}\n")
+      } else if fate.mine is :cuts or (fate.mine is :respells and fate.theirs is :rewords) {
+        results.add("  left line {line}: it clashes with the working chapter\n")
+      } else {
+        word = both
+        results.add("  took line {line}: {passage(at, word)}\n")
+      }
+    }
+
+    authors.push(passage(at, "harbor"))
+    theirs.push(passage(at, their_word))
+    if fate.mine is :cuts { continue }
+    added = if fate.mine is :adds_after { "\n\nHush{at}." } else { "" }
+    mine.push(passage(at, my_word) + added)
+    expected.push(passage(at, word) + added)
+  }
+
+  with_book(() => {
+    for (name, texts) in [("two original", authors), ("two", mine), ("two copy", theirs)] {
+      write_file("book/{name}.txt", texts.join("\n\n"))
+    }
+
+    ran = run_command("book --take 'two copy.txt' {options}")
+    (taken, left) = (results.count("  took"), results.count("  left"))
+    expect ran.stdout.starts_with(
+      "two.txt (original: two original.txt)\n{results}{taken} taken, {left} left alone."
+    )
+    expect ran.exit_code == min(left, 1) and read_file("book/two.txt") == expected.join("\n\n")
+  })
+}

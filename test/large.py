@@ -1,6 +1,7 @@
 #!/usr/bin/env python3
 # Runs the built program on a long book: as many chapters, and as one file edited throughout.
 # Then on a shorter one that has no blank lines, and on copies that unwrap a wrapped book.
+# It takes every gathered edit of a whole book, too.
 import itertools
 import os
 import pathlib
@@ -44,6 +45,18 @@ def sweep(folder, chapter_count, paragraph_count):
     assert sum(note.count("[-.-]{+!+}") for note in notes) == paragraph_count
 
 
+def take(folder, paragraph_count):
+    [variant] = folder.glob("review/*/book/book final.txt")
+    before = (folder / "book.txt").read_bytes()
+    started = time.monotonic()
+    command = [os.environ["PROGRAM"], folder, "--take", variant.relative_to(folder)]
+    report = subprocess.check_output(command, text=True).splitlines()
+    print(f"{folder}, taken: {time.monotonic() - started:.1f} s")
+    assert report[-1].startswith(f"{paragraph_count} taken, 0 left alone."), report[-1]
+    assert (folder / "book.txt").read_bytes() == variant.read_bytes()
+    assert (folder / "earlier/1/book.txt").read_bytes() == before
+
+
 # The edited variants' names don't say which chapter they're from.
 chapters = pathlib.Path("chapters")
 for number in range(100):
@@ -53,10 +66,12 @@ sweep(chapters, 100, 10_000)
 whole = pathlib.Path("whole")
 write_chapter(whole, "book", paragraphs(10_000), stray="book final.txt")
 sweep(whole, 1, 10_000)
+take(whole, 10_000)
 
 dense = pathlib.Path("dense")
 write_chapter(dense, "book", paragraphs(2_000), stray="book final.txt", between="\n")
 sweep(dense, 1, 2_000)
+take(dense, 2_000)
 
 # A heading's line ends early. With no blank lines, the whole book is kept as one paragraph.
 for name, between in [("headed", "\n\n"), ("unmarked", "\n")]:

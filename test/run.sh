@@ -2,11 +2,12 @@
 # Runs the built program, $PROGRAM, on a real disk: open files, links, modes, times and odd names.
 set -eu
 
-# Sweeps the folder book, saves the report in out, and checks the exit code.
+# Sweeps the folder book, saves the report in out, and checks the exit code. Any options follow that.
 sweep() {
-  code=0
-  "$PROGRAM" book > out || code=$?
-  [ "$code" = "$1" ] || { echo "expected exit code $1, but got $code: $(cat out)"; exit 1; }
+  wanted=$1 code=0
+  shift
+  "$PROGRAM" book "$@" > out || code=$?
+  [ "$code" = "$wanted" ] || { echo "expected exit code $wanted, but got $code: $(cat out)"; exit 1; }
 }
 
 said() { grep -qF -- "$1" out || { echo "expected '$1', but got: $(cat out)"; exit 1; }; }
@@ -136,3 +137,40 @@ for zone in EAST-14 WEST+12; do
   TZ=$zone "$PROGRAM" book > out
 done
 test "$(ls book/swept | grep -c '^....-..-..$')" = 2
+
+# A take keeps the chapter's permissions, and puts the very file that it was in earlier/.
+permissions() {
+  python3 -c 'import os, sys
+path = sys.argv[1]
+print(os.stat(path).st_mode, [os.getxattr(path, name) for name in os.listxattr(path)])' "$1"
+}
+
+new_review
+share_with_one_user book/one.txt
+mkdir -p book/earlier/9
+inode=$(stat -c %i book/one.txt)
+before=$(permissions book/one.txt)
+sweep 0 --take 'one copy.txt'
+said 'The earlier text is in earlier/10/one.txt.'
+cmp book/one.txt 'book/one copy.txt'
+test "$(permissions book/one.txt)" = "$before"
+test "$(stat -c %i book/earlier/10/one.txt)" = "$inode"
+test "$(ls -A book/earlier/10)" = one.txt
+
+# Nothing is taken while one of the files is open for writing.
+for name in 'one copy.txt' one.txt 'one original.txt'; do
+  new_review
+  exec 3>> "book/$name"
+  sweep 1 --take 'one copy.txt'
+  said "left one copy.txt: another program is writing $name"
+  exec 3>&-
+  test ! -e book/earlier
+done
+
+# A link in the place of earlier/ can't lead the chapter away.
+new_review
+ln -s ../elsewhere book/earlier
+sweep 1 --take 'one copy.txt'
+said "its working chapter can't be replaced"
+cmp book/one.txt 'book/one original.txt'
+test -z "$(ls elsewhere)"
