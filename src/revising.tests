@@ -101,3 +101,54 @@ test "a take gives the bytes that the editor would have typed, in any layout" (
     theirs.join("\n\n").replace("|", " "),
   ) == "{start}{layout.written(theirs, ending)}{end}"
 }
+
+table Bit | text: Str {
+  no      | "no"
+  so      | "So "
+  rained  | "it rained all day"
+  stop    | "."
+  dash    | "—"
+  quote   | "“"
+  han     | "雨"
+  space   | " "
+  wrap    | "\n"
+  windows | "\r\n"
+  blank   | "\n\n"
+  indent  | "\n\t"
+  page    | "\u{c}"
+}
+
+fn document_of(bits: [Bit]) -> Frozen<Document> {
+  Frozen.of(Document("a", bits.map(bit => bit.text).join("") + "."))
+}
+
+test "whatever the texts, a take has the reported letters, and each other paragraph as it was" (
+  versions: [List<Bit>; 3],
+) {
+  (working, variant) = (document_of(versions[0]), document_of(versions[1]))
+  decisions = taking.decide(variant, Kept { working, originals: [document_of(versions[2])] }, [])
+  text = revise(working, variant, decisions)
+  var rest = text.bytes
+  for at in 0..=working.paragraphs.size {
+    var taken =
+      decisions.filter(found => found.outcome == :added(at)).map(found => found.paragraph.text())
+    merged = decisions.filter_map(
+      found => if found.outcome is :edited(source, pieces) and source == at {
+        some(merging.text_of(pieces))
+      } else {
+        none
+      }
+    )
+    taken.extend(merged)
+    for letter in taken.join("").replace(" ", "").bytes {
+      rest = rest.trim_start().strip_prefix([letter]) else panic("a taken letter is missing")
+    }
+
+    if at < working.paragraphs.size and merged.is_empty() {
+      rest = rest.trim_start().strip_prefix(Spacing(working).body(at))
+        else panic("a paragraph has changed")
+    }
+  }
+
+  expect rest.is_empty()
+}
