@@ -6,6 +6,9 @@ import ./paragraphs { Paragraph }
 
 const least_likeness = 1.0 / 3.0
 
+// This many letters are seldom the same by chance.
+const phrase_size = 12
+
 // The hash of two neighboring words, whatever their case and punctuation.
 pub type Pair = u32
 
@@ -62,6 +65,20 @@ pub fn Sample.is_like(self, other: Sample) -> Bool {
 pub fn Sample.is_piece_of(self, whole: Sample, rest: Sample) -> Bool {
   2 * @pairs.count(pair => whole.has(pair) and not rest.has(pair)) >= @pairs.size
     or (whole.letters.contains(@letters) and not rest.letters.contains(@letters))
+}
+
+// About where this starts among the letters of a longer paragraph, if that has half of it word for
+// word. Pairs won't do here, since a whole chapter has most of the common ones.
+pub fn Sample.find_in(self, whole: Sample) -> Int? {
+  var starts = List<Int>()
+  for at in 0..max(@letters.size - phrase_size + 1, 1) by phrase_size {
+    if whole.letters.find_bytes(@letters[at..].first_items(phrase_size)) is some(found) {
+      starts.push(found - at)
+    }
+  }
+
+  if 2 * starts.size < @letters.size / phrase_size { return none }
+  starts.sorted().get(starts.size / 2)
 }
 
 fn Sample.has(self, pair: Pair) -> Bool {

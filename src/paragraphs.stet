@@ -65,6 +65,21 @@ pub fn Paragraph.text(self) -> Text {
   bytes.into_text() else panic("a paragraph is only split at ASCII white space")
 }
 
+// The characters that start between these two places in its letters, if there are any.
+pub fn Paragraph.excerpt(self, from: Int, to: Int) -> Paragraph? {
+  var start = max(from, 0), end = min(to, @letters.size)
+  while start < end and is_inside_character(@letters[start]) { start += 1 }
+  if start >= end { return none }
+  while end < @letters.size and is_inside_character(@letters[end]) { end += 1 }
+  Paragraph {
+    line: @line,
+    letters: @letters[start..end],
+    gaps: [Gap.nothing] + @gaps[start + 1..end],
+  }
+}
+
+fn is_inside_character(byte: u8) -> Bool { byte is 0x80..=0xbf }
+
 pub spec fn all_letters(found: [Paragraph]) -> [u8] {
   found.flat_map(paragraph => paragraph.letters)
 }

@@ -70,10 +70,12 @@ fn Comparison.outcome(self, at: Size, passage: Passage) -> Outcome {
   match passage {
     :at(source) if @was_dropped(at, source) => :clashes
     :at(source) if @is_split(at, source) or @lacks(source - 1) or @lacks(source + 1) => :reshapes
+    :at(source) if @joins_dropped(at, source) => :reshapes
     :at(source) => @merge(at, source)
     :before(_) if @traces.working.split_from(@variant, at) is not none => :reshapes
     :before(_) if @traces.originals.any(original => original.sources[at] is not none) => :clashes
     :before(next) if @lacks(next - 1) or @lacks(next) => :reshapes
+    :before(_) if @is_part_of_original(at) => :clashes
     :before(next) => :added(next)
   }
 }
@@ -96,6 +98,28 @@ fn Comparison.was_dropped(self, at: Size, source: Size) -> Bool {
   }
 
   false
+}
+
+// Whether the variant joined this to a paragraph of the author's, which the editor's doesn't
+// include.
+fn Comparison.joins_dropped(self, at: Size, source: Size) -> Bool {
+  (mine, theirs) = (@kept.working.sample(source), @variant.sample(at))
+  @traces.originals.any(original => {
+    original.sources[at] is some(base) and [base - 1, base + 1].any(other => {
+      0 <= other < original.made.size
+        and not original.is_used(other)
+        and [mine, original.file.sample(base)].all(
+          rest => original.file.sample(other).is_piece_of(theirs, rest)
+        )
+    })
+  })
+}
+
+// Whether a paragraph that looks new is text of the author's, which the editor must have cut.
+fn Comparison.is_part_of_original(self, at: Size) -> Bool {
+  @traces.originals.any(original => {
+    original.split_from(@variant, at) is not none or original.excerpt_for(@variant, at) is not none
+  })
 }
 
 // Whether the variant made another paragraph from the same one. It didn't if the other is just the
@@ -145,26 +169,23 @@ fn Comparison.covered(self, at: Size, source: Size, neighbor: Int) -> Text {
 
 // Of several originals, it goes by the closest to the variant. Otherwise their differences would
 // pass for its edits, and could undo the editor's.
-fn Comparison.base_of(self, at: Size, source: Size) -> read Paragraph? {
-  var found = List<(Size, Size)>()
+fn Comparison.base_of(self, at: Size, source: Size) -> Paragraph? {
+  var found = List<Paragraph>()
   for which, original in @traces.originals {
+    editor = @editors[which]
     place = original.sources[at]
-      else @editors[which].sources[source]
+      else editor.sources[source]
       else original.split_from(@variant, at)
-      else @editors[which].split_from(@kept.working, source)
-    if place is some(position) { found.push((which, position)) }
+      else editor.split_from(@kept.working, source)
+    if place is some(position) {
+      found.push(original.file.paragraphs[position])
+    } else if (original.excerpt_for(@variant, at) else editor.excerpt_for(@kept.working, source))
+        is some(excerpt) {
+      found.push(excerpt)
+    }
   }
 
-  if found.size > 1 {
-    theirs = tokens.split(@variant.paragraphs[at])
-    found.sort_by(
-      ((which, position)) => aligning.difference(
-        tokens.split(@kept.originals[which].paragraphs[position]),
-        theirs,
-      )
-    )
-  }
-
-  (which, position) = try found.first()
-  @kept.originals[which].paragraphs[position]
+  if found.size <= 1 { return found.first() }
+  theirs = tokens.split(@variant.paragraphs[at])
+  found.min_by(base => aligning.difference(tokens.split(base), theirs))
 }

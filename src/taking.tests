@@ -98,3 +98,20 @@ test "a second original's wording isn't taken for the variant's" {
   kept = Kept { working: first, originals: each([first, second], [second, first]) }
   expect outline_against([comma.replace("quay", "key")], kept) == ["0: {comma}"]
 }
+
+test "text that the editor cut doesn't come back by a join or a split" {
+  expect outline([rain, "{lamps} {short}"], [rain, lamps], original: [rain, lamps, short])
+    == ["reshapes"]
+  expect outline([rain, lamps, short], [rain, lamps], original: [rain, "{lamps} {short}"])
+    == ["clashes"]
+  expect outline([rain, short, "Hush."], [rain], original: [rain, "{short} {lamps} {ferry} Hush."])
+    == ["clashes", "clashes"]
+}
+
+test "an original that marks no paragraphs still has their passages" {
+  filler = List.filled_by(60, at => "é{at}").join(" ")
+  original = "{rain} {filler} {lamps} {ferry} {crew} {filler}"
+  mine = lamps.replace("Mara", "She").replace("quay", "wall")
+  expect outline([rain, comma, ferry, crew, short], [rain, mine, crew], original: [original])
+    == ["1: {mine.replace("lamps", "lamps,")}", "clashes", "before 3"]
+}

@@ -130,9 +130,7 @@ fn Trace.loose(self, variant: Document, is_kept: fn(Paragraph) -> Bool) -> List<
 
 // Finds a neighbor's source that this paragraph of the variant is a piece of.
 pub fn Trace.split_from(self, variant: Document, at: Size) -> Size? {
-  above = @sources[..at].find_last_where(source => source is not none)
-  below =
-    @sources[at + 1..].find_where(source => source is not none).map(offset => Size(at + 1 + offset))
+  (above, below) = @traced_neighbors(at)
   for neighbor in [above, below] {
     if neighbor is some(rest)
         and @sources[rest] is some(whole)
@@ -142,6 +140,32 @@ pub fn Trace.split_from(self, variant: Document, at: Size) -> Size? {
   }
 
   none
+}
+
+// Finds this paragraph inside a much longer one, next to its neighbors' sources, and returns that
+// part of it. The longer one was split into many, or its file marks no paragraphs.
+pub fn Trace.excerpt_for(self, variant: Document, at: Size) -> Paragraph? {
+  (above, below) = @traced_neighbors(at)
+  first = if above is some(neighbor) { (try @sources[neighbor]) + 1 } else { 0 }
+  last = if below is some(neighbor) { (try @sources[neighbor]) - 1 } else { @made.size - 1 }
+  size = variant.paragraphs[at].letters.size
+  for whole in Set.of([first, last]) {
+    if 0 <= whole < @made.size
+        and not @is_used(whole)
+        and variant.sample(at).find_in(@file.sample(whole)) is some(start) {
+      return @file.paragraphs[whole].excerpt(start - size, start + 2 * size)
+    }
+  }
+
+  none
+}
+
+// The nearest paragraph on each side that has a source.
+fn Trace.traced_neighbors(self, at: Size) -> (Size?, Size?) {
+  above = @sources[..at].find_last_where(source => source is not none)
+  below =
+    @sources[at + 1..].find_where(source => source is not none).map(offset => Size(at + 1 + offset))
+  (above, below)
 }
 
 // Finds the only paragraph between the sources of this one's neighbors, if nothing came from it.
