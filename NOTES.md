@@ -3,6 +3,8 @@
 ## Open questions
 - If the editor and a variant each add an unlike paragraph in the same place, is that a clash? Here the
   variant's is new, as a note shows it, and goes before the editor's. It never replaces it.
+- Should `--working` and `--original` refuse a file under earlier/, as they do under swept/ and review/?
+  Here they accept one, as they did before there were takes.
 
 ## Rules that must always hold
 1. A variant with a paragraph found in no kept file is never swept away.
@@ -11,13 +13,13 @@
 3. A timestamp never decides which file is the working chapter.
 4. The working chapter and the author's original stay where they are.
 5. No file is deleted, overwritten or changed, even if the run is cut short, except that a take replaces
-   the working chapter. A dry run moves and writes nothing.
+   the working chapter, and removes its own draft if it has to stop. A dry run moves and writes nothing.
 6. A variant that's gathered has a note beside it, which shows every paragraph of its own.
 7. A file that's being edited, or that changes during the run, stays where it is.
 8. While a working chapter is empty, no variant of it that has any text is moved, and a run that leaves
    one exits with 1.
 9. A take changes no other paragraph, and never undoes a change that the editor made to the original's
-   wording.
+   wording, within the limits that README.md gives.
 10. Even if a take is cut short, or the editor saves during it, the working chapter is in its place and
     whole, and no version of it is lost.
 
@@ -114,3 +116,19 @@
 - An edit to a paragraph that the variant also moved is made where the working chapter has it.
 - Whatever would stop a variant being gathered stops a take, and so does an editor's marker for the
   working chapter. A file's markers are looked for in its own folder.
+- A marked file that can't be read, or whose chapter is in doubt, is left with exit code 1. One that's
+  missing, under swept/ or a variant of no chapter exits with 2. A line that's given twice counts once.
+- A word is a run of letters and digits, so an apostrophe or a hyphen is a mark between two. In Chinese,
+  Japanese, Thai, Lao, Khmer and Burmese, each character counts by itself.
+- Additions in one place clash even if one includes the other, as "old" and "old red" do. So does an
+  addition inside text that the other side cut, and a merge that would leave nothing of the paragraph.
+- If the editor has split a paragraph, a variant's edit to the whole is only taken if it's all in the part
+  that the note shows. If the editor has joined two, an edit to just one of them can be taken.
+- With several originals, a merge goes by the one whose passage is closest to the variant's.
+- A new paragraph is set off as most of the chapter's are, or by a blank line if neither neighbor is. It
+  keeps the variant's line breaks, unless the chapter has a line of over 200 characters.
+- Words that are added to a paragraph come without their line breaks, so "pre-" and "and post-war" are run
+  together, as in the note.
+- A line that a take makes longer than 200 characters is broken, if a wrapped chapter would otherwise be
+  read as having more paragraphs.
+- A working chapter in a folder below is kept directly in earlier/K/, which only its owner can then enter.

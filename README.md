@@ -8,7 +8,9 @@ author's original.
 - One with a paragraph of its own is moved to `review/DATE/CHAPTER/`. The `NOTE.txt` there shows its
   edits beside the passages at stake.
 
-Nothing is deleted. To undo a move, move the file back. It runs on Linux.
+You can then take the edits that you want into the working chapter.
+
+None of your files is deleted. To undo a move, move the file back. It runs on Linux.
 
 ## Using it
 
@@ -57,7 +59,51 @@ start. If the report can't be written, it exits with 101, or with 141 for a clos
 moved some files.
 NOTES.md has the finer rules.
 
+## Taking a variant's edits
+
+Name the variant by its path inside the folder, there or under `review/`, with your own date:
+
+    tmp/sweep tmp/book --take 'review/2027-01-07/one/one final.txt' --line 1
+
+That prints:
+
+    one.txt (original: one original.txt)
+      took line 1: The rain fell, all night.
+    1 taken, 0 left alone. The earlier text is in earlier/1/one.txt.
+
+Each `--line` is where one of the variant's paragraphs starts, as the note gives it. With none, all its own
+paragraphs are taken. Nothing is swept or gathered, and the other options still apply.
+
+- **A new paragraph** goes where the note puts it, and is set off like your others.
+- **An edited one** gets only what the variant changed from the original, word by word and mark by mark.
+  It keeps your line breaks. One paragraph in the place of just one is an edit of it, however unlike.
+- **It's left as a clash** if you both changed a word or mark differently, or put different things in one
+  place, or if you cut the paragraph.
+- **It's also left if it splits or joins paragraphs, or is next to one that the variant lacks.** Cuts and
+  moves of whole paragraphs are never taken.
+
+The chapter keeps its permissions, and every byte outside the taken paragraphs. The file as it was goes
+to the next numbered folder in `earlier/`, so to undo a take, move that back. If nothing is taken, nothing
+is written. Close the chapter and the variant in your editor first.
+
+It exits with 1 if anything is left, and with 2 if the name is no variant or a line starts no paragraph.
+
 ## Limits
+
+**If no original has the passage, the variant's paragraph replaces yours,** since nothing shows which of
+you made a change. That includes a paragraph that you added yourself. Use `--dry-run` to see it first.
+A take has these limits too:
+
+- A merge goes by the words, and not their sense. Where a word is repeated close by, a change can be made
+  to the wrong copy. A word that the variant moved counts as added there, even if you took it out.
+- A stretch that you both changed clashes if it has no word that all three versions share, and is very
+  long: over about 100 words and marks in each, or 1,000 if one of you cut it.
+- If the original marks no paragraphs, an edit at either end of one may clash. And a paragraph of only a
+  few words may not be found there, so that it replaces yours.
+- It's refused on a disk that can't swap two files in one step, such as NFS.
+- If it's cut short before the chapter is replaced, the last folder in `earlier/` may hold the new text.
+- The chapter becomes a new file. So a hard link to it keeps the earlier text, and a colleague's file
+  becomes yours.
 
 **A copy that only splits or joins paragraphs is swept where its layout can't show that.** A blank line
 always starts a paragraph, but a single line break can pass for wrapping. So these are swept:
@@ -115,8 +161,18 @@ are made.
   markers and links is only tested.
 - **The working chapter and every original are synced before a sweep.** Syncing their folders is only
   tested.
-- **Nothing is deleted or overwritten:** the only changes are new folders, new files and renames to a
-  free name. A dry run makes none of them.
+- **Without `--take`, nothing is deleted or overwritten:** the only changes are new folders, new files and
+  renames to a free name. A dry run changes nothing, with or without `--take`.
+- **A take moves no variant, and overwrites nothing.** It saves a draft, and swaps only that with the
+  working chapter, once the variant and the kept files have been found to hold what was compared. It
+  only succeeds if the file that it put aside was found to hold the chapter as it was compared. All
+  that it removes is an empty folder, or the file at its draft's path, once that was found to hold the new
+  text. Putting back a chapter that you saved meanwhile is only tested.
+- **A take writes nothing unless a paragraph is to be taken,** nor while the chapter is empty. Only the
+  variant's own paragraphs are chosen for that, and only at the lines that you gave, if you gave any.
+- **Where three versions of a word or mark are lined up, a change that either of you made is kept, and
+  two different changes clash.** Finding the original's passage, lining the words up, spacing them and
+  writing them into the chapter are only tested.
 - **A note's mode lets nobody but its owner read it who is shut out by the modes and groups that were
   found.** Finding those, for each quoted file and the folders that it's in, is only tested.
 
@@ -136,5 +192,8 @@ again, the variant can be left where it was moved to. The report says so, except
   right dated folder.
 - That timestamps decide nothing. Grouping can't read the disk or the clock, and is given no times.
 - What the report says, which passage an edit is set beside, and how the note spells out an accent.
+- Which paragraphs a take leaves, where it puts a new one, and that the chapter keeps its permissions
+  and its other bytes.
 - Crashes, power cuts, a failing disk, two runs at once, and files saved or opened during a run.
-- Size: five versions of a 600,000-word book take 10 to 15 seconds and up to about 200 MB.
+- Size: five versions of a 600,000-word book take 10 to 15 seconds and up to about 200 MB. Taking an
+  edit from each of its paragraphs takes about as long, and up to about 350 MB.
