@@ -8,6 +8,7 @@ const least_likeness = 1.0 / 3.0
 
 // This many letters are seldom the same by chance.
 const phrase_size = 12
+const phrases_tried = 12
 
 // The hash of two neighboring words, whatever their case and punctuation.
 pub type Pair = u32
@@ -71,13 +72,15 @@ pub fn Sample.is_piece_of(self, whole: Sample, rest: Sample) -> Bool {
 // word. Pairs won't do here, since a whole chapter has most of the common ones.
 pub fn Sample.find_in(self, whole: Sample) -> Int? {
   var starts = List<Int>()
-  for at in 0..max(@letters.size - phrase_size + 1, 1) by phrase_size {
+  places = max(@letters.size - phrase_size + 1, 1)
+  step = places.ceil_div(phrases_tried)
+  for at in 0..places by step {
     if whole.letters.find_bytes(@letters[at..].first_items(phrase_size)) is some(found) {
       starts.push(found - at)
     }
   }
 
-  if 2 * starts.size < @letters.size / phrase_size { return none }
+  if 2 * starts.size < places.ceil_div(step) { return none }
   starts.sorted().get(starts.size / 2)
 }
 

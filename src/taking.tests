@@ -114,4 +114,7 @@ test "an original that marks no paragraphs still has their passages" {
   mine = lamps.replace("Mara", "She").replace("quay", "wall")
   expect outline([rain, comma, ferry, crew, short], [rain, mine, crew], original: [original])
     == ["1: {mine.replace("lamps", "lamps,")}", "clashes", "before 3"]
+  expect outline(["“A bell rang out twice.”"], ["“The bell rang out, twice.”"], original: [
+    "{filler} “The bell rang out twice.” {filler}",
+  ]) == ["0: “A bell rang out, twice.”"]
 }
