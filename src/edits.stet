@@ -19,6 +19,10 @@ pub spec fn has_wording(edits: [Edit], at: Int) -> Bool {
 }
 
 pub fn find(variant: Document, kept: Kept) -> List<Edit> {
+  claim every at, paragraph in variant.paragraphs {
+    documents.is_kept(paragraph, kept) or has_wording(result, at)
+  }
+
   along(Traces(variant, kept), variant, kept)
 }
 

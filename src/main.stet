@@ -60,7 +60,7 @@ claim never uses files except [
   Mover.replace_chapter,
 ]
 
-// Nor does a take overwrite anything. The claims on `Mover.replace_chapter` cover the last four.
+// Nor does a take overwrite anything. The claims on `Mover.replace_chapter` cover the last three.
 claim never uses files except [
   files.read,
   io.Folder.open_to_edit,
