@@ -1,10 +1,11 @@
 # Notes
 
 ## Open questions
-- If the editor and a variant each add an unlike paragraph in the same place, is that a clash? Here the
-  variant's is new, as a note shows it, and goes before the editor's. It never replaces it.
-- Should `--working` and `--original` refuse a file under earlier/, as they do under swept/ and review/?
-  Here they accept one, as they did before there were takes.
+- Should `--and-sweep` sweep a variant whose edits are all in, but were merged with the editor's in the
+  same paragraph? If the chapter now has "harbour," and the variant has "harbor,", there's nothing more to
+  take, so its ticket would sweep it. But that paragraph is in no kept file, so SPEC.md and rule 1 forbid
+  it. Here it stays, with `kept NAME: its edits are in, but it has a paragraph found in no kept file`.
+  Sweeping it would need an exception in SPEC.md.
 
 ## Rules that must always hold
 1. A variant with a paragraph found in no kept file is never swept away.
@@ -22,6 +23,9 @@
    wording, within the limits that README.md gives.
 10. Even if a take is cut short, or the editor saves during it, the working chapter is in its place and
     whole, and no version of it is lost.
+11. Without `--and-sweep`, a take moves no variant. With it, only that variant is moved.
+12. Even if the run is cut short, that variant is never swept before the chapter with its edits is safely
+    on the disk.
 
 ## Other rules
 **Files**
@@ -33,7 +37,7 @@
   .markdown or have no extension. A dot before a space starts no extension. Hidden files and editors'
   backups are ignored.
 - A file named by `--working` or `--original` may have any extension, and may be in a folder below, other
-  than swept/ and review/. If it can't be read, nothing is moved.
+  than swept/ and review/. That includes earlier/. If it can't be read, nothing is moved.
 - Symbolic links are never followed or moved, and a variant that one in the folder points to stays.
 - A variant is being edited if it's open for writing, or has a Vim, Emacs, LibreOffice or Kate marker.
 
@@ -109,6 +113,8 @@
 **Taking**
 - One paragraph of a variant's own, in the place of just one that it lacks, is an edit of that one, in a
   note and in a take. If the editor cut that one, it clashes.
+- If the editor and a variant each add an unlike paragraph in one place, it's no clash. The variant's is
+  new, and goes before the editor's.
 - If the editor rewrote a paragraph and the variant's is still like the original's, the note marks it
   against the original.
 - A paragraph is left if a note would say that the variant lacks the one before or after it, or if two
@@ -132,3 +138,12 @@
 - A line that a take makes longer than 200 characters is broken, if a wrapped chapter would otherwise be
   read as having more paragraphs.
 - A working chapter in a folder below is kept directly in earlier/K/, which only its owner can then enter.
+
+**Sweeping after a take**
+- `--and-sweep` goes by the whole variant, whatever `--line` chose, and by the chapter as the take leaves
+  it. So it doesn't matter how the edits got there, and a paragraph that the variant repeats counts once.
+- The variant goes directly into swept/DATE/, under its own file name. Its note and its folder in review/
+  stay, even if it was the last variant there.
+- A `swept` or `kept` line changes neither the totals nor the exit code. A move that fails counts as one
+  left alone, with exit code 1, and the take stands.
+- Whatever stops the whole take stops the sweep, even of a variant that adds nothing.
