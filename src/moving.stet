@@ -137,7 +137,8 @@ pub fn Mover.sweep(self, variant: Document, kept: Kept) -> Text {
       @sync(original)
     }
 
-    @make_room([variant.file_name], batch => "{holding_folder}/{@today}{batch}")
+    own_name: Text = names.without_folder(variant.file_name)
+    @make_room([own_name], batch => "{holding_folder}/{@today}{batch}")
   } catch e {
     fail Obstacle.failed(e)
   }
@@ -235,12 +236,13 @@ fn Mover.make_room(self, file_names: [Text], path_of: fn(Str) -> Text) -> Text {
 // checks again afterward, when nothing can be saved to the variant by its name, and undoes the
 // move.
 fn Mover.move(self, variant: Document, kept: Kept, to: Str) {
-  // Only the variant is renamed: into `to`, once the files have been checked, or else back again.
+  // Only the variant is renamed: directly into `to`, once the files have been checked, or else back
+  // again.
   claim before io.Folder.rename_new(_, from, onto, _, _) {
     if from == variant.file_name {
-      onto == "{to}/{from}" and were_all_intact(from, variant, kept)
+      onto == "{to}/{names.without_folder(from)}" and were_all_intact(from, variant, kept)
     } else {
-      from == "{to}/{onto}" and onto == variant.file_name
+      from == "{to}/{names.without_folder(onto)}" and onto == variant.file_name
     }
   }
 
@@ -253,7 +255,7 @@ fn Mover.move(self, variant: Document, kept: Kept, to: Str) {
   }
 
   @check(variant, kept)
-  moved = "{to}/{variant.file_name}"
+  moved = "{to}/{names.without_folder(variant.file_name)}"
   @folder.rename_new(variant.file_name, moved) catch e {
     fail if e.reason is :other | :full { Obstacle.unconfirmed(to, e) } else { Obstacle.failed(e) }
   }

@@ -62,6 +62,15 @@ test "a disk that can't sync folders can still be swept" {
   expect mover_in(folder).sweep(Document("one copy.txt", rain), kept) == holding
 }
 
+test "a gathered variant is swept under its own name, where it replaces nothing" {
+  folder = io.Folder.open_or_create("book")
+  kept = Kept { working: save_unsynced(folder, "one.txt", rain), originals: [] }
+  for (path, to) in [("review/a/one copy.txt", holding), ("review/b/one copy.txt", "{holding}-2")] {
+    expect mover_in(folder).sweep(save_unsynced(folder, path, rain), kept) == to
+    expect holds("{to}/one copy.txt", rain) and not folder.exists(path)
+  }
+}
+
 const quoted: List<Text> = [
   "one.txt",
   "one original.txt",
