@@ -2,7 +2,7 @@
 part proofs/grouping
 
 import ./documents { Document, Kept, have_own_names, is_among }
-import ./layout { Known }
+import ./layout { Known, Seams }
 import ./names
 import ./rereading
 
@@ -126,16 +126,39 @@ pub fn align(edit files: List<Frozen<Document>>, choices: Choices) {
   proved require have_own_names(files)
   claim have_own_names(files)
 
-  named = choices.working + choices.originals
-  seams = documents.seams_of(files.filter(file => {
-    not file.name.is_marked() or named.has(file.file_name) or is_named_original(file, files)
-  }))
-
+  seams = sure_seams(files, choices)
   if seams.is_empty() { return }
   known = Known.seams(seams)
   for edit file in files {
     file = Frozen.of(Document(file.file_name, file.contents, known))
   }
+}
+
+fn sure_seams(files: [Frozen<Document>], choices: Choices) -> Seams {
+  named = choices.working + choices.originals
+  documents.seams_of(files.filter(file => {
+    not file.name.is_marked() or named.has(file.file_name) or is_named_original(file, files)
+  }))
+}
+
+// Reads a variant and its kept files as a later run would, once the working chapter holds `text`.
+// They're all split again, since the chapter's seams may have changed.
+pub fn after_take(
+  text: Str,
+  variant: Document,
+  kept: Kept,
+  files: [Frozen<Document>],
+  choices: Choices,
+) -> (Frozen<Document>, Kept) {
+  working = Frozen.of(Document(kept.working.file_name, text))
+  later = files.map(file => if file.file_name == working.file_name { working } else { file })
+  known = Known.seams(sure_seams(later, choices))
+  revised = Kept {
+    working: Frozen.of(working.split_again(known)),
+    originals: kept.originals.map(original => Frozen.of(original.split_again(known))),
+  }
+
+  (rereading.against(Frozen.of(variant.split_again(known)), revised), revised)
 }
 
 // If a chapter has no original, this finds a file that may be it, but couldn't be read.
