@@ -106,6 +106,13 @@ pub data Kept { working: Frozen<Document>, originals: List<Frozen<Document>> }
 
 pub fn Kept.all(self) -> List<Frozen<Document>> { [@working] + @originals }
 
+// They're the same files, though the working chapter may hold another text.
+pub spec fn is_revision_of(kept: Kept, earlier: Kept) -> Bool {
+  kept.working.file_name == earlier.working.file_name
+    and kept.originals.size == earlier.originals.size
+    and every at, original in kept.originals { is_same_file(original, earlier.originals[at]) }
+}
+
 pub spec fn is_kept(paragraph: Paragraph, kept: Kept) -> Bool {
   is_found_in(paragraph, kept.working)
     or any original in kept.originals { is_found_in(paragraph, original) }

@@ -1,4 +1,5 @@
-// sweep FOLDER [--dry-run] [--working NAME]... [--original NAME]... [--take NAME [--line N]...]
+// sweep FOLDER [--dry-run] [--working NAME]... [--original NAME]...
+//   [--take NAME [--line N]... [--and-sweep]]
 import cli
 import io
 import system
@@ -18,12 +19,14 @@ data Options {
   dry_run: Bool,             // say what would be done, and change nothing
   working: List<KeptName>,   // take this file in FOLDER as a working chapter
   original: List<KeptName>,  // take this file in FOLDER, or below it, as an author's original
-  variant: Text?,            // take this variant's edits into its working chapter, and move nothing
+  variant: Text?,            // take this variant's edits into its working chapter, and tidy nothing
   lines: List<Int>,          // take only the paragraph that starts at this line of the variant
+  and_sweep: Bool,           // after the take, sweep the variant if it has no wording of its own
 }
   where not working.any(name => original.has(name)),
     "a file can't be both --working and --original",
-    lines.is_empty() or variant is not none, "--line needs --take"
+    lines.is_empty() or variant is not none, "--line needs --take",
+    not and_sweep or variant is not none, "--and-sweep needs --take"
 
 type KeptName = Text where not moving.is_set_aside(it), "can't be a file that was set aside"
 
@@ -33,7 +36,15 @@ Options is cli.Cli {
   working as "-w --working NAME",
   original as "-o --original NAME",
   variant as "--take NAME",
-  lines as "--line N"
+  lines as "--line N",
+  and_sweep as "--and-sweep"
+}
+
+fn Options.choices(self) -> Choices {
+  Choices {
+    working: @working.map(name => Text(name)),
+    originals: @original.map(name => Text(name)),
+  }
 }
 
 type Mistake = no_variant(name: Text) | no_paragraph(line: Int)
@@ -99,11 +110,10 @@ fn run(options: Options) -> Report {
       and Mover.replace_chapter never called
   }
 
-  // Only a take changes a file, and a take moves none.
-  claim if options.variant is none {
-    Mover.replace_chapter never called
-  } else {
-    Mover.move never called
+  // Only a take changes a file. It moves none, unless it's told to sweep its own variant.
+  claim if options.variant is none { Mover.replace_chapter never called }
+  claim before Mover.move(_, variant, _, _) {
+    options.variant is none or (options.and_sweep and options.variant == variant.file_name)
   }
 
   // A file that's moved isn't one that the editor named, an original, or kept by any chapter.
@@ -126,7 +136,10 @@ fn run(options: Options) -> Report {
     any grouping.group(files, _, choices) returned plan {
       grouping.may_move(variant, files, choices)
         and grouping.is_spare(variant.file_name, plan.chapters)
-        and any chapter in plan.chapters { identical(chapter.kept, kept) }
+        and any chapter in plan.chapters {
+          identical(chapter.kept, kept)
+            or (options.and_sweep and documents.is_revision_of(kept, chapter.kept))
+        }
     }
   }
 
@@ -137,11 +150,7 @@ fn run(options: Options) -> Report {
   _lock = folder.lock(shared: options.dry_run)
   today = zone.local(system.time_zone()).to_local(Clock.now()).date
 
-  choices = Choices {
-    working: options.working.map(name => Text(name)),
-    originals: options.original.map(name => Text(name)),
-  }
-
+  choices = options.choices()
   gathered: Str? = if options.variant is some(name) and moving.is_gathered(name) {
     name
   } else {
@@ -256,7 +265,15 @@ fn take_from(
     report.print_heading(kept)
     unread_original =
       grouping.unread_original(kept, found.files, found.unread.map(file => file.file_name))
-    take_edits(variant, kept, unread_original, options, mover, edit outcome) catch obstacle {
+    take_edits(
+      variant,
+      kept,
+      unread_original,
+      found.files,
+      options,
+      mover,
+      edit outcome,
+    ) catch obstacle {
       outcome.stuck(name, obstacle)
     }
 
@@ -285,6 +302,7 @@ fn take_edits(
   variant: Document,
   kept: Kept,
   unread_original: Text?,
+  files: [Frozen<Document>],
   options: Options,
   mover: Mover,
   edit outcome: Report,
@@ -307,10 +325,41 @@ fn take_edits(
   if unread_original is some(original) { return outcome.undecided(variant.file_name, original) }
 
   decisions = taking.decide(variant, kept, options.lines)
-  if not options.dry_run and decisions.any(decision => decision.is_taken()) {
-    revised = revising.revise(kept.working, variant, decisions)
-    outcome.replaced(mover.replace_chapter(revised, variant, kept))
+  needs_text = options.and_sweep or not options.dry_run
+  revised: Text? = if needs_text and decisions.any(decision => decision.is_taken()) {
+    revising.revise(kept.working, variant, decisions)
+  } else {
+    none
+  }
+
+  if not options.dry_run and revised is some(text) {
+    outcome.replaced(mover.replace_chapter(text, variant, kept))
   }
 
   for decision in decisions { outcome.decided(decision) }
+  if not options.and_sweep { return }
+  if revised is some(text) {
+    (reread, now_kept) = grouping.after_take(text, variant, kept, files, options.choices())
+    sweep_taken(reread, now_kept, mover, options.dry_run, edit outcome)
+  } else {
+    sweep_taken(variant, kept, mover, options.dry_run, edit outcome)
+  }
+}
+
+// `kept` has the chapter as the take leaves it. It isn't enough that there's nothing more to take,
+// since a paragraph that was merged with the editor's is still in no kept file.
+fn sweep_taken(
+  variant: Document,
+  kept: Kept,
+  mover: Mover,
+  is_dry_run: Bool,
+  edit outcome: Report,
+) {
+  if kept.working.is_empty() and not variant.is_empty() {
+    outcome.held_back(variant.file_name)
+  } else if variant.adds_nothing_to(kept) {
+    outcome.swept(variant, kept, if is_dry_run { none } else { mover.sweep(variant, kept) })
+  } else {
+    report.print_kept(variant.file_name, taking.decide(variant, kept, []))
+  }
 }

@@ -1240,3 +1240,226 @@ test "a take gives the chapter and the report that a simple model says" (fates: 
     expect ran.exit_code == min(left, 1) and read_file("book/two.txt") == expected.join("\n\n")
   })
 }
+
+const gray_boat = """
+  Chapter One
+
+  Mara came down to the quay and counted the lamps, as she always did.
+
+  The gray boat lay on its side in the mud, where the tide had left it.
+
+  """
+
+const grey_boat: Text = gray_boat.replace("gray", "grey")
+const gathered = "review/2027-01-05/one/one final.txt"
+
+test "a variant is only swept with its take once all its edits are in" with scenarios {
+  scenarios.run(main, autostart: false, () => {
+    write_file("book/one original.txt", gray_boat)
+    write_file("book/one.txt", grey_boat)
+    write_file(
+      "book/{gathered}",
+      gray_boat.replace("always did.", "often did.\n\nOne of them was out."),
+    )
+
+    before = files()
+    expect run_command("book --take '{gathered}' --and-sweep --dry-run") == CommandResult {
+      stdout: """
+        one.txt (original: one original.txt)
+          would take line 3: Mara came down to the quay and counted the lamps, as she often did.
+          would take line 5: One of them was out.
+          would sweep {gathered}
+        Dry run: 2 to take, 0 left alone.
+
+        """,
+    }
+
+    expect files() == before
+    expect run_command("book --take '{gathered}' --line 3 --and-sweep") == CommandResult {
+      stdout: """
+        one.txt (original: one original.txt)
+          took line 3: Mara came down to the quay and counted the lamps, as she often did.
+          kept {gathered}: it has edits that weren't taken
+        1 taken, 0 left alone. The earlier text is in earlier/1/one.txt.
+
+        """,
+    }
+
+    expect run_command("book --take '{gathered}' --line 5") == CommandResult {
+      stdout: """
+        one.txt (original: one original.txt)
+          took line 5: One of them was out.
+        1 taken, 0 left alone. The earlier text is in earlier/2/one.txt.
+
+        """,
+    }
+
+    expect run_command("book --take '{gathered}' --and-sweep --dry-run") == CommandResult {
+      stdout: """
+        one.txt (original: one original.txt)
+          would sweep {gathered}
+        Dry run: 0 to take, 0 left alone.
+
+        """,
+    }
+  })
+}
+
+test "a variant with a clash is kept" with scenarios {
+  scenarios.run(main, autostart: false, () => {
+    write_file("book/one original.txt", gray_boat)
+    write_file("book/one.txt", grey_boat)
+    write_file("book/one final.txt", gray_boat.replace("always", "often").replace("gray", "green"))
+    expect run_command("{take_final} --and-sweep") == CommandResult {
+      exit_code: 1,
+      stdout: """
+        one.txt (original: one original.txt)
+          took line 3: Mara came down to the quay and counted the lamps, as she often did.
+          left line 5: it clashes with the working chapter
+          kept one final.txt: it has edits that weren't taken
+        1 taken, 1 left alone. The earlier text is in earlier/1/one.txt.
+
+        """,
+    }
+  })
+}
+
+test "a variant whose edit was merged with the editor's is kept, as no kept file has its paragraph"
+    with scenarios {
+  with_book(() => {
+    variant = original.replace("fell", "fell,")
+    write_file("book/one final.txt", variant)
+    kept = "  kept one final.txt: its edits are in, but it has a paragraph found in no kept file"
+    expect run_command("{take_final} --and-sweep") == CommandResult {
+      stdout: """
+        one.txt (original: one original.txt)
+          took line 1: The rain fell, on the harbour all night.
+        {kept}
+        1 taken, 0 left alone. The earlier text is in earlier/1/one.txt.
+
+        """,
+    }
+
+    expect run_command("{take_final} --and-sweep") == CommandResult {
+      stdout: """
+        one.txt (original: one original.txt)
+          nothing to take at line 1
+        {kept}
+        0 taken, 0 left alone.
+
+        """,
+    }
+
+    expect read_file("book/one final.txt") == variant
+  })
+}
+
+test "a sweep after a take points out a cut paragraph" with scenarios {
+  scenarios.run(main, autostart: false, () => {
+    bell = "{grey_boat}\nIn the morning the bell rang twice.\n"
+    (mother, end) =
+      ("\nHer mother was at the door with bread and a letter.\n", "\nShe did not open it.\n")
+    write_file("book/one.txt", bell + mother + end)
+    write_file("book/one copy.txt", bell.replace("always", "often") + end)
+    expect run_command("book --take 'one copy.txt' --line 3 --and-sweep --dry-run")
+      == CommandResult {
+        stdout: """
+          one.txt (no original found)
+            would take line 3: Mara came down to the quay and counted the lamps, as she often did.
+            would sweep one copy.txt (it cuts or moves paragraphs)
+          Dry run: 1 to take, 0 left alone.
+
+          """,
+      }
+  })
+}
+
+test "a variant isn't swept without --take, or while its chapter is open in an editor"
+    with scenarios {
+  scenarios.run(main, autostart: false, () => {
+    write_file("book/one.txt", grey_boat)
+    write_file("book/one copy.txt", grey_boat)
+    ran = run_command("book --and-sweep")
+    expect ran.exit_code == 2 and ran.stdout == "" and ran.stderr.contains("needs --take")
+
+    write_file("book/.one.txt.swp", "swap\n")
+    expect run_command("book --take 'one copy.txt' --and-sweep") == CommandResult {
+      exit_code: 1,
+      stdout: """
+        one.txt (no original found)
+          left one copy.txt: one.txt is open in an editor, going by .one.txt.swp
+        0 taken, 1 left alone.
+
+        """,
+    }
+
+    expect read_file("book/one copy.txt") == grey_boat
+  })
+}
+
+const note_path = "book/review/2027-01-05/one/NOTE.txt"
+
+// As `with_book`, with the edited variant gathered too.
+fn with_review(scene: fn()) {
+  with_book(() => {
+    write_file("book/{gathered}", edited)
+    write_file(note_path, "A note.")
+    scene()
+  })
+}
+
+const take_and_sweep: Text = "book --take '{gathered}' --and-sweep"
+
+test "a take moves just its variant, to a dated folder where it replaces nothing" with scenarios {
+  is_name_taken = each(false, true)
+  with_review(() => {
+    if is_name_taken { write_file("book/swept/{today}/one final.txt", original) }
+    to = if is_name_taken { "swept/{today}-2" } else { "swept/{today}" }
+    var expected = files()
+    expect run_command(take_and_sweep) == CommandResult {
+      stdout: """
+        one.txt (original: one original.txt)
+          took line 3: Mara counted the lamps, along the quay.
+          swept {gathered} to {to}/
+        1 taken, 0 left alone. The earlier text is in earlier/1/one.txt.
+
+        """,
+    }
+
+    _ = expected.swap_remove("book/{gathered}")
+    expected["book/{to}/one final.txt"] = copy edited.bytes
+    expected["book/one.txt"] = copy edited.bytes
+    expected["book/earlier/1/one.txt"] = copy working.bytes
+    expect files() == expected
+  })
+}
+
+test "a variant whose edits went in by hand is swept, and the chapter isn't written"
+    with scenarios {
+  with_review(() => {
+    write_file("book/one.txt", edited)
+    expect run_command(take_and_sweep) == CommandResult {
+      stdout: """
+        one.txt (original: one original.txt)
+          swept {gathered} to swept/{today}/
+        0 taken, 0 left alone.
+
+        """,
+    }
+
+    expect folders_with("one.txt", edited) == ["book"]
+  })
+}
+
+test "a take stands if its variant can't be moved" with scenarios {
+  with_review(() => {
+    write_file("book/swept", "")
+    ran = run_command(take_and_sweep)
+    expect ran.exit_code == 1
+      and ran.stdout.lines() is [_, took, left, totals]
+      and took.starts_with("  took line 3: ")
+      and left.starts_with("  left {gathered}: it can't be moved (")
+      and totals == "1 taken, 1 left alone. The earlier text is in earlier/1/one.txt."
+    expect read_file("book/one.txt") == edited and read_file("book/{gathered}") == edited
+  })
+}

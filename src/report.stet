@@ -125,6 +125,17 @@ fn Report.not_taken(edit self, line: Int, reason: Str) {
   print("  left line {line}: {reason}")
 }
 
+// Says why a variant isn't swept after a take. `remaining` is what another take would decide.
+pub fn print_kept(file_name: Str, remaining: [Decision]) {
+  reason = if remaining.all(decision => decision.outcome is :nothing) {
+    "its edits are in, but it has a paragraph found in no kept file"
+  } else {
+    "it has edits that weren't taken"
+  }
+
+  print("  kept {file_name}: {reason}")
+}
+
 pub fn Report.replaced(edit self, earlier_text: Str) { @earlier_text = earlier_text }
 
 pub fn Report.print_totals(self) {
