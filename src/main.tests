@@ -1069,7 +1069,7 @@ test "a name that's no variant, or a line that starts no paragraph, stops a take
     write_file("book/two copy.txt", "A letter came by the early road.")
     for path in ["swept/one final.txt", "review/NOTE.txt"] { write_file("book/{path}", edited) }
     before = files()
-    ran = run_command("book {options}")
+    ran = run_command("book {options}{each("", " --and-sweep")}")
     expect ran.exit_code == 2 and ran.stdout == "" and ran.stderr.contains(message)
     expect files() == before
   })
@@ -1092,7 +1092,7 @@ test "whatever would stop a variant being gathered stops its take, with the same
     usual = run_command("book --dry-run").stdout
     line = usual.lines().first_where(row => row.contains("left one final.txt: "))
       else panic("it was gathered")
-    ran = run_command(take_final)
+    ran = run_command(take_final + each("", " --and-sweep"))
     expect ran.exit_code == 1 and ran.stdout.ends_with("{line}\n{stopped}") and files() == before
   })
 }
@@ -1461,5 +1461,162 @@ test "a take stands if its variant can't be moved" with scenarios {
       and left.starts_with("  left {gathered}: it can't be moved (")
       and totals == "1 taken, 1 left alone. The earlier text is in earlier/1/one.txt."
     expect read_file("book/one.txt") == edited and read_file("book/{gathered}") == edited
+  })
+}
+
+test "a variant that adds nothing still stays if its take is stopped" with scenarios {
+  (name, text) = each(("one.txt", ""), ("one original.txt", "\0"), (".one copy.txt.swp", ""))
+  with_book(() => {
+    write_file("book/one original.txt", working)
+    write_file("book/{name}", text)
+    before = files()
+    usual = run_command("book --take 'one copy.txt'")
+    expect usual.stdout.ends_with(stopped)
+    expect run_command("book --take 'one copy.txt' --and-sweep") == usual and files() == before
+  })
+}
+
+test "a variant isn't swept if its chapter can't be replaced" with scenarios {
+  with_review(() => {
+    write_file("book/earlier", "")
+    before = files()
+    usual = run_command("book --take '{gathered}'")
+    expect usual.stdout.ends_with(stopped)
+    expect run_command(take_and_sweep) == usual and files() == before
+  })
+}
+
+test "a variant is swept after a take just when a simple model says" (fates: [Fate; 3])
+    with scenarios {
+  var authors: List<Text> = ["Two"], mine = authors, theirs = authors
+  var options = "--line 1", has_untaken = false, has_merged = false
+  for at, fate in fates {
+    my_word = if fate.mine is :respells { "harbour" } else { "harbor" }
+    their_word = ["harbor", "harbour", "port", "harbor,"][Int(fate.theirs)]
+    if fate.is_chosen { options.add(" --line {2 * at + 3}") }
+    if fate.theirs is not :keeps_it and their_word != my_word {
+      clashes = fate.mine is :cuts or (fate.mine is :respells and fate.theirs is :rewords)
+      if clashes or not fate.is_chosen { has_untaken = true }
+      if fate.mine is :respells { has_merged = true }
+    }
+
+    authors.push(passage(at, "harbor"))
+    theirs.push(passage(at, their_word))
+    if fate.mine is :cuts { continue }
+    mine.push(passage(at, my_word) + if fate.mine is :adds_after { "\n\nHush{at}." } else { "" })
+  }
+
+  (planned, done) = if has_untaken or has_merged {
+    reason = if has_untaken {
+      "it has edits that weren't taken"
+    } else {
+      "its edits are in, but it has a paragraph found in no kept file"
+    }
+
+    ("  kept two copy.txt: {reason}", "  kept two copy.txt: {reason}")
+  } else {
+    ("  would sweep two copy.txt", "  swept two copy.txt to swept/{today}/")
+  }
+
+  scenarios.run(main, autostart: false, () => {
+    for (name, texts) in [("two original", authors), ("two", mine), ("two copy", theirs)] {
+      for folder in ["plain", "book"] { write_file("{folder}/{name}.txt", texts.join("\n\n")) }
+    }
+
+    // The report is that of a plain take, with one more line above the totals.
+    for (dry, line) in [("--dry-run", planned), ("", done)] {
+      usual = run_command("plain --take 'two copy.txt' {options} {dry}")
+      var lines = usual.stdout.lines().map(row => Text(row))
+      lines.insert(lines.size - 1, line)
+      expect run_command("book --take 'two copy.txt' {options} {dry} --and-sweep")
+        == CommandResult { ..usual, stdout: lines.join("\n") + "\n" }
+    }
+
+    expect read_file("book/two.txt") == read_file("plain/two.txt")
+    home = if has_untaken or has_merged { "book" } else { "book/swept/{today}" }
+    expect folders_with("two copy.txt", theirs.join("\n\n")).sorted() == [home, "plain"]
+  })
+}
+
+test "a wrapped variant is swept with its take, however its chapter's paragraphs are marked" (
+  parts: Manuscript,
+  widths: [Width; 2],
+  is_working_wrapped: Bool,
+) with scenarios {
+  text = unwrapped_text(parts)
+  with_book(() => {
+    write_file("book/two.txt", if is_working_wrapped { wrap(text, widths[0]) } else { text })
+    if is_working_wrapped { write_file("book/two original.txt", text) }
+    write_file(
+      "book/two copy.txt",
+      wrap(text.replace("lamp 0 of quay 0", "lump 0 of quay 0"), widths[1]),
+    )
+    expect run_command("book --take 'two copy.txt' --and-sweep").stdout.ends_with(
+      "  swept two copy.txt to swept/{today}/\n1 taken, 0 left alone. The earlier text is in earlier/1/two.txt.\n"
+    )
+  })
+}
+
+test "a variant stays if it or its chapter is saved at any point before its sweep" with scenarios {
+  set_time_limit(120s)
+  (path, fresh) =
+    each(("book/{gathered}", edited + "\nThe end.\n"), ("book/one.txt", Text(original)))
+  operation = each(1..=2 * last_operation)
+  with_review(() => {
+    (_, interrupted) = sim.pause_at_file_operation(
+      operation,
+      1m,
+      () => run_command(take_and_sweep),
+      _ => {
+        if read_file("book/{gathered}") is not none { write_file(path, fresh) }
+      },
+    )
+
+    if operation == 2 * last_operation { expect interrupted is none }  // So none was left out.
+    if read_file("book/swept/{today}/one final.txt") is some(swept) {
+      expect swept == read_file("book/one.txt") and read_file("book/{gathered}") is none
+    } else {
+      expect read_file("book/{gathered}") is not none and read_file(path) == fresh
+    }
+  })
+}
+
+test "a take with a sweep and another run at once act as if one ran after the other"
+    with scenarios {
+  set_time_limit(120s)
+  with_review(() => {
+    write_file("book/one copy.txt", working.replace("quay", "wall"))
+    check_concurrent(
+      take_and_sweep,
+      each(take_and_sweep, "book --take 'one copy.txt' --and-sweep", "book"),
+    )
+  })
+}
+
+fn expect_swept_only_with_its_edit() {
+  expect_chapter_kept()
+  expect read_file("book/{gathered}") == edited
+    or (read_file("book/swept/{today}/one final.txt") == edited
+      and read_file("book/one.txt") == edited)
+}
+
+test "no crash or failing disk sweeps a variant before its edit is safely in the chapter"
+    with scenarios {
+  set_time_limit(120s)
+  with_review(() => {
+    // If the take is a run of its own, it may be killed before it has synced the chapter.
+    is_taken_first = each(false, true)
+    _ = simulate(
+      () => run_command(if is_taken_first { "book --take '{gathered}'" } else { take_and_sweep })
+    )
+    expect_swept_only_with_its_edit()
+
+    if read_file("book/{gathered}") is not none {
+      expect run_command(take_and_sweep).exit_code == 0
+    }
+
+    expect read_file("book/{gathered}") is none
+    power_loss()
+    expect_swept_only_with_its_edit()
   })
 }

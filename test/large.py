@@ -1,7 +1,7 @@
 #!/usr/bin/env python3
 # Runs the built program on a long book: as many chapters, and as one file edited throughout.
 # Then on a shorter one that has no blank lines, and on copies that unwrap a wrapped book.
-# It takes every gathered edit of a whole book, too.
+# It takes every gathered edit of a whole book, too, and sweeps that variant.
 import itertools
 import os
 import pathlib
@@ -47,13 +47,15 @@ def sweep(folder, chapter_count, paragraph_count):
 
 def take(folder, paragraph_count):
     [variant] = folder.glob("review/*/book/book final.txt")
-    before = (folder / "book.txt").read_bytes()
+    before, edited = (folder / "book.txt").read_bytes(), variant.read_bytes()
     started = time.monotonic()
-    command = [os.environ["PROGRAM"], folder, "--take", variant.relative_to(folder)]
+    command = [os.environ["PROGRAM"], folder, "--take", variant.relative_to(folder), "--and-sweep"]
     report = subprocess.check_output(command, text=True).splitlines()
     print(f"{folder}, taken: {time.monotonic() - started:.1f} s")
     assert report[-1].startswith(f"{paragraph_count} taken, 0 left alone."), report[-1]
-    assert (folder / "book.txt").read_bytes() == variant.read_bytes()
+    assert (folder / "book.txt").read_bytes() == edited
+    [swept] = folder.glob("swept/*/book final.txt")
+    assert swept.read_bytes() == edited and not variant.exists()
     assert (folder / "earlier/1/book.txt").read_bytes() == before
 
 

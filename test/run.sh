@@ -174,3 +174,14 @@ sweep 1 --take 'one copy.txt'
 said "its working chapter can't be replaced"
 cmp book/one.txt 'book/one original.txt'
 test -z "$(ls elsewhere)"
+
+# A gathered variant is swept with its take, as the very file that it was. Its note stays.
+new_review
+sweep 0
+variant=$(cd book && echo review/*/one/'one copy.txt')
+inode=$(stat -c %i "book/$variant")
+sweep 0 --take "$variant" --and-sweep
+said "swept $variant to swept/"
+cmp book/one.txt book/swept/*/'one copy.txt'
+test "$(stat -c %i book/swept/*/'one copy.txt')" = "$inode"
+test "$(ls -A book/review/*/one)" = NOTE.txt
