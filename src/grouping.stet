@@ -150,6 +150,9 @@ pub fn after_take(
   files: [Frozen<Document>],
   choices: Choices,
 ) -> (Frozen<Document>, Kept) {
+  claim documents.is_same_file(result.0, variant)
+  claim documents.is_revision_of(result.1, kept) and result.1.working.contents == text
+
   working = Frozen.of(Document(kept.working.file_name, text))
   later = files.map(file => if file.file_name == working.file_name { working } else { file })
   known = Known.seams(sure_seams(later, choices))

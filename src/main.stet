@@ -116,6 +116,11 @@ fn run(options: Options) -> Report {
     options.variant is none or (options.and_sweep and options.variant == variant.file_name)
   }
 
+  // A take sweeps no wording of the variant's own, even if there's nothing more to take.
+  claim before Mover.move(_, variant, kept, _) {
+    options.variant is none or documents.is_all_kept(variant, kept)
+  }
+
   // A file that's moved isn't one that the editor named, an original, or kept by any chapter.
   claim before Mover.move(_, variant, _, _) {
     every name in options.working + options.original { variant.file_name != name }
@@ -315,6 +320,18 @@ fn take_edits(
       and any taking.decide(_, _, _) returned decisions {
         any decision in decisions { decision.is_taken() }
       }
+  }
+
+  // The variant is only swept once what's taken is in the chapter. `Mover.sweep` then syncs that,
+  // and finds that it still holds this text.
+  claim before Mover.move(_, _, against, _) {
+    unread_original is none and any taking.decide(_, _, _) returned decisions {
+      if decisions.any(decision => decision.is_taken()) {
+        Mover.replace_chapter(text: against.working.contents) returned _
+      } else {
+        identical(against, kept)
+      }
+    }
   }
 
   if kept.working.is_empty() and not variant.is_empty() {

@@ -236,6 +236,8 @@ fn Mover.make_room(self, file_names: [Text], path_of: fn(Str) -> Text) -> Text {
 // checks again afterward, when nothing can be saved to the variant by its name, and undoes the
 // move.
 fn Mover.move(self, variant: Document, kept: Kept, to: Str) {
+  require variant.file_name != "{to}/{names.without_folder(variant.file_name)}"
+
   // Only the variant is renamed: directly into `to`, once the files have been checked, or else back
   // again.
   claim before io.Folder.rename_new(_, from, onto, _, _) {
