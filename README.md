@@ -8,7 +8,7 @@ author's original.
 - One with a paragraph of its own is moved to `review/DATE/CHAPTER/`. The `NOTE.txt` there shows its
   edits beside the passages at stake.
 
-You can then take the edits that you want into the working chapter.
+You can then take the edits that you want into the working chapter, and sweep the variant in the same step.
 
 None of your files is deleted. To undo a move, move the file back. It runs on Linux.
 
@@ -72,7 +72,7 @@ That prints:
     1 taken, 0 left alone. The earlier text is in earlier/1/one.txt.
 
 Each `--line` is where one of the variant's paragraphs starts, as the note gives it. With none, all its own
-paragraphs are taken. Nothing is swept or gathered, and the other options still apply.
+paragraphs are taken. Nothing is moved without `--and-sweep`, and the other options still apply.
 
 - **A new paragraph** goes where the note puts it, and is set off like your others.
 - **An edited one** gets only what the variant changed from the original, word by word and mark by mark.
@@ -83,10 +83,28 @@ paragraphs are taken. Nothing is swept or gathered, and the other options still 
   moves of whole paragraphs are never taken.
 
 The chapter keeps its permissions, and every byte outside the taken paragraphs. The file as it was goes
-to the next numbered folder in `earlier/`, so to undo a take, move that back. If nothing is taken, nothing
-is written. Close the chapter and the variant in your editor first.
+to the next numbered folder in `earlier/`, so to undo a take, move that back. If nothing is taken, the
+chapter isn't written. Close the chapter and the variant in your editor first.
 
 It exits with 1 if anything is left, and with 2 if the name is no variant or a line starts no paragraph.
+
+### Sweeping it afterward
+
+Add `--and-sweep` to clear the variant away once its edits are in, whether they went in now, in an earlier
+take or by hand. It goes directly into `swept/DATE/`. Its note and the other variants stay where they are.
+The report gets one of these lines above its totals:
+
+      swept review/2027-01-07/one/one final.txt to swept/2027-01-07/
+      kept review/2027-01-07/one/one final.txt: it has edits that weren't taken
+      kept review/2027-01-07/one/one final.txt: its edits are in, but it has a paragraph found in no kept file
+
+**You get the last one if you and the variant both edited a paragraph,** as in the example above. The
+chapter now has "fell, all night", so the variant's "fell, all nite" is nowhere else, and such a variant is
+never swept. There's nothing more to take from it, so you can move it yourself.
+
+None of these lines changes the totals or the exit code. If the move fails, the take stands, the variant
+counts as left alone, and it exits with 1. Whatever stops the whole take stops the sweep too. A dry run
+goes by the chapter as the take would leave it.
 
 ## Limits
 
@@ -136,7 +154,7 @@ Each point says where its proof stops. They rule out wrong moves, and only tests
 are made.
 
 - **A variant is swept only if each of its paragraphs matches one in the working chapter or an
-  original,** as they were read. A match has the same letters and punctuation, byte for byte, and
+  original,** as they were read, or as a take left the chapter. A match has the same letters and punctuation, byte for byte, and
   spaces in the same places, except at a line break that may stand for no space.
 - **Splitting a file into paragraphs hides no edit within a line.** It leaves out nothing but white space
   and a byte-order mark. Within a line, it keeps a space just where there's white space, and starts no
@@ -163,12 +181,15 @@ are made.
   tested.
 - **Without `--take`, nothing is deleted or overwritten:** the only changes are new folders, new files and
   renames to a free name. A dry run changes nothing, with or without `--take`.
-- **A take moves no variant, and overwrites nothing.** It saves a draft, and swaps only that with the
+- **A take moves no variant without `--and-sweep`, and with it only the one that you named.** If anything
+  is taken, that variant is only moved once the chapter has been replaced, synced and found to hold the
+  new text. That it's swept when it should be, and the reason given when it's kept, are only tested.
+- **A take overwrites nothing.** It saves a draft, and swaps only that with the
   working chapter, once the variant and the kept files have been found to hold what was compared. It
   only succeeds if the file that it put aside was found to hold the chapter as it was compared. All
   that it removes is an empty folder, or the file at its draft's path, once that was found to hold the new
   text. Putting back a chapter that you saved meanwhile is only tested.
-- **A take writes nothing unless a paragraph is to be taken,** nor while the chapter is empty. Only the
+- **A take doesn't write the chapter unless a paragraph is to be taken,** nor while it's empty. Only the
   variant's own paragraphs are chosen for that, and only at the lines that you gave, if you gave any.
 - **Where three versions of a word or mark are lined up, a change that either of you made is kept, and
   two different changes clash.** Finding the original's passage, lining the words up, spacing them and
@@ -196,4 +217,5 @@ again, the variant can be left where it was moved to. The report says so, except
   and its other bytes.
 - Crashes, power cuts, a failing disk, two runs at once, and files saved or opened during a run.
 - Size: five versions of a 600,000-word book take 10 to 15 seconds and up to about 200 MB. Taking an
-  edit from each of its paragraphs takes about as long, and up to about 350 MB.
+  edit from each of its paragraphs takes about as long, and up to about 350 MB. `--and-sweep` adds 2 to 4
+  seconds and about 50 MB.
