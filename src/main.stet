@@ -324,6 +324,7 @@ fn take_edits(
 
   // The variant is only swept once what's taken is in the chapter. `Mover.sweep` then syncs that,
   // and finds that it still holds this text.
+  claim Mover.gather never called
   claim before Mover.move(_, _, against, _) {
     unread_original is none and any taking.decide(_, _, _) returned decisions {
       if decisions.any(decision => decision.is_taken()) {
