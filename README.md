@@ -150,52 +150,60 @@ with a paragraph on each line and another title in its name, if the kept files m
 
 ## What's proved
 
-Each point says where its proof stops. They rule out wrong moves, and only tests show that the right ones
-are made.
+The proofs rule out wrong moves and lost files. Only tests show that a file is moved, or an edit taken,
+when it should be. Each point says where its proof stops.
 
-- **A variant is swept only if each of its paragraphs matches one in the working chapter or an
-  original,** as they were read, or as a take left the chapter. A match has the same letters and punctuation, byte for byte, and
-  spaces in the same places, except at a line break that may stand for no space.
-- **Splitting a file into paragraphs hides no edit within a line.** It leaves out nothing but white space
-  and a byte-order mark. Within a line, it keeps a space just where there's white space, and starts no
-  paragraph. A blank line always starts one, and a sentence that goes on in lower case is never parted. A
-  break that starts none is a space, unless it's at a dash or a Chinese or Japanese character. That any
-  single line break does start a paragraph, or may stand for no space, is only tested. So are the lists
-  of dashes, closing quotes and Chinese and Japanese characters, and telling lower case.
-- **No file that a chapter keeps is moved in that run,** including a marked file that stands in as the
-  working chapter. Nor is a file that you named in an option, one whose name has no mark, or one named
-  as an original and not as a copy of another. Reading a name, telling a copy's from its source's, and
-  choosing the stand-in are only tested.
+### Sweeping and gathering
+
+- **A variant is swept only if each of its paragraphs is somewhere in the working chapter or an
+  original.** After a take, that's the chapter as the take left it. Letters, punctuation and the places of
+  spaces must all match, except that some line breaks match either a space or none.
+- **Splitting a file into paragraphs hides no edit within a line.** Only white space and a byte-order mark
+  are left out, and words stay apart or together as they were written. A blank line always starts a
+  paragraph. A single line break never does if the sentence goes on in lower case. A break inside a
+  paragraph counts as a space, unless it's beside a dash or a Chinese or Japanese character. The other
+  rules for single line breaks are only tested, as is recognizing those characters, closing quotes and
+  lower case.
+- **No working chapter or original is swept or gathered,** even a file like "one final.txt" that stands in
+  as the working chapter. Nor is a file named by `--working` or `--original`, or one with no mark such as
+  *final* or *copy* in its name. Reading names, including telling an original from its copy, and choosing
+  the stand-in are only tested.
 - **No variant that has text is moved while its working chapter is empty.** That every copy with the
   chapter's title counts as its variant, and that the run then exits with 1, are only tested.
-- **An original serves another title's chapter only if no chapter has its own title.** That covers
-  plainly named chapters and all that have variants. That it serves the chapters that it should, and a
-  lone marked file's hold on its title, are only tested.
-- **A variant is gathered only once a note is saved in its new folder, which has a quote made from each
-  paragraph of its own.** That the quote still has every word once it's laid out is only tested. So are
-  what's marked in it, and the name and line above it.
-- **The checks below are made on the variant, the working chapter and every original,** before each
-  move and after it. If they fail afterward, it tries to move the variant back. Looking for editors'
-  markers and links is only tested.
-- **The working chapter and every original are synced before a sweep.** Syncing their folders is only
-  tested.
+- **"one original.txt" is used for another chapter only if there's no chapter "one".** If "one" is a stand-in
+  with no variants, this is only tested. So is finding each chapter's originals.
+- **A variant is gathered only once a note is saved in its new folder, with a quote for each paragraph of
+  its own.** That the quote still has every word once it's laid out is only tested. So are what's marked
+  in it, and the name and line above it.
+- **The variant, the working chapter and every original are checked before and after each move,** as the
+  next section describes. If a check fails afterward, it tries to move the variant back. Looking for
+  editors' markers and links is only tested.
+- **The working chapter and every original are synced to the disk before a sweep.** Syncing their folders,
+  so that their names survive a power cut too, is only tested.
 - **Without `--take`, nothing is deleted or overwritten:** the only changes are new folders, new files and
   renames to a free name. A dry run changes nothing, with or without `--take`.
+- **A note is no more readable to others than the files that it quotes.** Choosing its permissions from
+  theirs is proved. Finding theirs, and their folders', is only tested.
+
+### Taking
+
+**That a take writes the right text isn't proved.** Finding the paragraph that an edit belongs to, keeping
+your own edits and leaving the other paragraphs alone are only tested. REVIEWS.md has cases where they go
+wrong, so compare the chapter with its earlier text afterward.
+
+- **A take keeps the chapter's earlier file.** It saves the new text as a draft, checks that the variant,
+  the chapter and the originals haven't changed, and swaps the draft with the chapter. It only succeeds if
+  the file that it put aside holds the chapter as it was read. It deletes nothing but its own draft and
+  empty folders. Putting back a chapter that you saved meanwhile is only tested.
+- **A take doesn't write the chapter unless a paragraph is to be taken,** nor while the chapter is empty.
+- **Only the variant's own paragraphs are chosen, and only at the lines that you gave, if you gave any.**
+  That's proved of the step that chooses them. That it's handed your `--line` numbers is only tested.
+- **A change that either of you made to a word or mark is kept, and two different changes clash.** That's
+  proved only of the step that picks among three versions, once they're lined up. It doesn't protect your
+  changes if no original has the passage (see Limits).
 - **A take moves no variant without `--and-sweep`, and with it only the one that you named.** If anything
   is taken, that variant is only moved once the chapter has been replaced, synced and found to hold the
-  new text. That it's swept when it should be, and the reason given when it's kept, are only tested.
-- **A take overwrites nothing.** It saves a draft, and swaps only that with the
-  working chapter, once the variant and the kept files have been found to hold what was compared. It
-  only succeeds if the file that it put aside was found to hold the chapter as it was compared. All
-  that it removes is an empty folder, or the file at its draft's path, once that was found to hold the new
-  text. Putting back a chapter that you saved meanwhile is only tested.
-- **A take doesn't write the chapter unless a paragraph is to be taken,** nor while it's empty. Only the
-  variant's own paragraphs are chosen for that, and only at the lines that you gave, if you gave any.
-- **Where three versions of a word or mark are lined up, a change that either of you made is kept, and
-  two different changes clash.** Finding the original's passage, lining the words up, spacing them and
-  writing them into the chapter are only tested.
-- **A note's mode lets nobody but its owner read it who is shut out by the modes and groups that were
-  found.** Finding those, for each quoted file and the folders that it's in, is only tested.
+  new text.
 
 ## What's checked on every run
 
@@ -209,8 +217,8 @@ again, the variant can be left where it was moved to. The report says so, except
 
 - That wrapping is no edit within the limits above, in a comparison or in the note. That includes where
   a line ends early.
-- Which chapter a variant joins, that it stays if the original is unreadable, and that it lands in the
-  right dated folder.
+- Which chapter a variant joins, that it isn't gathered if its only original is unreadable, and that it
+  lands in the right dated folder.
 - That timestamps decide nothing. Grouping can't read the disk or the clock, and is given no times.
 - What the report says, which passage an edit is set beside, and how the note spells out an accent.
 - Which paragraphs a take leaves, where it puts a new one, and that the chapter keeps its permissions
