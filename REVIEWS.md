@@ -110,3 +110,111 @@ These follow from rules or gaps in README.md and NOTES.md, but could hurt an edi
   it's in UTF-16 and a second original lacks the passage. The unread file isn't mentioned.
 - **Should a merge that makes what neither wrote be a clash?** From `3.50`, the editor's `4.50` and the
   variant's `3.75` make `4.75`. If the editor cuts `really` and the variant has `*really*`, `**` is left.
+
+## 2027-01-07, second review, at a217b8a
+
+The first review looked mostly at takes, and its findings are all still open. This one looked at names,
+grouping, `--working` and `--original`, wrapping and the note. I ran the built program on lookalike titles,
+one original for a whole book, odd names and time zones, links, access control lists and other scripts. I
+also tried 3,900 rewrapped copies, 11,600 notes, 2,000 takes with known answers, 200 pairs of tidying runs
+with one or both sent a kill, and 13 large folders of up to 400 chapters (11 seconds at most).
+
+Nothing panicked and no file was lost. **But a chapter, an original and a copy with a paragraph of its own
+can each be swept.**
+
+### Bugs, worst first
+
+The signs are as above, and `\t` is a tab. D is `Spring came late.` and E is `Tom sold his cow.` The command
+is `sweep FOLDER` unless another is given, and each run exits with 0.
+
+**1. A chapter or its original is swept, if its name is another chapter's with a mark.**
+
+    Notice.txt         A / B
+    Final Notice.txt   D / E
+    book original.txt  A / B / D / E
+    got                swept Final Notice.txt to swept/2027-01-07/ (it cuts or moves paragraphs)
+
+These are two chapters with no paragraph in common, so both should stay (NOTES.md, rule 4), as they do
+without the original. If the editor has edited `Final Notice.txt`, it's gathered under `Notice`. It's also
+swept, with no remark, if the original is `Final Notice original.txt` and has just D / E.
+
+If each chapter has its own original, the second one's only original goes:
+
+    Notice.txt and Notice original.txt              A / B
+    Final Notice.txt and Final Notice original.txt  D / E
+    got                                             swept Final Notice original.txt to swept/2027-01-07/
+
+It's no copy of `Notice original.txt`, with which it shares nothing. If the editor has edited the chapter,
+the original is gathered instead. `chapter.txt` and `chapter (2).txt` go wrong in both ways too.
+
+**2. A second download of the manuscript turns `--original` off, so a take undoes the editor's edit.**
+
+    manuscript.txt and manuscript (1).txt  The rain fell all nite. / B / C / D / E
+    one.txt                                The rain fell all night. / B
+    one final.txt                          The rain fell, all nite. / B
+    right                                  The rain fell, all night. / B
+    got                                    The rain fell, all nite. / B
+
+The command is `sweep FOLDER --original manuscript.txt --take 'one final.txt' --and-sweep`. The heading says
+`no original found`, though one was named, and the variant is swept. That breaks rule 9, and NOTES.md says
+that a lone copy of the original doesn't keep it from serving. The take is right without the second file, or
+if the two are called `book original.txt` and `book original (1).txt`.
+
+**3. A copy that joins or splits indented paragraphs is swept, if they're all short.**
+
+    one.txt        \tA\n\tB\n\tC
+    one final.txt  \tA B\n\tC
+    got            swept one final.txt to swept/2027-01-07/
+
+`A B` is a paragraph in no kept file, so it should be gathered (rule 1). README.md only excuses a join or a
+split that no indent marks. There's no remark, and it's the same with the two texts exchanged.
+
+The reverse goes wrong too. The copy `\tA\n\tMara walked\nto the quay.\n\tC` differs only in wrapping, and
+should be swept (rule 2). It's gathered with `3 paragraphs of its own`, and the note shows cuts in each.
+
+**4. The note hides a word that the variant cut, if the editor moved that word.**
+
+    original  A / He chose to not go home that night. / C
+    chapter   A / He chose not to go home that night. / C
+    variant   A / He chose to go home that night. / C
+
+Only the variant lacks "not", so the note should mark `[-not -]` (SPEC.md: "the edits that exist nowhere
+else"). It marks nothing, and says `a mix of the two, with no new words`. A take should cut the word or
+clash. It says `nothing to take at line 3`, and `--and-sweep` says `its edits are in`, which README.md says
+means that you can move it yourself. The note marked nothing in 45 of the 11,600 random cases.
+
+**5. A variant's cut goes unreported, if the editor reworded that paragraph.**
+
+    original  A / "Yes," said Tom. / C
+    chapter   A / "Yes," Tom said. / C
+    variant   A / C
+    got       swept one final.txt to swept/2027-01-07/
+
+It should add `(it cuts or moves paragraphs)` (NOTES.md, Comparing), as it does without the editor's change.
+That remark is the only sign of a deliberate cut. If the variant is A / C / D, its note omits the cut too.
+
+**6. A copy that `fmt` wrapped is gathered, with edits that nobody made.** `one.txt` has these two lines, and
+`one copy.txt` is the output of `fmt -s -w 72 one.txt`, which breaks the first before "Mrs.":
+
+    "I waited up," she said. "I waited until two, and then I rang Mrs. MacLeod, and she said she hadn't seen you since Tuesday."
+    The clock on the mantel—her mother's clock, the one with the cracked face—struck four. Neither of them looked at it. Outside, the rain had thinned to a drizzle, and the gulls were beginning to shift and mutter on the ridge of the chapel roof.
+
+It should be swept (rule 2), since README.md doesn't list this among the wrapping that counts as an edit.
+It's gathered with `2 paragraphs of its own`, and the note shows each half of the first as cutting the other.
+
+### For the owner to decide
+
+These follow from rules in README.md and NOTES.md, but could hurt an editor.
+
+- **Should a take stop if the original that you named isn't used?** In bug 2, call the manuscript
+  `book original.txt`, and put the edited book beside it as `book.txt` or `book final.txt`. It then serves no
+  other chapter, even with `--original`, and "nite" replaces "night". The only sign is `no original found`.
+- **Should `--working` win over a title?** With `one.txt` and a like `one v2.txt`, the options `--working
+  'one v2.txt' --take 'one final.txt' --and-sweep` write to `one.txt`, and sweep the variant. The named file
+  doesn't get the edit.
+- **Should a chapter that's cut short be treated like an empty one?** If a failed sync leaves A of
+  A / B / C, and the original has all three, the whole conflicted copy is swept with no remark.
+- **Should any parentheses with *original* in them make an original?** `one (edited from original).txt` and
+  `one (original with my edits).txt` both count, so their edits get no note, and a copy of one is swept.
+- **Should a copy that lost its blank lines need attention?** With eight short paragraphs, one of them
+  edited, `one final.txt` is left as `isn't a variant of any chapter here`, and the exit code is 0.
