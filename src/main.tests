@@ -1620,3 +1620,58 @@ test "no crash or failing disk sweeps a variant before its edit is safely in the
     expect_swept_only_with_its_edit()
   })
 }
+
+const fell = "The rain fell all night."
+const walked = "Mara walked to the quay."
+const unseen = "Nobody had seen the boat."
+
+fn text_of(texts: [Str]) -> Text { texts.join("\n\n") + "\n" }
+
+// Runs a scene on a folder that has an original, its chapter and one variant.
+fn with_versions(authors: [Str], mine: [Str], theirs: [Str], scene: fn()) {
+  scenarios.run(main, autostart: false, () => {
+    write_file("book/one original.txt", text_of(authors))
+    write_file("book/one.txt", text_of(mine))
+    write_file("book/one final.txt", text_of(theirs))
+    scene()
+  })
+}
+
+// The variant is the original with one more paragraph, which a note shows as new and a take adds.
+fn expect_new_ending(authors: [Str], mine: [Str], ending: Str) {
+  with_versions(authors, mine, authors + [ending], () => {
+    line = 2 * authors.size + 1
+    expect run_command("{take_final} --and-sweep --dry-run") == CommandResult {
+      stdout: """
+        one.txt (original: one original.txt)
+          would take line {line}: {ending}
+          would sweep one final.txt
+        Dry run: 1 to take, 0 left alone.
+
+        """,
+    }
+
+    expect run_command("book").exit_code == 0
+    expect read_file("book/review/{today}/one/NOTE.txt") is some(text)
+      and text.count("\n== ") == 1
+      and text.contains("one final.txt, line {line}: new paragraph\n")
+    expect run_command("book --take 'review/{today}/one/one final.txt'").exit_code == 0
+    expect read_file("book/one.txt") == text_of(mine + [ending])
+  })
+}
+
+test "a new line of dialogue doesn't replace a like one that the editor reworded" with scenarios {
+  expect_new_ending(
+    [fell, `"Yes," said Tom.`, walked, unseen],
+    [fell, `"Yes," Tom said.`, walked, unseen],
+    `"No," Tom said.`,
+  )
+}
+
+test "a new line of dialogue doesn't replace a like one that the editor added" with scenarios {
+  expect_new_ending(
+    [fell, walked, unseen],
+    [fell, `"I know," she said.`, walked, unseen],
+    `"Go home," she said.`,
+  )
+}
