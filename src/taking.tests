@@ -118,3 +118,83 @@ test "an original that marks no paragraphs still has their passages" {
     "{filler} “The bell rang out twice.” {filler}",
   ]) == ["0: “A bell rang out, twice.”"]
 }
+
+// The chapter's paragraphs once the variant's are taken, or none if any is left.
+fn after_taking(variant: [Text], working: [Text], original: [Text]) -> List<Text>? {
+  files = [variant, working, original].map(texts => document(texts.map(text => text[..])))
+  var texts = copy working
+  decisions = decide(files[0], Kept { working: files[1], originals: [files[2]] }, [])
+  for decision in decisions {
+    if decision.outcome is :clashes | :reshapes { return none }
+    if decision.outcome is :edited(at, pieces) { texts[at] = merging.text_of(pieces) }
+  }
+
+  for _, decision in reverse decisions {
+    if decision.outcome is :added(before) { texts.insert(before, decision.paragraph.text()) }
+  }
+
+  texts
+}
+
+// Lines that end in the same way look like edits of each other, and the others don't.
+table Tag  | text: Str {
+  said_tom | `," said Tom.`
+  tom_said | `," Tom said.`
+  shouted  | `!" said Tom.`
+}
+
+// What the variant does with a line that the author wrote.
+type Reply = keeps_authors(adds: Tag?) | keeps_editors(adds: Tag?) | edits
+
+// A line of dialogue between two paragraphs of narration. The editor and the variant may each add
+// another line, but not in the same place.
+data Scene {
+  authors: Tag,
+  editors: Tag,
+  reply: Reply,
+  editor_adds: Tag?,
+  variant_adds_first: Tag?,
+  edits_narration: (Bool, Bool),
+}
+
+fn line(speech: Str, tag: Tag?) -> List<Text> {
+  if tag is some(found) { ["\"{speech}{found.text}"] } else { [] }
+}
+
+fn narration(name: Str, edits: (Bool, Bool)) -> List<Text> {
+  (first, last) = (if edits.0 { "Then" } else { "So" }, if edits.1 { "!" } else { "." })
+  ["{first} {name}a {name}b {name}c {name}d {name}e {name}f{last}"]
+}
+
+test "however alike its lines are, a take makes each edit and addition where the variant did" (
+  scenes: [Scene; 3],
+) {
+  var original = List<Text>(), working = List<Text>()
+  var variant = List<Text>(), expected = List<Text>()
+  for at, scene in scenes {
+    (mine, theirs) = scene.edits_narration
+    (said, first) = ("Yes{at}", line("Hush{at}", scene.variant_adds_first))
+    (their_lines, merged) = match scene.reply {
+      :keeps_authors(adds) => (
+        line(said, scene.authors) + line("No{at}", adds),
+        line(said, scene.editors) + line("No{at}", adds),
+      )
+      :keeps_editors(adds) => (
+        line(said, scene.editors) + line("No{at}", adds),
+        line(said, scene.editors) + line("No{at}", adds),
+      )
+      :edits => (line("Oh {said}", scene.authors), line("Oh {said}", scene.editors))
+    }
+
+    parts = [(false, false), (mine, false), (false, theirs), (mine, theirs)].map(
+      edits => ["Rain", "Mara", "Boat"].map(name => narration("{name}{at}", edits))
+    )
+    added = line("Well{at}", scene.editor_adds)
+    original += parts[0][0] + parts[0][1] + line(said, scene.authors) + parts[0][2]
+    working += parts[1][0] + parts[1][1] + line(said, scene.editors) + parts[1][2] + added
+    variant += parts[2][0] + first + parts[2][1] + their_lines + parts[2][2]
+    expected += parts[3][0] + first + parts[3][1] + merged + parts[3][2] + added
+  }
+
+  expect after_taking(variant, working, original) == expected
+}
