@@ -113,6 +113,12 @@
 **Taking**
 - One paragraph of a variant's own, in the place of just one that it lacks, is an edit of that one, in a
   note and in a take. If the editor cut that one, it clashes.
+- However alike they look, a variant's paragraph is no edit of one that the variant still has in its
+  place, in the editor's wording or the original's. Nor is it an edit of one that the original shows the
+  editor added somewhere else. It's new, in a note and in a take.
+- A paragraph that looks like one in its place and one elsewhere only counts as moved if it's clearly more
+  like the second.
+- A new paragraph goes after the editor's wording of the one above it, even if that's rewritten or split.
 - If the editor and a variant each add an unlike paragraph in one place, it's no clash. The variant's is
   new, and goes before the editor's.
 - If the editor rewrote a paragraph and the variant's is still like the original's, the note marks it

@@ -32,7 +32,7 @@ pub fn along(traces: Traces, variant: Document, kept: Kept) -> List<Edit> {
     documents.is_kept(paragraph, kept) or has_wording(result, at)
   }
 
-  Traces { working, originals } = traces
+  Traces { working, originals, .. } = traces
   var edits = List<Edit>(), next: Size = 0
   for at, paragraph in variant.paragraphs {
     source = working.sources[at]

@@ -5,7 +5,7 @@ import ./edits { Passage }
 import ./merging { Piece }
 import ./paragraphs { Paragraph }
 import ./tokens
-import ./tracing { Trace, Traces }
+import ./tracing { Traces }
 
 // `at` and `before` are positions of the working chapter's paragraphs.
 pub type Outcome =
@@ -44,15 +44,9 @@ pub fn decide(variant: Document, kept: Kept, lines: [Int]) -> List<Decision> {
   decisions
 }
 
-// `editors` traces the working chapter to each original. For each of the working chapter's
-// paragraphs, `parts` has the variant's that were made from it, however short they are.
-type Comparison {
-  variant: read Document,
-  kept: read Kept,
-  traces: Traces,
-  editors: List<Trace>,
-  parts: List<List<Size>>,
-}
+// For each of the working chapter's paragraphs, `parts` has the variant's that were made from it,
+// however short they are.
+type Comparison { variant: read Document, kept: read Kept, traces: Traces, parts: List<List<Size>> }
 
 fn Comparison.new(variant: Document, kept: Kept) -> Comparison {
   traces = Traces(variant, kept)
@@ -63,7 +57,7 @@ fn Comparison.new(variant: Document, kept: Kept) -> Comparison {
     }
   }
 
-  Comparison { variant, kept, traces, editors: tracing.working_to_originals(kept), parts }
+  Comparison { variant, kept, traces, parts }
 }
 
 fn Comparison.outcome(self, at: Size, passage: Passage) -> Outcome {
@@ -89,7 +83,7 @@ fn Comparison.lacks(self, source: Int) -> Bool {
 fn Comparison.was_dropped(self, at: Size, source: Size) -> Bool {
   mine = @kept.working.sample(source)
   for which, original in @kept.originals {
-    if (@traces.originals[which].sources[at], @editors[which].sources[source])
+    if (@traces.originals[which].sources[at], @traces.editors[which].sources[source])
           is (some(one), some(other))
         and original.paragraphs[one].letters != original.paragraphs[other].letters
         and not original.sample(one).is_piece_of(mine, original.sample(other)) {
@@ -172,7 +166,7 @@ fn Comparison.covered(self, at: Size, source: Size, neighbor: Int) -> Text {
 fn Comparison.base_of(self, at: Size, source: Size) -> Paragraph? {
   var found = List<Paragraph>()
   for which, original in @traces.originals {
-    editor = @editors[which]
+    editor = @traces.editors[which]
     place = original.sources[at]
       else editor.sources[source]
       else original.split_from(@variant, at)

@@ -198,3 +198,68 @@ test "however alike its lines are, a take makes each edit and addition where the
 
   expect after_taking(variant, working, original) == expected
 }
+
+const yes = `"Yes," said Tom.`
+const knows = `"I know," she said.`
+const goes = `"Go home," she said.`
+
+test "a line that the variant still has in either wording isn't the source of a like one beside it" {
+  mine = each(`"Yes," Tom said.`, `"Yes, of course," Tom said.`, `"Yes," Tom said, and he left.`)
+  (held, added) = (each(yes, mine), each(`"No," said Tom.`, mine.replace("Yes", "No")))
+  expect outline([rain, held, added, crew], [rain, mine, crew], original: [rain, yes, crew])
+    == ["before 2"]
+}
+
+test "an edit goes to the line that the editor reworded, and not to a like one that they added" {
+  (mine, added) = (each(`"Yes," Tom said.`, `"Yes," she said.`), `"Look," said Tom.`)
+  expect outline([rain, `"Yes!" said Tom.`], [rain, added, mine], original: [rain, yes])
+    == ["2: {mine.replace(",", "!")}"]
+}
+
+test "a like line in another chapter of the original is the source of nothing here" {
+  (chapter, other): (List<Str>, List<Str>) = ([rain, lamps], [ferry, `"Yes," she said.`, crew])
+  book = each(chapter + other, other + chapter)
+  expect outline([rain, lamps, goes], [rain, knows, lamps], book) == ["before 3"]
+}
+
+test "a line that the editor added isn't a like one that they cut elsewhere" {
+  (original, working): (List<Str>, List<Str>) = ([rain, lamps, goes], [rain, knows, lamps])
+  expect outline([rain, lamps, `"Go home!" she said.`], working, original) == ["clashes"]
+  expect outline([rain, lamps, goes, crew], working, original) == ["before 3"]
+}
+
+test "an edit follows a paragraph that the editor moved and reworded" {
+  expect outline(["Spring came late!", rain, crew], [rain, crew, "Spring came early."], original: [
+    "Spring came late.",
+    rain,
+    crew,
+  ]) == ["2: Spring came early!"]
+}
+
+test "like lines that are edited in place don't trade places" {
+  (refuses, please) = (`"No, never," she said.`, `"Yes, please," she said.`)
+  working: List<Str> = [rain, `"Yes," she said.`, lamps, `"No," she said.`, crew]
+  expect outline(
+    [rain, refuses, lamps, please, crew],
+    working,
+    original: each(List<Str>(), working),
+  ) == ["1: {refuses}", "3: {please}"]
+}
+
+test "an edit to a paragraph that the editor cut isn't made to its twin" {
+  nod = "He nodded slowly."
+  expect outline(
+    [rain, "She nodded slowly.", lamps, nod, crew],
+    [rain, lamps, "He nodded, slowly.", crew],
+    original: [rain, nod, lamps, nod, crew],
+  ) == ["clashes"]
+}
+
+test "a new paragraph follows the editor's wording of the one above it" {
+  expect outline(["Chapter 1", crew, rain], ["ONE", rain], original: ["Chapter 1", rain])
+    == ["before 1"]
+  (first, second) = each((lamps, ferry), (lamps, short), (short, lamps))
+  whole = "{first} {second}"
+  expect outline([whole, crew, rain], [first, second, rain], original: [whole, rain])
+    == ["before 2"]
+}
