@@ -1675,3 +1675,45 @@ test "a new line of dialogue doesn't replace a like one that the editor added" w
     `"Go home," she said.`,
   )
 }
+
+const spring = "Spring came late."
+const sold = "Tom sold his cow."
+
+test "an original of the whole book doesn't make one chapter a variant of another" with scenarios {
+  (first, second) = each(("chapter.txt", "chapter (2).txt"), ("Notice.txt", "Final Notice.txt"))
+  expect_dry_run(
+    [
+      (first, text_of([fell, walked])),
+      (second, text_of([spring, sold])),
+      ("book original.txt", text_of([fell, walked, spring, sold])),
+    ],
+    CommandResult {
+      stdout: """
+        left {second}: it isn't a variant of any chapter here
+        Dry run: 0 to sweep, 0 to gather, 1 left alone.
+
+        """,
+    },
+  )
+}
+
+test "two chapters with one title each keep their own original" with scenarios {
+  (first, second) = (text_of([fell, walked]), text_of([spring, sold]))
+  expect_dry_run(
+    [
+      ("Notice.txt", first),
+      ("Notice original.txt", first),
+      ("Final Notice.txt", second),
+      ("Final Notice original.txt", second),
+      ("Final Notice copy.txt", second),
+    ],
+    CommandResult {
+      stdout: """
+        Final Notice.txt (original: Final Notice original.txt)
+          would sweep Final Notice copy.txt
+        Dry run: 1 to sweep, 0 to gather, 0 left alone.
+
+        """,
+    },
+  )
+}
