@@ -275,3 +275,61 @@ test "after a take, wrapped files are split at the seams that the kept files the
   expect sizes_after_take(wrapped(pier), wrapped(quay), wrapped(pier), on_own_lines(pier))
     == [2, 2, 2]
 }
+
+// A second chapter whose name reads as the first's with a mark.
+table Sequel | chapter: Str | original: Str {
+  counted    | "1 (2)"      | "1 (2) original"
+  downloaded | "1 (2)"      | "1 original (2)"
+  leading    | "Final 1"    | "Final 1 original"
+  trailing   | "1 final"    | "1 final orig"
+}
+
+type Authors = missing | one_book(has_their_title: Bool) | first_only | second_only | both
+
+// Two chapters with no paragraph in common, of which either may be most of the book.
+data Book {
+  sequel: Sequel,
+  authors: Authors,
+  is_longer: (Bool, Bool),
+  is_edited: Bool,
+  has_copy: (Bool, Bool),
+}
+
+const bells = "Somewhere inland a bell rang twice, and gulls cried over the chapel roof until dark."
+
+const letter =
+  "Her letter came by the early road, with two stamps on it and no address for a reply."
+
+test "two chapters that share nothing each have just their own originals and copies" (book: Book) {
+  chapters: List<Text> = ["1", book.sequel.chapter]
+  texts: List<Text> = [
+    if book.is_longer.0 { "{rain}\n\n{bells}" } else { rain },
+    if book.is_longer.1 { "{ferry}\n\n{letter}" } else { ferry },
+  ]
+
+  originals: List<Text> = match book.authors {
+    :missing => ["", ""]
+    :one_book(true) => ["1 original", "1 original"]
+    :one_book(false) => ["book original", "book original"]
+    :first_only => ["1 original", ""]
+    :second_only => ["", book.sequel.original]
+    :both => ["1 original", book.sequel.original]
+  }
+
+  var files = Map<Text, Text>(), expected = List<Text>()
+  for at, has_copy in [book.has_copy.0, book.has_copy.1] {
+    files[chapters[at]] = if book.is_edited { texts[at].replace(".", "!") } else { texts[at] }
+    if not originals[at].is_empty() {
+      files.get_or_insert(originals[at], "").add("{texts[at]}\n\n")
+    }
+
+    if has_copy {
+      files["{chapters[at]} copy"] = texts[at]
+      expected.push("{chapters[at]} [{originals[at]}] <- {chapters[at]} copy")
+    }
+  }
+
+  if not book.has_copy.1 { expected.push("{chapters[1]}: no chapter") }
+  entries = files.entry_list()
+  expect outline(entries.map(entry => (entry.key[..], entry.value[..]))) == expected
+}
