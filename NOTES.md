@@ -53,11 +53,18 @@
 - A file with no mark is never moved. So "one v2.txt" and "one final JS.txt" are chapters of their own.
 - A copy of the original, such as "one original (2).txt", is a variant. "one author's original.txt"
   isn't a copy of "one original.txt", so both stay.
+- A file that's named as a copy of an original is itself an original if it overlaps a chapter and not that
+  one. If it's named for a file that's there, as "Final Notice original.txt" is for "Final Notice.txt", it's
+  only a copy if it overlaps the first original and is over three quarters as long.
 
 **Grouping**
 - A paragraph is shared if the other file has it, or one with about a third of the same pairs of words.
 - A variant joins the chapter of its title if it's empty, or if shared paragraphs make up a quarter of
   the shorter file. Otherwise it joins the chapter with which it shares most of both files.
+- A file that shares paragraphs with an original, and not with its working chapter, may be another chapter.
+  It's only a variant if that original has the chapter's title, and then only if it's named as a copy of
+  the original, has no *final* or counter in its name, or the chapter was wholly rewritten.
+- An empty marked file that has an original to itself is a chapter, and stays.
 - A working chapter is empty if it has no paragraphs, whether or not it's a stand-in. Every copy with its
   title is then its variant, unless it fits a file that `--working` names. One that has text is left,
   with "its working chapter is empty". An empty one is swept, and the exit code is 0 if that's all.
@@ -73,6 +80,7 @@
 - If a chapter has no original, and a file that may be it couldn't be read, no variant of it is gathered.
 - An original serves the chapter of its title. If there's none, it serves each that it overlaps. A marked
   file that fits no chapter counts as one here, unless it's a lone copy of the original.
+- If two chapters have one title, an original that's named for one only serves the other if they overlap.
 
 **Comparing**
 - Line endings, indents, a byte-order mark and the number of spaces between words aren't edits. Case,

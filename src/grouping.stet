@@ -3,7 +3,7 @@ part proofs/grouping
 
 import ./documents { Document, Kept, have_own_names, is_among }
 import ./layout { Known, Seams }
-import ./names
+import ./names { Name }
 import ./rereading
 
 // The files that the editor has named, whatever their names would suggest.
@@ -89,10 +89,11 @@ pub fn group(files: [Frozen<Document>], unread: [Text], choices: Choices) -> Pla
 
   // Any stray may yet stand in for a chapter, so for now its title counts as one's.
   titles = Set.of((working + strays).map(file => file.name.title))
-  var chapters = chapters_of(working, originals, titles)
-  homeless = place(strays, edit chapters, edit unplaced, choices)
+  named = (working + strays).map(file => file.name)
+  var chapters = chapters_of(working, originals, titles, named)
+  homeless = place(strays, originals, edit chapters, edit unplaced, choices)
   prove every chapter in chapters { is_among(chapter.kept.working, working) }
-  stand_ins = stand_in_chapters(homeless, originals, titles, edit unplaced, choices)
+  stand_ins = stand_in_chapters(homeless, originals, titles, named, edit unplaced, choices)
   prove are_from(chapters, strays, originals)
   prove are_from(stand_ins, strays, originals)
   prove are_apart_from(chapters, chapters)
@@ -137,7 +138,7 @@ pub fn align(edit files: List<Frozen<Document>>, choices: Choices) {
 fn sure_seams(files: [Frozen<Document>], choices: Choices) -> Seams {
   named = choices.working + choices.originals
   documents.seams_of(files.filter(file => {
-    not file.name.is_marked() or named.has(file.file_name) or is_named_original(file, files)
+    not file.name.is_marked() or named.has(file.file_name) or is_original(file, files)
   }))
 }
 
@@ -213,7 +214,7 @@ fn roles_of(
 
     if choices.working.has(file.file_name) {
       roles.working.push(file)
-    } else if choices.originals.has(file.file_name) or is_named_original(file, files) {
+    } else if choices.originals.has(file.file_name) or is_original(file, files) {
       roles.originals.push(file)
     } else if not file.name.is_marked() {
       roles.working.push(file)
@@ -228,6 +229,10 @@ fn roles_of(
   roles
 }
 
+fn is_original(file: Frozen<Document>, files: [Frozen<Document>]) -> Bool {
+  is_named_original(file, files) or (file.name.is_original and is_no_mere_copy(file, files))
+}
+
 // A copy of the original is a variant like any other.
 fn is_named_original(file: Document, files: [Frozen<Document>]) -> Bool {
   claim result == is_original_by_name(file, files)
@@ -236,11 +241,29 @@ fn is_named_original(file: Document, files: [Frozen<Document>]) -> Bool {
     and not files.any(other => other.name.is_original and file.name.derives_from(other.name))
 }
 
+// "Final Notice original" is named as a copy of "Notice original", but its text may show that it's
+// an original in its own right. If there's a "Final Notice", only a nearly whole copy counts as
+// one.
+fn is_no_mere_copy(file: Frozen<Document>, files: [Frozen<Document>]) -> Bool {
+  sources = files.filter(other => other.name.is_original and file.name.derives_from(other.name))
+  if files.first_where(other => file.name.is_original_of(other.name)) is some(chapter) {
+    text = if file.is_empty() { chapter } else { file }
+    return not text.is_empty()
+      and not sources.any(
+        source => resembles(text, source) and 4 * length(text) > 3 * length(source)
+      )
+  }
+
+  not sources.any(source => source.is_empty() or resembles(file, source))
+    and files.any(other => not other.name.is_original and overlaps(file, other))
+}
+
 // With no plainly named chapter, the file that the others were copied from stands in for one.
 fn stand_in_chapters(
   homeless: [Frozen<Document>],
   originals: [Frozen<Document>],
   titles: Set<Text>,
+  named: [Name],
   edit unplaced: List<Unplaced>,
   choices: Choices,
 ) -> List<Chapter> {
@@ -257,9 +280,9 @@ fn stand_in_chapters(
 
   sources = names_of_sources(homeless, originals)
   var stand_ins =
-    chapters_of(homeless.filter(file => sources.has(file.file_name)), originals, titles)
+    chapters_of(homeless.filter(file => sources.has(file.file_name)), originals, titles, named)
   copies = homeless.filter(file => not sources.has(file.file_name))
-  for file in place(copies, edit stand_ins, edit unplaced, choices) {
+  for file in place(copies, originals, edit stand_ins, edit unplaced, choices) {
     unplaced.push(Unplaced { file_name: file.file_name, doubt: :no_chapter })
   }
 
@@ -302,11 +325,13 @@ fn is_copy(file: Document, files: [Frozen<Document>]) -> Bool {
 }
 
 // An original goes with the chapter of its own title. If there's none, as for a whole book in one
-// file, it goes with each chapter that it shares paragraphs with.
+// file, it goes with each chapter that it shares paragraphs with. `named` has the names of all the
+// files that may be chapters.
 fn chapters_of(
   working: [Frozen<Document>],
   originals: [Frozen<Document>],
   titles: Set<Text>,
+  named: [Name],
 ) -> List<Chapter> {
   claim result.size == working.size and respect_titles(result, titles)
   claim every at, chapter in result {
@@ -318,12 +343,32 @@ fn chapters_of(
   working.map(file => {
     own = originals.filter(original => if titles.has(original.name.title) {
       original.name.title == file.name.title
+        and not is_for_another(original, file, originals, named)
     } else {
       overlaps(file, original)
     })
 
     Chapter { kept: Kept { working: file, originals: own } }
   })
+}
+
+// Whether this original of the chapter's title shares nothing with it, and is named for another
+// file or was told from another original by its text.
+fn is_for_another(
+  original: Frozen<Document>,
+  working: Frozen<Document>,
+  originals: [Frozen<Document>],
+  named: [Name],
+) -> Bool {
+  if original.name.is_original_of(working.name) { return false }
+  is_spoken_for = named.any(name => original.name.is_original_of(name))
+    or originals.any(other => other.name.is_original and original.name.derives_from(other.name))
+  if not is_spoken_for { return false }
+  if working.is_empty() {
+    return originals.any(other => other.name.is_original_of(working.name))
+  }
+
+  not resembles(working, original)
 }
 
 // Adds each of these originals to the chapters that it overlaps.
@@ -345,6 +390,7 @@ fn share(originals: [Frozen<Document>], edit chapters: List<Chapter>) {
 // Adds each stray to the one chapter that it fits, and returns those that fit none.
 fn place(
   strays: [Frozen<Document>],
+  originals: [Frozen<Document>],
   edit chapters: List<Chapter>,
   edit unplaced: List<Unplaced>,
   choices: Choices,
@@ -358,7 +404,12 @@ fn place(
   for at, stray in strays {
     invariant are_parted(strays[..at], chapters, homeless)
 
-    homes = homes_of(stray, strays, chapters, choices)
+    homes: List<Int> = if is_emptied_chapter(stray, originals, chapters) {
+      []
+    } else {
+      homes_of(stray, strays, chapters, choices)
+    }
+
     match homes {
       [] => homeless.push(stray)
       [home] => chapters[home].variants.push(stray)
@@ -370,6 +421,16 @@ fn place(
   }
 
   homeless
+}
+
+// Whether an empty file has an original to itself, so that it's no copy of any of these chapters.
+fn is_emptied_chapter(stray: Document, originals: [Frozen<Document>], chapters: [Chapter]) -> Bool {
+  stray.is_empty() and originals.any(original => {
+    original.name.is_original_of(stray.name)
+      and not chapters.any(
+        chapter => chapter.kept.originals.any(used => used.file_name == original.file_name)
+      )
+  })
 }
 
 fn homes_of(
@@ -385,7 +446,7 @@ fn homes_of(
     // An empty chapter keeps the copies of its title, unless the editor names another to go by.
     is_held = not homes.is_empty() or awaits_empty_stand_in(stray.name.title, strays, chapters)
     for at in if is_held { named } else { positions } {
-      if chapters[at].kept.all().any(file => is_mostly(stray, file)) { homes.push_unique(at) }
+      if fits(stray, chapters[at].kept, file => is_mostly(stray, file)) { homes.push_unique(at) }
     }
   }
 
@@ -425,7 +486,30 @@ fn fits_by_name(stray: Frozen<Document>, kept: Kept) -> Bool {
 }
 
 fn overlaps_kept(stray: Document, kept: Kept) -> Bool {
-  kept.all().any(file => overlaps(stray, file))
+  fits(stray, kept, file => overlaps(stray, file))
+}
+
+// Whether the stray `is_like` the working chapter, or an original that ties it to this chapter.
+fn fits(stray: Document, kept: Kept, is_like: fn(Document) -> Bool) -> Bool {
+  is_like(kept.working)
+    or kept.originals.any(original => is_like(original) and ties(original, stray, kept))
+}
+
+// An original may hold other chapters too. So a stray that's unlike the working chapter needs one
+// of that chapter's own, and either a name that says it's a copy or a chapter that's wholly
+// rewritten.
+fn ties(original: Document, stray: Document, kept: Kept) -> Bool {
+  if overlaps(kept.working, stray) { return true }
+  original.name.title == kept.working.name.title
+    and (stray.name.derives_from(original.name)
+      or not stray.name.may_be_own_title()
+      or not kept.originals.any(file => overlaps(kept.working, file)))
+}
+
+// Whether the two overlap, however `file` is wrapped.
+fn resembles(file: Frozen<Document>, other: Frozen<Document>) -> Bool {
+  overlaps(file, other)
+    or overlaps(rereading.against(file, Kept { working: other, originals: [] }), other)
 }
 
 // Whether shared paragraphs make up a quarter of the shorter file.

@@ -278,10 +278,10 @@ test "after a take, wrapped files are split at the seams that the kept files the
 
 // A second chapter whose name reads as the first's with a mark.
 table Sequel | chapter: Str | original: Str {
-  counted    | "1 (2)"      | "1 (2) original"
-  downloaded | "1 (2)"      | "1 original (2)"
-  leading    | "Final 1"    | "Final 1 original"
-  trailing   | "1 final"    | "1 final orig"
+  counted    | "one (2)"    | "one (2) original"
+  downloaded | "one (2)"    | "one original (2)"
+  leading    | "Final one"  | "Final one original"
+  trailing   | "one final"  | "one final orig"
 }
 
 type Authors = missing | one_book(has_their_title: Bool) | first_only | second_only | both
@@ -301,7 +301,7 @@ const letter =
   "Her letter came by the early road, with two stamps on it and no address for a reply."
 
 test "two chapters that share nothing each have just their own originals and copies" (book: Book) {
-  chapters: List<Text> = ["1", book.sequel.chapter]
+  chapters: List<Text> = ["one", book.sequel.chapter]
   texts: List<Text> = [
     if book.is_longer.0 { "{rain}\n\n{bells}" } else { rain },
     if book.is_longer.1 { "{ferry}\n\n{letter}" } else { ferry },
@@ -309,11 +309,11 @@ test "two chapters that share nothing each have just their own originals and cop
 
   originals: List<Text> = match book.authors {
     :missing => ["", ""]
-    :one_book(true) => ["1 original", "1 original"]
+    :one_book(true) => ["one original", "one original"]
     :one_book(false) => ["book original", "book original"]
-    :first_only => ["1 original", ""]
+    :first_only => ["one original", ""]
     :second_only => ["", book.sequel.original]
-    :both => ["1 original", book.sequel.original]
+    :both => ["one original", book.sequel.original]
   }
 
   var files = Map<Text, Text>(), expected = List<Text>()
@@ -332,4 +332,39 @@ test "two chapters that share nothing each have just their own originals and cop
   if not book.has_copy.1 { expected.push("{chapters[1]}: no chapter") }
   entries = files.entry_list()
   expect outline(entries.map(entry => (entry.key[..], entry.value[..]))) == expected
+}
+
+test "a copy of a chapter's own original is its variant, though it has nothing of the chapter" {
+  stray = each("one copy", "one (Ann's conflicted copy)", "one original (2)")
+  expect outline([("one", rain), ("one original", "{rain}\n\n{ferry}"), (stray, ferry)])
+    == ["one [one original] <- {stray}"]
+  expect outline([("one", rain), ("one (2)", ferry), ("one final", ferry), ("one original", ferry)])
+    == ["one [one original] <- one (2), one final"]
+}
+
+test "a second download of a chapter and of its original are both copies" {
+  expect outline([
+    ("one", edited_rain),
+    ("one (2)", edited_rain),
+    ("one original", rain),
+    ("one original (2)", each(rain, "")),
+  ]) == ["one [one original] <- one (2), one original (2)"]
+}
+
+test "a second chapter keeps its original if a file is empty, or the first original has both" {
+  (second, first_original, second_original) = each(
+    ("", rain, ferry),
+    (ferry, "", ferry),
+    (ferry, rain, ""),
+    (ferry, rain + "\n\n" + ferry, ferry),
+  )
+  expect outline([
+    ("one", rain),
+    ("one original", first_original),
+    ("Final one", second),
+    ("Final one copy", ferry),
+    ("Final one original", second_original),
+  ]) is [only]
+    and only.starts_with("Final one [")
+    and only.ends_with("Final one original] <- Final one copy")
 }

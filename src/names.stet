@@ -52,6 +52,21 @@ pub fn Name.derives_from(self, other: Name) -> Bool {
     and other.marks.all(mark => @marks.has(mark))
 }
 
+// Whether this is the name `chapter`, with nothing added but that it's an original.
+pub fn Name.is_original_of(self, chapter: Name) -> Bool {
+  @is_original
+    and @title == chapter.title
+    and @marks.filter(mark => not says_original(words_in(mark))).sorted() == chapter.marks.sorted()
+}
+
+// Whether a mark may really be part of the title, as in "Final Notice" or "chapter (2)".
+pub fn Name.may_be_own_title(self) -> Bool {
+  @marks.any(
+    mark => mark == "final"
+      or (mark.starts_with("(") and words_in(mark).all(word => is_number(word)))
+  )
+}
+
 // Splits a name into runs of letters and runs of digits. A mark in parentheses is one word.
 fn words_of(name: Str) -> List<Text> {
   var words = List<Text>(), rest = name
