@@ -1717,3 +1717,29 @@ test "two chapters with one title each keep their own original" with scenarios {
     },
   )
 }
+
+const edits_are_in =
+  "kept one final.txt: its edits are in, but it has a paragraph found in no kept file"
+
+test "a second download of the manuscript doesn't turn --original off" with scenarios {
+  scenarios.run(main, autostart: false, () => {
+    manuscript = text_of(["The rain fell all nite.", walked, unseen, spring, sold])
+    write_file("book/manuscript.txt", manuscript)
+    write_file("book/manuscript (1).txt", manuscript)
+    write_file("book/one.txt", text_of([fell, walked]))
+    write_file("book/one final.txt", text_of(["The rain fell, all nite.", walked]))
+    expect run_command("{take_final} --original manuscript.txt --and-sweep") == CommandResult {
+      stdout: """
+        one.txt (original: manuscript.txt)
+          took line 1: The rain fell, all night.
+          {edits_are_in}
+        1 taken, 0 left alone. The earlier text is in earlier/1/one.txt.
+
+        """,
+    }
+
+    expect read_file("book/one.txt") == text_of(["The rain fell, all night.", walked])
+    expect run_command("book --original manuscript.txt").stdout
+      .contains("left manuscript (1).txt: it isn't a variant of any chapter here\n")
+  })
+}
