@@ -368,3 +368,48 @@ test "a second chapter keeps its original if a file is empty, or the first origi
     and only.starts_with("Final one [")
     and only.ends_with("Final one original] <- Final one copy")
 }
+
+table Duplicate | mark: Str {
+  second        | "(1)"
+  third         | "(2)"
+  of_second     | "(1) copy"
+  copied        | "copy"
+  conflicted    | "(Ann's conflicted copy)"
+}
+
+table Manuscript | file_name: Str {
+  plain          | "book"
+  marked         | "book final"
+  authors        | "book original"
+}
+
+table Fidelity | text: Str {
+  same         | whole_book
+  rewrapped    | whole_book.replace(" the ", " the\n")
+  revised      | whole_book.replace("ferry", "barge")
+  blank        | ""
+}
+
+const whole_book: Text = [rain, ferry, bells, letter].join("\n\n")
+
+test "a book's original serves a chapter in the same way, whatever copies of it there are" (
+  manuscript: Manuscript,
+  copies: List<(Duplicate, Fidelity)>,
+  is_stand_in: Bool,
+) {
+  chapter = if is_stand_in { "one final" } else { "one" }
+  var files: List<(Text, Text)> = [
+    (chapter, edited_rain),
+    ("{chapter} copy", rain),
+    (manuscript.file_name, whole_book),
+  ]
+  for duplicate, fidelity in Map.of_pairs(copies) {
+    files.push(("{manuscript.file_name} {duplicate.mark}", fidelity.text))
+  }
+
+  found = outline(files.map(file => (file.0[..], file.1[..])), Choices {
+    originals: [manuscript.file_name],
+  })
+
+  expect found[0] == "{chapter} [{manuscript.file_name}] <- {chapter} copy"
+}
