@@ -79,7 +79,8 @@
 - A variant stays if its name extends that of a file that couldn't be read.
 - If a chapter has no original, and a file that may be it couldn't be read, no variant of it is gathered.
 - An original serves the chapter of its title. If there's none, it serves each that it overlaps. A marked
-  file that fits no chapter counts as one here, unless it's a lone copy of the original.
+  file that fits no chapter counts as one here, unless it's named as a copy of that original, as "book
+  (1).txt" is with `--original book.txt`. "book final.txt" still counts if it has a paragraph of its own.
 - If two chapters have one title, an original that's named for one only serves the other if they overlap.
 
 **Comparing**

@@ -170,8 +170,9 @@ when it should be. Each point says where its proof stops.
   the stand-in are only tested.
 - **No variant that has text is moved while its working chapter is empty.** That every copy with the
   chapter's title counts as its variant, and that the run then exits with 1, are only tested.
-- **"one original.txt" is used for another chapter only if there's no chapter "one".** If "one" is a stand-in
-  with no variants, this is only tested. So is finding each chapter's originals.
+- **"one original.txt" is used for another chapter only if there's no chapter "one",** other than a stand-in
+  that's named as a copy of that original. If "one" is a stand-in with no variants, this is only tested. So
+  is finding each chapter's originals.
 - **A variant is gathered only once a note is saved in its new folder, with a quote for each paragraph of
   its own.** That the quote still has every word once it's laid out is only tested. So are what's marked
   in it, and the name and line above it.

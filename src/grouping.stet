@@ -47,7 +47,7 @@ pub spec fn is_spare(file_name: Str, chapters: [Chapter]) -> Bool {
 }
 
 // An original serves another title's chapter only if no chapter has its own title. That's one that
-// the plan lists, or a plainly named one that has no variants.
+// the plan lists and that isn't named as its copy, or a plainly named one.
 spec fn keeps_to_its_title(
   original: Document,
   working: Document,
@@ -56,10 +56,16 @@ spec fn keeps_to_its_title(
   chapters: [Chapter],
 ) -> Bool {
   original.name.title == working.name.title
-    or ((every chapter in chapters { chapter.kept.working.name.title != original.name.title })
-      and every file in files {
-        if is_plainly_working(file, choices) { file.name.title != original.name.title }
-      })
+    or (is_unclaimed(original, chapters) and every file in files {
+      if is_plainly_working(file, choices) { file.name.title != original.name.title }
+    })
+}
+
+spec fn is_unclaimed(original: Document, chapters: [Chapter]) -> Bool {
+  every chapter in chapters {
+    chapter.kept.working.name.title != original.name.title
+      or chapter.kept.working.name.derives_from(original.name)
+  }
 }
 
 spec fn is_plainly_working(file: Document, choices: Choices) -> Bool {
@@ -104,21 +110,42 @@ pub fn group(files: [Frozen<Document>], unread: [Text], choices: Choices) -> Pla
   // An original whose title turned out to be no chapter's can now serve those that it overlaps.
   prove every file in working { titles.has(file.name.title) }
   prove every file in strays { titles.has(file.name.title) }
-  taken = Set.of(chapters.map(chapter => chapter.kept.working.name.title))
-  prove every at, file in working { identical(chapters[at].kept.working, file) }
-  prove every chapter in chapters { taken.has(chapter.kept.working.name.title) }
-  prove respect_titles(chapters, taken)
-  freed = originals.filter(file => titles.has(file.name.title) and not taken.has(file.name.title))
+  prove every chapter in chapters { titles.has(chapter.kept.working.name.title) }
+  prove respect_titles(chapters, titles)
+  freed = originals.filter(file => titles.has(file.name.title) and is_free(file, working, chapters))
   chapters.retain(chapter => not chapter.variants.is_empty())
   prove are_from(chapters, strays, originals)
-  prove respect_titles(chapters, taken)
+  prove respect_titles(chapters, titles)
+  prove every file in freed { is_unclaimed(file, chapters) }
   share(freed, edit chapters)
-  prove respect_titles(chapters, taken)
+  prove every file in freed { is_unclaimed(file, chapters) }
   prove are_from(chapters, strays, originals)
   prove are_apart_from(chapters, chapters)
 
   unplaced.sort_by(file => file.file_name[..])
   Plan { chapters, unplaced }
+}
+
+// Whether no chapter has this original's title. Its own copies don't count, even as stand-ins.
+fn is_free(original: Frozen<Document>, working: [Frozen<Document>], chapters: [Chapter]) -> Bool {
+  claim if result {
+    is_unclaimed(original, chapters)
+      and every file in working { file.name.title != original.name.title }
+  }
+
+  working.all(file => file.name.title != original.name.title) and chapters.all(chapter => {
+    file = chapter.kept.working
+    file.name.title != original.name.title
+      or (file.name.derives_from(original.name) and not is_edited_book(file, original))
+  })
+}
+
+// "manuscript final" is the editor's work on "manuscript", unless it only repeats that.
+fn is_edited_book(file: Frozen<Document>, original: Frozen<Document>) -> Bool {
+  file.name.is_final()
+    and not original.name.is_final()
+    and not file.name.is_original
+    and not repeats_original(file, [original])
 }
 
 // Splits each file again, where a file that's sure to stay has a paragraph on each line. A
@@ -371,7 +398,7 @@ fn is_for_another(
   not resembles(working, original)
 }
 
-// Adds each of these originals to the chapters that it overlaps.
+// Adds each of these originals to the chapters of other titles that it overlaps.
 fn share(originals: [Frozen<Document>], edit chapters: List<Chapter>) {
   claim chapters.size == old chapters.size
   claim every at, chapter in chapters {
@@ -383,7 +410,10 @@ fn share(originals: [Frozen<Document>], edit chapters: List<Chapter>) {
   }
 
   for edit chapter in chapters {
-    chapter.kept.originals.append(originals.filter(file => overlaps(chapter.kept.working, file)))
+    working = chapter.kept.working
+    chapter.kept.originals.append(
+      originals.filter(file => file.name.title != working.name.title and overlaps(working, file))
+    )
   }
 }
 

@@ -413,3 +413,15 @@ test "a book's original serves a chapter in the same way, whatever copies of it 
 
   expect found[0] == "{chapter} [{manuscript.file_name}] <- {chapter} copy"
 }
+
+test "an edited book keeps its named original to itself, but a mere repeat of it doesn't" {
+  (text, serving) = each((Fidelity.revised.text, ""), (Fidelity.same.text, "book"))
+  files: List<(Str, Str)> = [
+    ("one", rain),
+    ("one copy", rain),
+    ("book", whole_book),
+    ("book final", text),
+  ]
+  expect outline(files, Choices { originals: ["book"] })
+    == ["one [{serving}] <- one copy", "book final: no chapter"]
+}

@@ -45,6 +45,8 @@ fn says_original(mark: [Text]) -> Bool {
 
 pub fn Name.is_marked(self) -> Bool { not @marks.is_empty() }
 
+pub fn Name.is_final(self) -> Bool { @marks.has("final") }
+
 // Whether this name is `other` with more marks added, as happens each time a file is copied.
 pub fn Name.derives_from(self, other: Name) -> Bool {
   @title == other.title
@@ -61,10 +63,8 @@ pub fn Name.is_original_of(self, chapter: Name) -> Bool {
 
 // Whether a mark may really be part of the title, as in "Final Notice" or "chapter (2)".
 pub fn Name.may_be_own_title(self) -> Bool {
-  @marks.any(
-    mark => mark == "final"
-      or (mark.starts_with("(") and words_in(mark).all(word => is_number(word)))
-  )
+  @is_final()
+    or @marks.any(mark => mark.starts_with("(") and words_in(mark).all(word => is_number(word)))
 }
 
 // Splits a name into runs of letters and runs of digits. A mark in parentheses is one word.
