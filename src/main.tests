@@ -1743,3 +1743,22 @@ test "a second download of the manuscript doesn't turn --original off" with scen
       .contains("left manuscript (1).txt: it isn't a variant of any chapter here\n")
   })
 }
+
+test "joining short indented paragraphs is an edit, and wrapping one isn't" with scenarios {
+  expect_dry_run(
+    [
+      ("one.txt", "\t{fell}\n\t{walked}\n\t{unseen}\n"),
+      ("one copy.txt", "\t{fell}\n\tMara walked\nto the quay.\n\t{unseen}\n"),
+      ("one final.txt", "\t{fell} {walked}\n\t{unseen}\n"),
+    ],
+    CommandResult {
+      stdout: """
+        one.txt (no original found)
+          would sweep one copy.txt
+          would gather one final.txt (1 paragraph of its own)
+        Dry run: 1 to sweep, 1 to gather, 0 left alone.
+
+        """,
+    },
+  )
+}
