@@ -1762,3 +1762,51 @@ test "joining short indented paragraphs is an edit, and wrapping one isn't" with
     },
   )
 }
+
+table Indent  | text: Str {
+  tab         | "\t"
+  two_spaces  | "  "
+  four_spaces | "    "
+}
+
+// How a file lays out four sentences: whether each after the first starts a paragraph, and whether
+// each is wrapped before its last word.
+data Typing { indent: Indent, starts: [Bool; 3], wraps: [Bool; 4] }
+
+const four_sentences: List<Text> = [fell, walked, unseen, sold]
+
+fn Typing.paragraphs(self, wrap_with: Str) -> List<Text> {
+  var found = List<Text>()
+  for at, sentence in four_sentences {
+    (start, some(last)) = sentence.cut_last(' ') else panic("it has several words")
+    text = "{start}{if @wraps[at] { wrap_with } else { " " }}{last}"
+    if at == 0 or @starts[at - 1] { found.push(text) } else { found[found.size - 1].add(" {text}") }
+  }
+
+  found
+}
+
+fn Typing.text(self) -> Text {
+  @paragraphs("\n").map(text => "{@indent.text}{text}\n").join("")
+}
+
+test "a copy of indented paragraphs is swept just if it starts them where its chapter does" (
+  chapter: Typing,
+  drawn: Typing,
+  only_wraps: Bool,
+  has_heading: Bool,
+) with scenarios {
+  copied = Typing { ..drawn, starts: if only_wraps { chapter.starts } else { drawn.starts } }
+  heading = if has_heading { "One\n\n" } else { "" }
+  own = copied.paragraphs(" ").count(text => not chapter.paragraphs(" ").has(text))
+  scenarios.run(main, autostart: false, () => {
+    write_file("book/one.txt", heading + chapter.text())
+    write_file("book/one copy.txt", heading + copied.text())
+    expect run_command("book --dry-run").stdout.lines()[1]
+      == if own == 0 {
+        "  would sweep one copy.txt"
+      } else {
+        "  would gather one copy.txt ({own.with_noun("paragraph", "paragraphs")} of its own)"
+      }
+  })
+}
