@@ -88,10 +88,15 @@
   curly quotes, no-break spaces, and splitting or joining words or paragraphs are.
 - A variant that only cuts, repeats or reorders whole paragraphs is swept. A cut can be deliberate, so the
   report says so beside the file's name.
-- A line break in verse can't be told from wrapping, so it isn't an edit.
+- A line break in verse can't be told from wrapping, so it isn't an edit, unless the verse is indented.
 - A single line break starts a paragraph if the next line is indented, or if a line between the same blank
   lines has over 200 characters, unless a sentence goes on there in lower case. If most such breaks are
   like that, only one after a sentence counts.
+- If all the lines between two blank ones are indented, each starts a paragraph, except after a break in
+  mid-sentence. That's one before lower case, or after a word or a comma, unless the line ends early with a
+  word that isn't in lower case, as a heading does. If most breaks there are in mid-sentence, the line above
+  must also end early. If a third are, and the file has unindented sentences, it's all one quotation.
+- A copy of such paragraphs that drops all their indents is split where the kept file is.
 - If a file that's sure to stay has a paragraph on each line, a wrapped copy is split where that one is,
   going by the 40 letters on either side, and also after a line that ends early. That's unless the copy
   has a blank line or an indent at half those places or more. A stand-in working chapter guides this for

@@ -134,6 +134,8 @@ always starts a paragraph, but a single line break can pass for wrapping. So the
 - A split with no blank line, where a kept file has a line that ends early, as under a heading. A line
   ends early if the next word would have fit, going by the longest line between the same blank lines.
 - A split with no blank line, where the sentence goes on in lower case.
+- A split or a join in text that passes for a quotation, since it's wrapped in mid-sentence and every line
+  has the same indent.
 
 If such an edit matters, look for the copy in `swept/`.
 
@@ -141,6 +143,9 @@ If such an edit matters, look for the copy in `swept/`.
 
 - A break after a slash, inside Thai or between two quotation marks.
 - A Markdown ">" on a rewrapped line.
+- An indented quotation or verse that's broken just after a sentence, with every line indented. That
+  can't be told from short indented paragraphs, unless enough of its other breaks are in mid-sentence: a
+  third of them, or most if the whole file is indented.
 - Text that's wrapped wider than 200 characters.
 - A paragraph on each line, where the kept files are wrapped and end one at a full line, with no blank
   line or indent.

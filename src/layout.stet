@@ -10,21 +10,39 @@ pub const widest_wrapped_line = 200
 // This many letters tell one place in a book from another.
 const seam_size = 40
 
+// Places in a text, by the letters on either side.
+type Spots { before: Set<List<u8>> = Set(), after: Set<List<u8>> = Set() }
+
+fn Spots.add(edit self, letters: Letters, line: Int) {
+  @before.add(letters.before(line))
+  @after.add(letters.after(line))
+}
+
+// The lines that start at one of these. One side is enough, since the other may have been edited.
+// But if the text marks most of them with a blank line or an indent, it has joined the rest.
+fn Spots.unmarked_in(self, lines: [Str], letters: Letters, shapes: [Shape]) -> Set<Int> {
+  found = List.filled_by(lines.size, at => at).filter(at => {
+    not lines[at].is_blank() and (@before.has(letters.before(at)) or @after.has(letters.after(at)))
+  })
+
+  are_marked = 2 * found.count(at => shapes[at].cue is :blank_line | :indent) >= found.size
+  if are_marked { Set() } else { Set.of(found) }
+}
+
 // A seam is where two paragraphs meet with nothing but a line break between them. Once the text is
-// wrapped, only the letters on either side can tell it from any other line break.
-pub type Seams { before: Set<List<u8>> = Set(), after: Set<List<u8>> = Set() }
+// wrapped, or loses its indents, only the letters on either side can tell it from any other break.
+pub type Seams { unwrapped: Spots = Spots {}, indented: Spots = Spots {} }
 
 pub fn Seams.new() -> Seams { Seams {} }
 
-pub fn Seams.is_empty(self) -> Bool { @before.is_empty() }
+pub fn Seams.is_empty(self) -> Bool { @unwrapped.before.is_empty() and @indented.before.is_empty() }
 
 pub fn Seams.add(edit self, lines: [Str]) {
   letters = Letters(lines)
   for at, shape in shapes_of(lines) {
-    if shape.cue is :line_of_its_own and shape.set_off is :clearly {
-      @before.add(letters.before(at))
-      @after.add(letters.after(at))
-    }
+    if shape.set_off is not :clearly { continue }
+    if shape.cue is :line_of_its_own { @unwrapped.add(letters, at) }
+    if shape.cue is :shared_indent { @indented.add(letters, at) }
   }
 }
 
@@ -48,19 +66,21 @@ fn set_off_by_layout(lines: [Str], known: Seams) -> List<SetOff> {
   shapes = shapes_of(lines)
   var set_off = shapes.map(shape => shape.set_off)
   letters = Letters(lines)
+  seams = known.unwrapped.unmarked_in(lines, letters, shapes)
+  indented = known.indented.unmarked_in(lines, letters, shapes)
+  if seams.is_empty() and indented.is_empty() { return set_off }
 
-  // One side is enough, since the other may have been edited.
-  seams = Set.of(List.filled_by(lines.size, at => at).filter(at => {
-    not lines[at].is_blank()
-      and (known.before.has(letters.before(at)) or known.after.has(letters.after(at)))
-  }))
-
-  // If this text marks most of them with a blank line or an indent, it has joined the rest.
-  if 2 * seams.count(at => shapes[at].cue is :blank_line | :indent) >= seams.size { return set_off }
-
-  // Where a line break is all that parts paragraphs, a new one only shows by the short line above.
   var first = 0
   for block in lines.chunks_by(line => line.is_blank()) {
+    // If only some of a block's lines are indented, those show where its paragraphs start.
+    if block.all(line => indent_of(line) == indent_of(block[0])) {
+      for at in first + 1..first + block.size {
+        if indented.has(at) { set_off[at] = :clearly }
+      }
+    }
+
+    // Where a line break is all that parts paragraphs, a new one only shows by the short line
+    // above.
     are_seams = List.filled_by(block.size, at => at > 0 and seams.has(first + at))
     if are_seams.has(true) {
       by_bytes = early_breaks(block, text => text.size)
@@ -94,14 +114,11 @@ fn early_breaks(block: [Str], width_of: fn(Str) -> Int) -> List<Bool> {
 // A line break with text on both sides, above `line`. `offset` letters come before it in the text.
 pub data Break { line: Int, offset: Size, before: List<u8>, after: List<u8>, is_early: Bool }
 
-// A line ends early if the next word would have fit, going by its block's longest line. Unlike
-// `early_breaks`, this leaves no slack, since it never makes a paragraph of a wrapped line.
 pub fn single_breaks(lines: [Str]) -> List<Break> {
   letters = Letters(lines)
   var breaks = List<Break>(), first = 0
   for block in lines.chunks_by(line => line.is_blank()) {
-    widths = block.map(line => line.trim_end().char_count())
-    longest = widths.max() else panic("a block has a line")
+    longest = longest_in(block)
     for at in 1..block.size {
       if block[at].is_blank() { break }
       breaks.push(Break {
@@ -109,7 +126,7 @@ pub fn single_breaks(lines: [Str]) -> List<Break> {
         offset: letters.starts[first + at],
         before: letters.before(first + at),
         after: letters.after(first + at),
-        is_early: widths[at - 1] + 1 + first_word(block[at]).char_count() <= longest,
+        is_early: ends_early(block[at - 1], block[at], longest),
       })
     }
 
@@ -119,6 +136,16 @@ pub fn single_breaks(lines: [Str]) -> List<Break> {
   breaks
 }
 
+// A line ends early if the next word would have fit, going by its block's longest line. Unlike
+// `early_breaks`, this leaves no slack.
+fn ends_early(above: Str, below: Str, longest: Int) -> Bool {
+  above.trim_end().char_count() + 1 + first_word(below).char_count() <= longest
+}
+
+fn longest_in(block: [Str]) -> Int {
+  block.map(line => line.trim_end().char_count()).max() else panic("a block has a line")
+}
+
 fn first_word(line: Str) -> Str {
   unicode.split_prefix_where(
     line.trim_start(),
@@ -126,17 +153,18 @@ fn first_word(line: Str) -> Str {
   ).0
 }
 
-// What sets a line off from the one above.
-type Cue = nothing | blank_line | indent | line_of_its_own
+// What sets a line off from the one above. An indent is shared if its whole block has it.
+type Cue = nothing | blank_line | indent | shared_indent | line_of_its_own
 
 data Shape { cue: Cue, set_off: SetOff }
 
 fn shapes_of(lines: [Str]) -> List<Shape> {
-  lines.chunks_by(line => line.is_blank()).flat_map(shapes_in_block)
+  has_flush_text = lines.any(line => indent_of(line) <= 1 and sentences.ends_sentence(line))
+  lines.chunks_by(line => line.is_blank()).flat_map(block => shapes_in_block(block, has_flush_text))
 }
 
-fn shapes_in_block(block: [Str]) -> List<Shape> {
-  cues = cues_in_block(block)
+fn shapes_in_block(block: [Str], has_flush_text: Bool) -> List<Shape> {
+  cues = cues_in_block(block, has_flush_text)
   cued = List.filled_by(block.size, at => at).filter(at => cues[at] is :indent | :line_of_its_own)
   looks_wrapped =
     2 * cued.count(at => sentences.continues_sentence(block[at - 1], block[at])) > cued.size
@@ -146,9 +174,14 @@ fn shapes_in_block(block: [Str]) -> List<Shape> {
   })
 }
 
-fn cues_in_block(block: [Str]) -> List<Cue> {
+fn cues_in_block(block: [Str], has_flush_text: Bool) -> List<Cue> {
   is_unwrapped = block.any(line => line.char_count() > widest_wrapped_line)
   margin = block.map(indent_of).min() else panic("a block has a line")
+  starts: Set<Int> = if margin > 1 and not is_unwrapped {
+    indented_starts(block, has_flush_text)
+  } else {
+    Set()
+  }
 
   var cues = List<Cue>(), item_indent: Int? = none
   for at, line in block {
@@ -166,6 +199,8 @@ fn cues_in_block(block: [Str]) -> List<Cue> {
         :indent
       } else if is_unwrapped {
         :line_of_its_own
+      } else if starts.has(at) and not is_hanging {
+        :shared_indent
       } else {
         :nothing
       }
@@ -173,6 +208,21 @@ fn cues_in_block(block: [Str]) -> List<Cue> {
   }
 
   cues
+}
+
+// The lines that start a paragraph, in a block where all are indented. It may instead be a wrapped
+// quotation, which shows by its breaks in mid-sentence. That's likelier if the file has text that
+// isn't indented.
+fn indented_starts(block: [Str], has_flush_text: Bool) -> Set<Int> {
+  longest = longest_in(block)
+  breaks = List.filled_by(block.size - 1, at => at + 1)
+  early = Set.of(breaks.filter(at => ends_early(block[at - 1], block[at], longest)))
+  starts = Set.of(
+    breaks.filter(at => not sentences.seems_wrapped(block[at - 1], block[at], early.has(at)))
+  )
+  wraps = breaks.size - starts.size
+  if has_flush_text and 3 * wraps >= breaks.size { return Set() }
+  if 2 * wraps > breaks.size { starts.intersection(early) } else { starts }
 }
 
 // Where the first word is, if the line starts with a list's bullet or number.

@@ -1810,3 +1810,17 @@ test "a copy of indented paragraphs is swept just if it starts them where its ch
       }
   })
 }
+
+test "short paragraphs may lose all their indents, but one that loses its own is joined"
+    with scenarios {
+  (copied, line) = each(
+    ("{fell}\n{walked}\n", "  would sweep one copy.txt"),
+    (text_of([fell, walked]), "  would sweep one copy.txt"),
+    ("\t{fell}\n{walked}\n", "  would gather one copy.txt (1 paragraph of its own)"),
+  )
+  scenarios.run(main, autostart: false, () => {
+    write_file("book/one.txt", "\t{fell}\n\t{walked}\n")
+    write_file("book/one copy.txt", copied)
+    expect run_command("book --dry-run").stdout.lines()[1] == line
+  })
+}

@@ -20,7 +20,7 @@ test "blank lines part paragraphs, whatever ends a line" {
 test "an indent after a sentence starts a paragraph" {
   expect texts("It was\nlate.\n\t“Go.”\n\tShe went\nout.")
     == ["It was late.", "“Go.”", "She went out."]
-  expect texts("  An extract.\n  It goes on.") == ["An extract. It goes on."]
+  expect texts("  It was late.\n  She went out.") == ["It was late.", "She went out."]
   expect texts("It ended. \n It began.") == ["It ended. It began."]
   expect texts("- An item that\n  hangs.") == ["- An item that hangs."]
 }
@@ -138,4 +138,25 @@ test "a paragraph that's set off is split from the one before, however that ends
 test "one long line in wrapped text doesn't start a paragraph at each name" {
   long = "and on ".repeat(30)
   expect texts("It went\n{long}\nuntil at last\nMara came\nhome.").size == 1
+}
+
+test "an indented quotation that's wrapped in mid-sentence is one paragraph" {
+  quotation = each(
+    "We waited all night\nfor her.",
+    "We waited all night for\nMara.",
+    "The boat that\nTom sold was never seen again.",
+    "We waited\nall night.\nShe never\ncame.",
+    "春眠不觉晓，\n处处闻啼鸟。",
+  )
+  indent = each("\t", "    ")
+  expect texts(indent + quotation.replace("\n", "\n{indent}")).size == 1
+}
+
+test "among unindented text, a wrapped quotation may also break after a sentence" {
+  expect texts("He read it.\n\n  We waited all night for\n  her.\n  She never came.").size == 2
+}
+
+test "an indented heading, broken-off speech or one wrapped line doesn't run the others together" {
+  middle = each("Chapter Two", "* * *", "“But I thought that you--”", "Mara walked\n\tto the quay.")
+  expect texts("\tThe rain fell all night.\n\t{middle}\n\tNobody came.").size == 3
 }

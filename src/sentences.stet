@@ -27,6 +27,16 @@ pub fn continues_sentence(above: Str, below: Str) -> Bool {
   starts_in_lower_case(below) and not ends_sentence(above)
 }
 
+// A sentence may also go on with a capital, as a name does. But a line that ends early with a
+// capital is more like a heading.
+pub fn seems_wrapped(above: Str, below: Str, ends_early: Bool) -> Bool {
+  if continues_sentence(above, below) { return true }
+  word = above.words().last() else return false
+  word.char_list().last() is some(last)
+    and (unicode.is_letter(last) or unicode.is_digit(last) or last is ',' | ';' | '，' | '、')
+    and (not ends_early or starts_in_lower_case(word))
+}
+
 pub fn starts_in_lower_case(line: Str) -> Bool {
   line.trim_start().decode_char(0) is some((first, _)) and unicode.is_lower(first)
 }
