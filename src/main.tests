@@ -1824,3 +1824,35 @@ test "short paragraphs may lose all their indents, but one that loses its own is
     expect run_command("book --dry-run").stdout.lines()[1] == line
   })
 }
+
+test "a word that was added beside one that the editor cut is only taken once" with scenarios {
+  (authors, mine, theirs, both) = each(
+    ("the well-known author", "the author", "the well-known Irish author", "the Irish author"),
+    ("the old boat", "the boat", "the old red boat", "the red boat"),
+  )
+  met = [authors, mine, theirs, both].map(phrase => "She met {phrase} there.")
+  with_versions([fell, met[0], unseen], [fell, met[1], unseen], [fell, met[2], unseen], () => {
+    expect run_command("{take_final} --and-sweep") == CommandResult {
+      stdout: """
+        one.txt (original: one original.txt)
+          took line 3: {met[3]}
+          {edits_are_in}
+        1 taken, 0 left alone. The earlier text is in earlier/1/one.txt.
+
+        """,
+    }
+
+    before = files()
+    expect run_command("{take_final} --and-sweep") == CommandResult {
+      stdout: """
+        one.txt (original: one original.txt)
+          nothing to take at line 3
+          {edits_are_in}
+        0 taken, 0 left alone.
+
+        """,
+    }
+
+    expect files() == before
+  })
+}
