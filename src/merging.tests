@@ -161,3 +161,38 @@ test "if only one side changed anything, or both did the same, that's the result
   expect merged(base, base, changed) == changed
   expect merged(base, changed, changed) == changed
 }
+
+// What one side does with a word of the original, and whether it adds another after it.
+data Touch { cuts: Bool, adds: Bool }
+
+const adjectives: List<Text> = ["old", "well-known", "grey"]
+
+fn touched(touches: [Touch], additions: [Str]) -> Text {
+  var found: List<Text> = ["The"]
+  for at, touch in touches {
+    if not touch.cuts { found.push(adjectives[at]) }
+    if touch.adds { found.push(additions[at]) }
+  }
+
+  "{found.join(" ")} boat."
+}
+
+test "whatever the editor cut or added, a second merge finds that the variant's words are in" (
+  mine: [Touch; 3],
+  theirs: [Bool; 3],
+) {
+  base = touched([Touch { cuts: false, adds: false }; 3], [])
+  variant = touched(theirs.map(adds => Touch { cuts: false, adds }), ["Irish", "big", "fast"])
+  if merged(base, touched(mine, ["little", "damp", "new"]), variant) is some(once) {
+    expect merged(base, once, variant) == once
+  }
+}
+
+type FewBits = List<Bit> where it.size <= 10
+
+test "however words and marks repeat, a second merge changes nothing" (versions: [FewBits; 3]) {
+  (base, mine, theirs) = (spelled(versions[0]), spelled(versions[1]), spelled(versions[2]))
+  if merged(base, mine, theirs) is some(once) {
+    expect (merged(base, once, theirs) else once) == once
+  }
+}
