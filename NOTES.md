@@ -148,6 +148,7 @@
   Japanese, Thai, Lao, Khmer and Burmese, each character counts by itself.
 - Additions in one place clash even if one includes the other, as "old" and "old red" do. So does an
   addition inside text that the other side cut, and a merge that would leave nothing of the paragraph.
+- A word that the variant added beside one that the editor cut counts as taken if the chapter has it there.
 - If the editor has split a paragraph, a variant's edit to the whole is only taken if it's all in the part
   that the note shows. If the editor has joined two, an edit to just one of them can be taken.
 - With several originals, a merge goes by the one whose passage is closest to the variant's.

@@ -113,7 +113,7 @@ you made a change. That includes a paragraph that you added yourself. Use `--dry
 A take has these limits too:
 
 - A merge goes by the words, and not their sense. Where a word is repeated close by, a change can be made
-  to the wrong copy. A word that the variant moved counts as added there, even if you took it out.
+  to the wrong copy, or be left as a clash. A word that the variant moved counts as added there, even if you took it out.
 - A stretch that you both changed clashes if it has no word that all three versions share, and is very
   long: over about 100 words and marks in each, or 1,000 if one of you cut it.
 - If the original marks no paragraphs, an edit at either end of one may clash. And a paragraph of only a

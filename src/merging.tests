@@ -196,3 +196,12 @@ test "however words and marks repeat, a second merge changes nothing" (versions:
     expect (merged(base, once, theirs) else once) == once
   }
 }
+
+test "an addition beside a cut is found again, in any script" {
+  (base, mine, theirs, both) = each(
+    ("the old boat", "the boat", "the big red old boat", "the big red boat"),
+    ("the old boat", "the boat", "the old sea-worn boat", "the sea-worn boat"),
+    ("那条旧船", "那条船", "那条旧红船", "那条红船"),
+  )
+  expect merged(base, mine, theirs) == both and merged(base, both, theirs) == both
+}
