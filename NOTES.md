@@ -26,6 +26,7 @@
 11. Without `--and-sweep`, a take moves no variant. With it, only that variant is moved.
 12. Even if the run is cut short, that variant is never swept before the chapter with its edits is safely
     on the disk.
+13. Repeating a take changes nothing more.
 
 ## Other rules
 **Files**
@@ -149,6 +150,8 @@
 - Additions in one place clash even if one includes the other, as "old" and "old red" do. So does an
   addition inside text that the other side cut, and a merge that would leave nothing of the paragraph.
 - A word that the variant added beside one that the editor cut counts as taken if the chapter has it there.
+- A paragraph is left as a clash if taking it would lead a second take to change something more. If leaving
+  it isn't enough, nothing is taken.
 - If the editor has split a paragraph, a variant's edit to the whole is only taken if it's all in the part
   that the note shows. If the editor has joined two, an edit to just one of them can be taken.
 - With several originals, a merge goes by the one whose passage is closest to the variant's.

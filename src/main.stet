@@ -11,7 +11,8 @@ import ./reading { Found }
 import ./report { Report }
 import ./rereading
 import ./revising
-import ./taking
+import ./settling { Request }
+import ./taking { Decision }
 
 // Sweeps away the copies of a chapter that add nothing, and gathers the rest for review.
 data Options {
@@ -317,7 +318,7 @@ fn take_edits(
   claim before Mover.replace_chapter(_, _, _, _) {
     kept.working.paragraphs.size > 0
       and unread_original is none
-      and any taking.decide(_, _, _) returned decisions {
+      and any settling.decide(_, _, _) returned decisions {
         any decision in decisions { decision.is_taken() }
       }
   }
@@ -326,7 +327,7 @@ fn take_edits(
   // and finds that it still holds this text.
   claim Mover.gather never called
   claim before Mover.move(_, _, against, _) {
-    unread_original is none and any taking.decide(_, _, _) returned decisions {
+    unread_original is none and any settling.decide(_, _, _) returned decisions {
       if decisions.any(decision => decision.is_taken()) {
         Mover.replace_chapter(text: against.working.contents) returned _
       } else {
@@ -342,7 +343,8 @@ fn take_edits(
   mover.check_take(variant, kept)
   if unread_original is some(original) { return outcome.undecided(variant.file_name, original) }
 
-  decisions = taking.decide(variant, kept, options.lines)
+  choices = options.choices()
+  decisions = settling.decide(variant, kept, Request { lines: options.lines, files, choices })
   needs_text = options.and_sweep or not options.dry_run
   revised: Text? = if needs_text and decisions.any(decision => decision.is_taken()) {
     revising.revise(kept.working, variant, decisions)
@@ -357,10 +359,10 @@ fn take_edits(
   for decision in decisions { outcome.decided(decision) }
   if not options.and_sweep { return }
   if revised is some(text) {
-    (reread, now_kept) = grouping.after_take(text, variant, kept, files, options.choices())
-    sweep_taken(reread, now_kept, mover, options.dry_run, edit outcome)
+    (reread, now_kept) = grouping.after_take(text, variant, kept, files, choices)
+    sweep_taken(reread, now_kept, decisions, mover, options.dry_run, edit outcome)
   } else {
-    sweep_taken(variant, kept, mover, options.dry_run, edit outcome)
+    sweep_taken(variant, kept, decisions, mover, options.dry_run, edit outcome)
   }
 }
 
@@ -369,6 +371,7 @@ fn take_edits(
 fn sweep_taken(
   variant: Document,
   kept: Kept,
+  decisions: [Decision],
   mover: Mover,
   is_dry_run: Bool,
   edit outcome: Report,
@@ -378,6 +381,17 @@ fn sweep_taken(
   } else if variant.adds_nothing_to(kept) {
     outcome.swept(variant, kept, if is_dry_run { none } else { mover.sweep(variant, kept) })
   } else {
-    report.print_kept(variant.file_name, taking.decide(variant, kept, []))
+    // What was just taken is in, even if it now looks like a clash with the editor's change.
+    taken = Set.of(decisions.filter_map(decision => if decision.is_taken() {
+      some(decision.paragraph.line)
+    } else {
+      none
+    }))
+
+    remaining = taking.decide(variant, kept, [])
+    report.print_kept(
+      variant.file_name,
+      remaining.filter(decision => not taken.has(decision.paragraph.line)),
+    )
   }
 }

@@ -37,7 +37,7 @@ pub fn Traces.new(variant: Document, kept: Kept) -> Traces {
     },
   }
 
-  traces.hold_other_wordings(kept)
+  traces.hold_other_wordings(variant)
   for edit original in traces.originals {
     original.follow_words(variant, own)
     original.drop_isolated(variant, own)
@@ -74,10 +74,18 @@ fn trace_editor(working: Document, original: Frozen<Document>) -> Trace {
 // editor rewrote some as more or fewer, it's a guess.
 data Link { mine: Size, authors: Size, is_guess: Bool = false }
 
+// Whether only their place links the two, while the variant has something much like the author's.
+fn Link.is_belied(self, variant: Document, working: Document, original: Document) -> Bool {
+  authors = original.sample(@authors)
+  not authors.shares_half_with(working.sample(@mine))
+    and original.counterpart(@authors, variant, near: @mine) is some(found)
+    and authors.is_much_like(variant.sample(found))
+}
+
 // A variant that has a paragraph in one kept file's wording has the other files' versions of it
 // too.
-fn Traces.hold_other_wordings(edit self, kept: Kept) {
-  links = @editors.map(editor => editor.links(kept.working))
+fn Traces.hold_other_wordings(edit self, variant: Document) {
+  links = @editors.map(editor => editor.links(@working.file))
   for which, found in links {
     for link in found {
       if @originals[which].holders[link.authors] is some(at) { @working.hold(at, link.mine) }
@@ -87,7 +95,11 @@ fn Traces.hold_other_wordings(edit self, kept: Kept) {
   // The variant must have every part, and a wrong guess here could make an edit to a paragraph that
   // the editor cut pass for a new one.
   for which, found in links {
-    lacked = found.filter(link => link.is_guess or @working.holders[link.mine] is none)
+    lacked = found.filter(
+      link => link.is_guess
+        or @working.holders[link.mine] is none
+        or link.is_belied(variant, @working.file, @originals[which].file)
+    )
     partial = Set.of(lacked.map(link => link.authors))
     for link in found {
       if not partial.has(link.authors) and @working.holders[link.mine] is some(at) {
