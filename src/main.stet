@@ -381,17 +381,21 @@ fn sweep_taken(
   } else if variant.adds_nothing_to(kept) {
     outcome.swept(variant, kept, if is_dry_run { none } else { mover.sweep(variant, kept) })
   } else {
-    // What was just taken is in, even if it now looks like a clash with the editor's change.
-    taken = Set.of(decisions.filter_map(decision => if decision.is_taken() {
-      some(decision.paragraph.line)
-    } else {
-      none
-    }))
-
-    remaining = taking.decide(variant, kept, [])
-    report.print_kept(
-      variant.file_name,
-      remaining.filter(decision => not taken.has(decision.paragraph.line)),
-    )
+    report.print_kept(variant.file_name, remaining(variant, kept, decisions))
   }
+}
+
+// What another take would decide, of the paragraphs that this one didn't take. The others are in,
+// even if one now looks like a clash with the editor's change.
+fn remaining(variant: Document, kept: Kept, decisions: [Decision]) -> List<Decision> {
+  var taken = Set<Int>()
+  for decision in decisions {
+    if decision.is_taken() { taken.add(decision.paragraph.line) }
+  }
+
+  if variant.paragraphs.all(paragraph => taken.has(paragraph.line) or kept.has(paragraph)) {
+    return []
+  }
+
+  taking.decide(variant, kept, []).filter(decision => not taken.has(decision.paragraph.line))
 }
