@@ -1,26 +1,22 @@
 # Notes
 
 ## Open questions
-- Should `--and-sweep` sweep a variant whose edits are all in, but were merged with the editor's in the
-  same paragraph? If the chapter now has "harbour," and the variant has "harbor,", there's nothing more to
-  take, so its ticket would sweep it. But that paragraph is in no kept file, so SPEC.md and rule 1 forbid
-  it. Here it stays, with `kept NAME: its edits are in, but it has a paragraph found in no kept file`.
-  Sweeping it would need an exception in SPEC.md.
+None.
 
 ## Rules that must always hold
 1. A variant with a paragraph found in no kept file is never swept away.
 2. A copy that differs only in wrapping is swept, within the limits that README.md gives. A change of
    punctuation is always an edit.
 3. A timestamp never decides which file is the working chapter.
-4. The working chapter and the author's original stay where they are.
+4. No chapter or original is moved. Where the files can't show that one is a copy, it stays.
 5. No file is deleted, overwritten or changed, even if the run is cut short, except that a take replaces
    the working chapter, and removes its own draft if it has to stop. A dry run moves and writes nothing.
 6. A variant that's gathered has a note beside it, which shows every paragraph of its own.
 7. A file that's being edited, or that changes during the run, stays where it is.
 8. While a working chapter is empty, no variant of it that has any text is moved, and a run that leaves
    one exits with 1.
-9. A take changes no other paragraph, and never undoes a change that the editor made to the original's
-   wording, within the limits that README.md gives.
+9. A take changes only the paragraph that an edit was made to, and never undoes a change that the editor
+   made to the original's wording, within the limits that README.md gives.
 10. Even if a take is cut short, or the editor saves during it, the working chapter is in its place and
     whole, and no version of it is lost.
 11. Without `--and-sweep`, a take moves no variant. With it, only that variant is moved.

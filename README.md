@@ -108,12 +108,44 @@ goes by the chapter as the take would leave it.
 
 ## Limits
 
+### Taking
+
 **If no original has the passage, the variant's paragraph replaces yours,** since nothing shows which of
-you made a change. That includes a paragraph that you added yourself. Use `--dry-run` to see it first.
+you made a change. That includes a paragraph that you added, if the variant has a like one in the same
+place. With no original at all, the like one may be anywhere. Use `--dry-run` to see it first.
+
+**That can undo your edits even though you have an original:**
+
+- If it's empty, as after a failed sync, the report still names it. If it can't be read and the chapter has
+  a second original, the take goes by that one alone, and doesn't say so.
+- "book original.txt" serves no other chapter if the edited book is beside it as "book.txt" or "book
+  final.txt", even with `--original`. The only sign is `no original found`. A second download does no harm.
+
+**`--working` doesn't win over a title.** A take from "one final.txt" goes into "one.txt" if it fits that,
+even with `--working 'one v2.txt'`. The report's first line names the file that's changed.
+
+**A take doesn't keep the lines of headings, lists, tables or verse,** and the variant can then be swept:
+
+- Words that are added at the start of a line join the line above. So a sentence can join a heading, and a
+  new item or row shares a line with another.
+- New verse loses its indents, and may gain blank lines. It's put on one line if the chapter has a line of
+  over 200 characters.
+
+**`its edits are in` says nothing of paragraphs that the variant cut or moved,** which are never taken. Look
+at its note before you move it. And `--and-sweep` never sweeps a variant whose edit was merged with yours.
+
 A take has these limits too:
 
-- A merge goes by the words, and not their sense. Where a word is repeated close by, a change can be made
-  to the wrong copy, or be left as a clash. A word that the variant moved counts as added there, even if you took it out.
+- A merge goes by the words, and not their sense, so it can make what neither of you wrote. Your "4.50" and
+  the variant's "3.75" make "4.75" from "3.50". If you cut "really" and it has "\*really\*", "\*\*" is left.
+- Where a word is repeated close by, a change can be made to the wrong copy, or be left as a clash. A word
+  that the variant moved counts as added there, even if you took it out. If you moved a word that it cut,
+  the word stays, and neither the note nor the take shows that cut.
+- If you reworded a short line and added a like one beside it, an edit can be made to the wrong one.
+- If your chapter marks no paragraphs and the variant does, an edited one can be added at the end.
+- Repeating a take changes nothing more. To keep that so, a paragraph is left as a clash if a second take
+  would then read the variant differently. A second take may also call an edit that's already in a clash,
+  as when the variant cut a word beside one that you added.
 - A stretch that you both changed clashes if it has no word that all three versions share, and is very
   long: over about 100 words and marks in each, or 1,000 if one of you cut it.
 - If the original marks no paragraphs, an edit at either end of one may clash. And a paragraph of only a
@@ -122,6 +154,23 @@ A take has these limits too:
 - If it's cut short before the chapter is replaced, the last folder in `earlier/` may hold the new text.
 - The chapter becomes a new file. So a hard link to it keeps the earlier text, and a colleague's file
   becomes yours.
+
+### Sweeping and gathering
+
+**An edit that makes one paragraph the same as another isn't the variant's own wording.** A variant that
+changes "Yes." to "No." is swept with no note, if the chapter has a "No." elsewhere. Likewise, a new scene is
+taken without its "\* \* \*" if the chapter has one. The only sign is `(it cuts or moves paragraphs)`. That
+remark is missing if the variant cut a paragraph that you've since rewritten.
+
+**A chapter that's cut short isn't treated as an empty one.** If a failed sync leaves part of it, a whole
+copy is swept with no remark, so long as the original has the rest.
+
+**Any parentheses with *original* in them make an original,** even "one (edited from original).txt". Its
+edits get no note, and a copy of it is swept. Rename such a file.
+
+**A variant that shares too little with its chapter is left as "not a variant", with exit code 0.** That
+can happen to an edited copy that has lost its blank lines, or to one that only has passages that you cut.
+A second chapter named like "chapter (2).txt" gets the same line.
 
 **A copy that only splits or joins paragraphs is swept where its layout can't show that.** A blank line
 always starts a paragraph, but a single line break can pass for wrapping. So these are swept:
@@ -171,8 +220,8 @@ when it should be. Each point says where its proof stops.
   lower case.
 - **No working chapter or original is swept or gathered,** even a file like "one final.txt" that stands in
   as the working chapter. Nor is a file named by `--working` or `--original`, or one with no mark such as
-  *final* or *copy* in its name. Reading names, including telling an original from its copy, and choosing
-  the stand-in are only tested.
+  *final* or *copy* in its name. Reading names, choosing the stand-in and telling a chapter or an original
+  from a copy, as for "Final Notice.txt", are only tested.
 - **No variant that has text is moved while its working chapter is empty.** That every copy with the
   chapter's title counts as its variant, and that the run then exits with 1, are only tested.
 - **"one original.txt" is used for another chapter only if there's no chapter "one",** other than a stand-in
@@ -194,7 +243,7 @@ when it should be. Each point says where its proof stops.
 ### Taking
 
 **That a take writes the right text isn't proved.** Finding the paragraph that an edit belongs to, keeping
-your own edits and leaving the other paragraphs alone are only tested. REVIEWS.md has cases where they go
+your own edits and leaving the other paragraphs alone are only tested. Limits has cases where they go
 wrong, so compare the chapter with its earlier text afterward.
 
 - **A take keeps the chapter's earlier file.** It saves the new text as a draft, checks that the variant,
@@ -219,6 +268,9 @@ variant stays or is moved back. Linux can only tell who's writing your own files
 file changes during a move, and then there's a crash, the disk fails or the variant's name is taken
 again, the variant can be left where it was moved to. The report says so, except after a crash.
 
+A take is first tried a second time, on the chapter as it would leave it, to see that repeating it changes
+nothing. That's skipped if every paragraph goes in word for word.
+
 ## What else is only tested
 
 - That wrapping is no edit within the limits above, in a comparison or in the note. That includes where
@@ -232,4 +284,4 @@ again, the variant can be left where it was moved to. The report says so, except
 - Crashes, power cuts, a failing disk, two runs at once, and files saved or opened during a run.
 - Size: five versions of a 600,000-word book take 10 to 15 seconds and up to about 200 MB. Taking an
   edit from each of its paragraphs takes about as long, and up to about 350 MB. `--and-sweep` adds 2 to 4
-  seconds and about 50 MB.
+  seconds and about 90 MB. If you both edited every paragraph, a take is about twice as slow.
