@@ -1,13 +1,36 @@
-// Finds the paragraph that another is an edited version of, by the pairs of words that they share.
-// It only groups files and traces edits. Whether a variant may be swept never rests on it.
+// Measures how alike two paragraphs are. That only serves to group files and trace edits, and
+// whether a variant may be swept never rests on it.
+//
+// There are three kinds of evidence. Pairs of neighboring words are the usual one, since unrelated
+// paragraphs share few. Single words survive a change of order, but are only telling among a few
+// paragraphs in one place. Letters find a short text inside a long one.
+//
+// An Index searches a whole file by pairs. A Sample compares paragraphs that are already in hand,
+// and has a section below for each question: whether one is a version of another, which of several
+// is the closest, and whether one is a part of another.
 import fnv
 import unicode
 import ./paragraphs { Paragraph }
 
-const least_likeness = 1.0 / 3.0
+// A share is the part of two paragraphs' pairs, or of their words, that both have.
+const like_share = 1.0 / 3.0
+const much_like_share = 2.0 / 3.0
+const like_words_share = 0.5
+
+// A tag such as "she said quietly" gives unrelated lines of dialogue this much in common.
+const pairs_by_chance = 3
+const share_by_chance = 0.5
+
+// Words count for more than pairs, since turning "said Tom" around breaks most of a line's pairs.
+const words_to_pairs = 2.0
+
+// The first word counts for only a little beside the rest, so that it settles near ties.
+const overlap_to_first_word = 6.0
 
 // This many letters are seldom the same by chance.
 const phrase_size = 12
+
+// Each phrase may be looked for in a whole book, so only a few are, spread over the paragraph.
 const phrases_tried = 12
 
 // The hash of two neighboring words, whatever their case and punctuation.
@@ -43,7 +66,7 @@ pub fn Index.counterpart(self, at: Size, other: Index, near: Int) -> Size? {
 
   alike = shared.filter_map((holder, count) => {
     likeness = share_of(count, @hashes[at].pairs, other.hashes[holder].pairs)
-    if likeness >= least_likeness { some((holder, likeness)) } else { none }
+    if likeness >= like_share { some((holder, likeness)) } else { none }
   })
 
   (try alike.min_by(((holder, likeness)) => (-likeness, (holder - near).abs()))).0
@@ -69,42 +92,62 @@ pub fn Index.sample(self, at: Size, letters: [u8]) -> Sample {
   Sample { letters, first_word: hashes.first_word, words: hashes.words, pairs: hashes.pairs }
 }
 
+fn Sample.has(self, pair: Pair) -> Bool { is_among(pair, @pairs) }
+
+fn Sample.pairs_in(self, other: Sample) -> Int { @pairs.count(pair => other.has(pair)) }
+
+// ---- Is one a version of the other?
+
+// The usual test, and the one that a counterpart passes.
 pub fn Sample.is_like(self, other: Sample) -> Bool {
-  share_between(@pairs, other.pairs) >= least_likeness
+  share_between(@pairs, other.pairs) >= like_share
 }
 
-// Whether the two share most of their pairs, or the shorter's if it could be a part of the other.
+// A looser test, for two that stand in the same place. Their words may be in any order.
+pub fn Sample.has_like_words(self, other: Sample) -> Bool {
+  share_between(@words, other.words) >= like_words_share
+}
+
+// A stricter test, for trusting a match wherever the two stand. If one is over half as long again,
+// the shorter may be a part of it, so most of the shorter's pairs will do.
 pub fn Sample.is_much_like(self, other: Sample) -> Bool {
-  shared = @pairs.count(pair => other.has(pair))
+  shared = @pairs_in(other)
   (fewer, more) = (min(@pairs.size, other.pairs.size), max(@pairs.size, other.pairs.size))
-  3 * shared > fewer + more or (2 * shared > fewer and 2 * more > 3 * fewer)
+  may_be_part = 2 * more > 3 * fewer
+  share_of(shared, @pairs, other.pairs) > much_like_share or (may_be_part and 2 * shared > fewer)
 }
 
-// Whether the two share no more than lines of dialogue do by chance, such as a last "she said".
-pub fn Sample.is_barely_like(self, other: Sample) -> Bool {
-  shared = @pairs.count(pair => other.has(pair))
-  shared <= 3 and share_of(shared, @pairs, other.pairs) <= 0.5 and @first_word != other.first_word
+// Whether a match is in doubt, since the two share no more than unrelated lines of dialogue do.
+pub fn Sample.may_match_by_chance(self, other: Sample) -> Bool {
+  shared = @pairs_in(other)
+  shared <= pairs_by_chance
+    and share_of(shared, @pairs, other.pairs) <= share_by_chance
+    and @first_word != other.first_word
 }
 
-pub fn Sample.shares_half_with(self, other: Sample) -> Bool {
-  share_between(@words, other.words) >= 0.5
-}
+// ---- Which of several is the closest?
 
-// Words count for more than pairs, since turning "said Tom" around breaks most of a line's pairs.
-fn Sample.overlap(self, other: Sample) -> F64 {
-  (2.0 * share_between(@words, other.words) + share_between(@pairs, other.pairs)) / 3.0
-}
-
-// From 0 to 1, for choosing among neighbors. Lines of dialogue often end alike, but seldom start
-// so.
+// From 0 to 1. The first word counts, since lines of dialogue often end alike but seldom start so.
 pub fn Sample.closeness(self, other: Sample) -> F64 {
-  (6.0 * @overlap(other) + if @first_word == other.first_word { 1.0 } else { 0.0 }) / 7.0
+  same_start = if @first_word == other.first_word { 1.0 } else { 0.0 }
+  weighted_mean(@overlap(other), same_start, overlap_to_first_word)
 }
 
 // Whether this has more of `one` than of `other`, by as much as it takes to be alike at all.
 pub fn Sample.clearly_prefers(self, one: Sample, other: Sample) -> Bool {
-  @overlap(one) - @overlap(other) >= least_likeness
+  @overlap(one) - @overlap(other) >= like_share
 }
+
+fn Sample.overlap(self, other: Sample) -> F64 {
+  (by_words, by_pairs) = (share_between(@words, other.words), share_between(@pairs, other.pairs))
+  weighted_mean(by_words, by_pairs, words_to_pairs)
+}
+
+fn weighted_mean(heavy: F64, light: F64, ratio: F64) -> F64 {
+  (ratio * heavy + light) / (ratio + 1.0)
+}
+
+// ---- Is one a part of the other?
 
 // Whether this is mostly text that `whole` has and `rest` doesn't, as when `whole` was split into
 // the two. A short piece is too unlike the whole to be its counterpart.
@@ -113,13 +156,13 @@ pub fn Sample.is_piece_of(self, whole: Sample, rest: Sample) -> Bool {
     or (whole.letters.contains(@letters) and not rest.letters.contains(@letters))
 }
 
-// A stricter `is_piece_of`, for when a lookalike is likelier than a split. `whole` must also be
-// long enough to hold both.
-pub fn Sample.is_rest_of(self, whole: Sample, other: Sample) -> Bool {
-  3 * (whole.letters.size - other.letters.size) > 2 * @letters.size
-    and (2 * @pairs.count(pair => whole.has(pair)) > @pairs.size
-      or whole.letters.contains(@letters))
-    and @is_piece_of(whole, other)
+// A stricter test, for when a lookalike is likelier than a split. Beside `rest`, `whole` must have
+// room for over two thirds of this one's letters.
+pub fn Sample.is_surely_piece_of(self, whole: Sample, rest: Sample) -> Bool {
+  room = whole.letters.size - rest.letters.size
+  3 * room > 2 * @letters.size
+    and (2 * @pairs_in(whole) > @pairs.size or whole.letters.contains(@letters))
+    and @is_piece_of(whole, rest)
 }
 
 // About where this starts among the letters of a longer paragraph, if that has half of it word for
@@ -137,8 +180,6 @@ pub fn Sample.find_in(self, whole: Sample) -> Int? {
   if 2 * starts.size < places.ceil_div(step) { return none }
   starts.sorted().get(starts.size / 2)
 }
-
-fn Sample.has(self, pair: Pair) -> Bool { is_among(pair, @pairs) }
 
 // The first and last words are also paired with nothing, so that even one word can be matched.
 fn hashes_of(text: Str) -> Hashes {

@@ -77,7 +77,7 @@ data Link { mine: Size, authors: Size, is_guess: Bool = false }
 // Whether only their place links the two, while the variant has something much like the author's.
 fn Link.is_belied(self, variant: Document, working: Document, original: Document) -> Bool {
   authors = original.sample(@authors)
-  not authors.shares_half_with(working.sample(@mine))
+  not authors.has_like_words(working.sample(@mine))
     and original.counterpart(@authors, variant, near: @mine) is some(found)
     and authors.is_much_like(variant.sample(found))
 }
@@ -139,7 +139,8 @@ fn Trace.links(self, working: Document) -> List<Link> {
 // Whether a paragraph that was made from `source` also has one of its neighbors.
 fn Trace.joins(self, made: Sample, source: Size) -> Bool {
   @beside(source).any(
-    other => not @is_used(other) and @file.sample(other).is_rest_of(made, @file.sample(source))
+    other => not @is_used(other)
+      and @file.sample(other).is_surely_piece_of(made, @file.sample(source))
   )
 }
 
@@ -292,7 +293,7 @@ fn Trace.realign(edit self, variant: Document, unsure: [Size], finds_rewrites: B
     for at in run {
       for _, source in reverse inside {
         (made, from) = (variant.sample(at), @file.sample(source))
-        if (is_lone or made.is_like(from) or made.shares_half_with(from))
+        if (is_lone or made.is_like(from) or made.has_like_words(from))
             and (finds_rewrites or @sources[at] is not none or @is_used(source))
             and not @belong_elsewhere(variant, at, source) {
           matches.push(Match { at, source, likeness: made.closeness(from) })
@@ -321,7 +322,8 @@ fn Trace.drop_false_moves(edit self, variant: Document, own: [Size]) {
     if places[at].has(source) { continue }
     (sample, whole) = (variant.sample(at), @file.sample(source))
     if @made[source].any(
-      other => places[other].has(source) and not sample.is_rest_of(whole, variant.sample(other))
+      other => places[other].has(source)
+        and not sample.is_surely_piece_of(whole, variant.sample(other))
     ) {
       @unpair(at)
     }
@@ -347,14 +349,14 @@ fn Trace.drop_isolated(edit self, variant: Document, own: [Size]) {
 // This paragraph's source, if they may only be alike by chance.
 fn Trace.doubtful_source(self, variant: Document, at: Size) -> Size? {
   source = try @sources[at]
-  if variant.sample(at).is_barely_like(@file.sample(source)) { source } else { none }
+  if variant.sample(at).may_match_by_chance(@file.sample(source)) { source } else { none }
 }
 
 // A paragraph that the variant still has wasn't edited into this one, however alike they are. But
 // one that's longer than its holder may have been split into the two.
 fn Trace.is_held_from(self, variant: Document, at: Size, source: Size) -> Bool {
   holder = @holders[source] else return false
-  not variant.sample(at).is_rest_of(@file.sample(source), variant.sample(holder))
+  not variant.sample(at).is_surely_piece_of(@file.sample(source), variant.sample(holder))
 }
 
 // One paragraph of the variant's own, in the place of just one that it lacks, came from that one.
