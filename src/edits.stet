@@ -53,7 +53,7 @@ pub fn along(traces: Traces, variant: Document, kept: Kept) -> List<Edit> {
 
 fn cuts(traces: Traces) -> List<Edit> {
   var edits = List<Edit>(), at: Size = 0
-  are_cut = List.filled_by(traces.working.file.paragraphs.size, each_at => traces.is_cut(each_at))
+  are_cut = List.filled_by(traces.working.base.paragraphs.size, each_at => traces.is_cut(each_at))
   for run in are_cut.chunks_by(is_missing => is_missing) {
     if run[0] {
       edits.push(Edit { passage: :at(at), change: :cut(run.size) })

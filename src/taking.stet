@@ -52,9 +52,7 @@ fn Comparison.new(variant: Document, kept: Kept) -> Comparison {
   traces = Traces(variant, kept)
   var parts = traces.working.made
   for at, source in traces.working.sources {
-    if source is none and traces.working.split_from(variant, at) is some(whole) {
-      parts[whole].push(at)
-    }
+    if source is none and traces.working.split_from(at) is some(whole) { parts[whole].push(at) }
   }
 
   Comparison { variant, kept, traces, parts }
@@ -66,7 +64,7 @@ fn Comparison.outcome(self, at: Size, passage: Passage) -> Outcome {
     :at(source) if @is_split(at, source) or @lacks(source - 1) or @lacks(source + 1) => :reshapes
     :at(source) if @joins_dropped(at, source) => :reshapes
     :at(source) => @merge(at, source)
-    :before(_) if @traces.working.split_from(@variant, at) is not none => :reshapes
+    :before(_) if @traces.working.split_from(at) is not none => :reshapes
     :before(_) if @traces.originals.any(original => original.sources[at] is not none) => :clashes
     :before(next) if @lacks(next - 1) or @lacks(next) => :reshapes
     :before(_) if @is_part_of_original(at) => :clashes
@@ -99,20 +97,16 @@ fn Comparison.was_dropped(self, at: Size, source: Size) -> Bool {
 fn Comparison.joins_dropped(self, at: Size, source: Size) -> Bool {
   (mine, theirs) = (@kept.working.sample(source), @variant.sample(at))
   @traces.originals.any(original => {
-    original.sources[at] is some(base) and [base - 1, base + 1].any(other => {
-      0 <= other < original.made.size
-        and not original.is_used(other)
-        and [mine, original.file.sample(base)].all(
-          rest => original.file.sample(other).is_piece_of(theirs, rest)
-        )
-    })
+    original.sources[at] is some(base)
+      and original.joined_into(at, base)
+        .any(other => original.base.sample(other).is_piece_of(theirs, mine))
   })
 }
 
 // Whether a paragraph that looks new is text of the author's, which the editor must have cut.
 fn Comparison.is_part_of_original(self, at: Size) -> Bool {
   @traces.originals.any(original => {
-    original.split_from(@variant, at) is not none or original.excerpt_for(@variant, at) is not none
+    original.split_from(at) is not none or original.excerpt_for(at) is not none
   })
 }
 
@@ -140,8 +134,10 @@ fn Comparison.merge(self, at: Size, source: Size) -> Outcome {
 
   // The variant's paragraph may cover several of the editor's. Then what it adds at either end must
   // belong to this one, and not be there already.
-  (above, below) = (@covered(at, source, source - 1), @covered(at, source, source + 1))
-  if not above.is_empty() or not below.is_empty() {
+  covered = @traces.working.joined_into(at, source)
+  if not covered.is_empty() {
+    above = if covered.has(source - 1) { @kept.working.paragraphs[source - 1].text() } else { "" }
+    below = if covered.has(source + 1) { @kept.working.paragraphs[source + 1].text() } else { "" }
     joined = paragraphs.split("{above} {mine.text()} {below}")
     whole = merging.merge(base, joined[0], theirs) else return :reshapes
     if merging.text_of(whole).replace(" ", "") != "{above}{text}{below}".replace(" ", "") {
@@ -152,15 +148,6 @@ fn Comparison.merge(self, at: Size, source: Size) -> Outcome {
   :edited(source, pieces)
 }
 
-// The text of a neighbor of `source`, if the variant only has it as a part of this paragraph.
-fn Comparison.covered(self, at: Size, source: Size, neighbor: Int) -> Text {
-  working = @kept.working
-  is_covered = 0 <= neighbor < working.paragraphs.size
-    and not @traces.working.is_used(neighbor)
-    and working.sample(neighbor).is_piece_of(@variant.sample(at), working.sample(source))
-  if is_covered { working.paragraphs[neighbor].text() } else { "" }
-}
-
 // Of several originals, it goes by the closest to the variant. Otherwise their differences would
 // pass for its edits, and could undo the editor's.
 fn Comparison.base_of(self, at: Size, source: Size) -> Paragraph? {
@@ -169,12 +156,11 @@ fn Comparison.base_of(self, at: Size, source: Size) -> Paragraph? {
     editor = @traces.editors[which]
     place = original.sources[at]
       else editor.sources[source]
-      else original.split_from(@variant, at)
-      else editor.split_from(@kept.working, source)
+      else original.split_from(at)
+      else editor.split_from(source)
     if place is some(position) {
-      found.push(original.file.paragraphs[position])
-    } else if (original.excerpt_for(@variant, at) else editor.excerpt_for(@kept.working, source))
-        is some(excerpt) {
+      found.push(original.base.paragraphs[position])
+    } else if (original.excerpt_for(at) else editor.excerpt_for(source)) is some(excerpt) {
       found.push(excerpt)
     }
   }

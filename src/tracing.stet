@@ -1,7 +1,6 @@
 // Works out which paragraph of each kept file a variant's paragraphs came from.
 import diff
 import ./documents { Document, Kept }
-import ./likeness { Sample }
 import ./ordering { Match, Place }
 import ./paragraphs { Paragraph }
 
@@ -11,15 +10,16 @@ const most_comparisons = 10_000
 // A paragraph of one of the originals.
 pub data Source { file: Frozen<Document>, at: Size }
 
-// For each of a variant's paragraphs, which paragraph of a kept file it came from, and whether it's
-// still in that file's order. For each of that file's, `made` has those that came from it, and
-// `holders` has the one that's still in its place, in any kept file's wording.
+// Reads one file as an edited copy of another. In its methods, `at` is the position of a paragraph
+// in `edited`, and `source` is that of one in `base`.
 pub data Trace {
-  file: Frozen<Document>,
-  sources: List<Size?>,
-  in_place: List<Bool>,
-  made: List<List<Size>>,
-  holders: List<Size?>,
+  edited: read Document,
+  base: Frozen<Document>,
+  own: List<Size>,         // the paragraphs whose wording is the edited file's own
+  sources: List<Size?>,    // for each `at`, the source that it came from
+  in_place: List<Bool>,    // for each `at`, whether it's unchanged and in the base's order
+  made: List<List<Size>>,  // for each source, the paragraphs that came from it
+  holders: List<Size?>,    // for each source, the one that has it in place, in any kept wording
 }
 
 // `editors` traces the working chapter to each original, if the variant has a paragraph of its own.
@@ -28,8 +28,8 @@ pub data Traces { working: Trace, originals: List<Trace>, editors: List<Trace> }
 pub fn Traces.new(variant: Document, kept: Kept) -> Traces {
   own = positions_where(variant, paragraph => not kept.has(paragraph))
   var traces = Traces {
-    working: Trace(kept.working, variant),
-    originals: kept.originals.map(original => Trace(original, variant)),
+    working: Trace(variant, kept.working, own),
+    originals: kept.originals.map(original => Trace(variant, original, own)),
     editors: if own.is_empty() {
       []
     } else {
@@ -37,17 +37,17 @@ pub fn Traces.new(variant: Document, kept: Kept) -> Traces {
     },
   }
 
-  traces.hold_other_wordings(variant)
+  traces.hold_other_wordings()
   for edit original in traces.originals {
-    original.follow_words(variant, own)
-    original.drop_isolated(variant, own)
-    original.follow_places(variant, own)
+    original.follow_words()
+    original.drop_isolated()
+    original.follow_places()
   }
 
-  traces.follow_originals(variant, own)
-  traces.working.follow_words(variant, own)
-  traces.drop_lookalikes(variant)
-  for at in traces.working.loose(variant, own) {
+  traces.follow_originals()
+  traces.working.follow_words()
+  traces.drop_lookalikes()
+  for at in traces.working.loose() {
     if traces.replaced_by(at) is some(source) { traces.working.pair(at, source) }
   }
 
@@ -62,11 +62,11 @@ fn positions_where(file: Document, is_wanted: fn(Paragraph) -> Bool) -> List<Siz
 // in its place.
 fn trace_editor(working: Document, original: Frozen<Document>) -> Trace {
   own = positions_where(working, paragraph => not original.has(paragraph))
-  var traced = Trace(original, working)
-  traced.follow_words(working, own, finds_rewrites: true)
-  traced.drop_isolated(working, own)
-  traced.drop_doubtful_moves(working, own)
-  traced.follow_places(working, own)
+  var traced = Trace(working, original, own)
+  traced.follow_words(finds_rewrites: true)
+  traced.drop_isolated()
+  traced.drop_doubtful_moves()
+  traced.follow_places()
   traced
 }
 
@@ -84,8 +84,8 @@ fn Link.is_belied(self, variant: Document, working: Document, original: Document
 
 // A variant that has a paragraph in one kept file's wording has the other files' versions of it
 // too.
-fn Traces.hold_other_wordings(edit self, variant: Document) {
-  links = @editors.map(editor => editor.links(@working.file))
+fn Traces.hold_other_wordings(edit self) {
+  links = @editors.map(editor => editor.links())
   for which, found in links {
     for link in found {
       if @originals[which].holders[link.authors] is some(at) { @working.hold(at, link.mine) }
@@ -98,7 +98,7 @@ fn Traces.hold_other_wordings(edit self, variant: Document) {
     lacked = found.filter(
       link => link.is_guess
         or @working.holders[link.mine] is none
-        or link.is_belied(variant, @working.file, @originals[which].file)
+        or link.is_belied(@working.edited, @working.base, @originals[which].base)
     )
     partial = Set.of(lacked.map(link => link.authors))
     for link in found {
@@ -111,16 +111,15 @@ fn Traces.hold_other_wordings(edit self, variant: Document) {
 
 // Those that the editor rewrote past all likeness are linked in order, within their place. One that
 // the editor joined to another has no link, since it's the wording of both.
-fn Trace.links(self, working: Document) -> List<Link> {
+fn Trace.links(self) -> List<Link> {
   var found = List<Link>()
   for mine, source in @sources {
-    authors = (source else @split_from(working, mine)) else continue
-    if not @joins(working.sample(mine), authors) { found.push(Link { mine, authors }) }
+    authors = (source else @split_from(mine)) else continue
+    if not @surely_joins(mine, authors) { found.push(Link { mine, authors }) }
   }
 
-  places = @places(working, _ => true)
-  own = positions_where(working, paragraph => not @file.has(paragraph))
-  untraced = @loose(working, own).filter(at => @sources[at] is none)
+  places = @places(_ => true)
+  untraced = @loose().filter(at => @sources[at] is none)
   for run in untraced.chunks_by(at => places[at]) {
     gone = places[run[0]].inside().filter(at => not @is_used(at))
     if gone.is_empty() { continue }
@@ -136,24 +135,32 @@ fn Trace.links(self, working: Document) -> List<Link> {
   found
 }
 
-// Whether a paragraph that was made from `source` also has one of its neighbors.
-fn Trace.joins(self, made: Sample, source: Size) -> Bool {
-  @beside(source).any(
-    other => not @is_used(other)
-      and @file.sample(other).is_surely_piece_of(made, @file.sample(source))
-  )
+// Whether a paragraph that was made from `source` surely has one of its neighbors too.
+fn Trace.surely_joins(self, at: Size, source: Size) -> Bool {
+  @unused_neighbors(source)
+    .any(other => @base.sample(other).is_surely_piece_of(@edited.sample(at), @base.sample(source)))
 }
 
-fn Trace.beside(self, source: Size) -> List<Int> {
+// The neighbors of `source` that the edited file only has as pieces of this paragraph.
+pub fn Trace.joined_into(self, at: Size, source: Size) -> List<Int> {
+  @unused_neighbors(source)
+    .filter(other => @base.sample(other).is_piece_of(@edited.sample(at), @base.sample(source)))
+}
+
+fn Trace.unused_neighbors(self, source: Size) -> List<Int> {
+  @neighbors(source).filter(other => not @is_used(other))
+}
+
+fn Trace.neighbors(self, source: Size) -> List<Int> {
   [source - 1, source + 1].filter(other => 0 <= other < @made.size)
 }
 
 // An edit to a paragraph of the author's belongs to the editor's version of that one, though
 // another of the editor's may look a little more like it.
-fn Traces.follow_originals(edit self, variant: Document, own: [Size]) {
-  working = @working.file
+fn Traces.follow_originals(edit self) {
+  (variant, working) = (@working.edited, @working.base)
   for which, editor in @editors {
-    for at in own {
+    for at in copy @working.own {
       authors = @originals[which].sources[at] else continue
       ([_], [mine]) = (@originals[which].made[authors], editor.made[authors]) else continue
       is_free = @working.sources[at] is none
@@ -170,18 +177,19 @@ fn Traces.follow_originals(edit self, variant: Document, own: [Size]) {
 
 // If the originals don't tie a paragraph to the editor's that it looks like, it's only a version of
 // that one if it stands in the same place.
-fn Traces.drop_lookalikes(edit self, variant: Document) {
-  if @editors.all(editor => editor.file.is_empty()) { return }
+fn Traces.drop_lookalikes(edit self) {
+  if @editors.all(editor => editor.base.is_empty()) { return }
+  variant = @working.edited
   var doubtful = Map<Size, Size>()
-  for at in positions_where(variant, paragraph => not @working.file.has(paragraph)) {
+  for at in positions_where(variant, paragraph => not @working.base.has(paragraph)) {
     source = @working.sources[at] else continue
     if @working.holders[source] != at and not @originals_allow(at, source) { doubtful[at] = source }
   }
 
   if doubtful.is_empty() { return }
-  places = @working.places(variant, at => not doubtful.has(at))
+  places = @working.places(at => not doubtful.has(at))
   for at, source in doubtful {
-    is_edit = places[at].has(source) and variant.sample(at).is_like(@working.file.sample(source))
+    is_edit = places[at].has(source) and variant.sample(at).is_like(@working.base.sample(source))
     if not is_edit { @working.unpair(at) }
   }
 }
@@ -194,8 +202,7 @@ fn Traces.originals_allow(self, at: Size, source: Size) -> Bool {
     is_allowed = if editor.sources[source] is some(authors) {
       original.sources[at] == authors or not original.is_used(authors)
     } else {
-      editor.split_from(@working.file, source) is not none
-        or editor.excerpt_for(@working.file, source) is not none
+      editor.split_from(source) is not none or editor.excerpt_for(source) is not none
     }
 
     if is_allowed { return true }
@@ -223,22 +230,24 @@ fn Traces.replaced_by(self, at: Size) -> Size? {
 pub fn Traces.is_cut(self, at: Size) -> Bool {
   if @working.is_used(at) { return false }
   @originals.is_empty() or @originals.any(original => {
-    @working.file.counterpart(at, original.file, near: at) is some(source)
+    @working.base.counterpart(at, original.base, near: at) is some(source)
       and not original.is_used(source)
   })
 }
 
 // Traces just the paragraphs that are unchanged and in order.
-fn Trace.new(file: Frozen<Document>, variant: Document) -> Trace {
+fn Trace.new(edited: Document, base: Frozen<Document>, own: [Size]) -> Trace {
   var traced = Trace {
-    file,
-    sources: List.filled(variant.paragraphs.size, none),
-    in_place: List.filled(variant.paragraphs.size, false),
-    made: List.filled(file.paragraphs.size, []),
-    holders: List.filled(file.paragraphs.size, none),
+    edited,
+    base,
+    own,
+    sources: List.filled(edited.paragraphs.size, none),
+    in_place: List.filled(edited.paragraphs.size, false),
+    made: List.filled(base.paragraphs.size, []),
+    holders: List.filled(base.paragraphs.size, none),
   }
 
-  for item in diff.items(letters_of(file), letters_of(variant)) {
+  for item in diff.items(letters_of(base), letters_of(edited)) {
     if item is :same(source, at) {
       traced.hold(at, source)
       traced.in_place[at] = true
@@ -257,14 +266,13 @@ fn Trace.hold(edit self, at: Size, source: Size) {
 }
 
 // Traces each other paragraph to the one that's most like it, unless their places say otherwise.
-// `own` has the positions of those that no kept file has.
-fn Trace.follow_words(edit self, variant: Document, own: [Size], finds_rewrites: Bool = false) {
-  untraced = own.filter(at => @sources[at] is none)
+fn Trace.follow_words(edit self, finds_rewrites: Bool = false) {
+  untraced = @own.filter(at => @sources[at] is none)
   var next = 0
-  for at, paragraph in variant.paragraphs {
+  for at, paragraph in @edited.paragraphs {
     if @sources[at] is none
-        and variant.counterpart(at, @file, near: next) is some(found)
-        and (@file.has(paragraph) or not @is_held_from(variant, at, found)) {
+        and @edited.counterpart(at, @base, near: next) is some(found)
+        and (@base.has(paragraph) or not @is_held_from(at, found)) {
       @pair(at, found)
     }
 
@@ -274,17 +282,17 @@ fn Trace.follow_words(edit self, variant: Document, own: [Size], finds_rewrites:
   if untraced.is_empty() { return }
   unsure = untraced.filter(
     at => not (@sources[at] is some(source)
-      and variant.sample(at).is_much_like(@file.sample(source)))
+      and @edited.sample(at).is_much_like(@base.sample(source)))
   )
-  @realign(variant, unsure, finds_rewrites)
-  @drop_false_moves(variant, untraced)
+  @realign(unsure, finds_rewrites)
+  @drop_false_moves(untraced)
 }
 
 // Lines these paragraphs up, in order, with those that the file has in their place. Unless it
 // `finds_rewrites`, it only mends matches, and doesn't pair two that have none.
-fn Trace.realign(edit self, variant: Document, unsure: [Size], finds_rewrites: Bool) {
+fn Trace.realign(edit self, unsure: [Size], finds_rewrites: Bool) {
   ignored = Set.of(unsure)
-  places = @places(variant, at => not ignored.has(at))
+  places = @places(at => not ignored.has(at))
   for run in unsure.chunks_by(at => places[at]) {
     inside = places[run[0]].inside()
     if run.size * inside.size > most_comparisons { continue }
@@ -292,10 +300,10 @@ fn Trace.realign(edit self, variant: Document, unsure: [Size], finds_rewrites: B
     var matches = List<Match>()
     for at in run {
       for _, source in reverse inside {
-        (made, from) = (variant.sample(at), @file.sample(source))
+        (made, from) = (@edited.sample(at), @base.sample(source))
         if (is_lone or made.is_like(from) or made.has_like_words(from))
             and (finds_rewrites or @sources[at] is not none or @is_used(source))
-            and not @belong_elsewhere(variant, at, source) {
+            and not @belong_elsewhere(at, source) {
           matches.push(Match { at, source, likeness: made.closeness(from) })
         }
       }
@@ -306,75 +314,77 @@ fn Trace.realign(edit self, variant: Document, unsure: [Size], finds_rewrites: B
 }
 
 // Whether either of these two has a match that's clearly better than the other.
-fn Trace.belong_elsewhere(self, variant: Document, at: Size, source: Size) -> Bool {
-  (made, from) = (variant.sample(at), @file.sample(source))
+fn Trace.belong_elsewhere(self, at: Size, source: Size) -> Bool {
+  (made, from) = (@edited.sample(at), @base.sample(source))
   @holders[source] is not none
-    or variant.has(@file.paragraphs[source])
-    or @made[source].any(other => from.clearly_prefers(variant.sample(other), made))
-    or (@sources[at] is some(found) and made.clearly_prefers(@file.sample(found), from))
+    or @edited.has(@base.paragraphs[source])
+    or @made[source].any(other => from.clearly_prefers(@edited.sample(other), made))
+    or (@sources[at] is some(found) and made.clearly_prefers(@base.sample(found), from))
 }
 
-// Nothing was moved from a place where the variant has another version of it, unless it was split.
-fn Trace.drop_false_moves(edit self, variant: Document, own: [Size]) {
-  places = @places(variant, _ => true)
-  for at in own {
+// Nothing was moved from a place where the edited file has another version of it, unless it was
+// split.
+fn Trace.drop_false_moves(edit self, guessed: [Size]) {
+  places = @places(_ => true)
+  for at in guessed {
     source = @sources[at] else continue
     if places[at].has(source) { continue }
-    (sample, whole) = (variant.sample(at), @file.sample(source))
+    (sample, whole) = (@edited.sample(at), @base.sample(source))
     if @made[source].any(
       other => places[other].has(source)
-        and not sample.is_surely_piece_of(whole, variant.sample(other))
+        and not sample.is_surely_piece_of(whole, @edited.sample(other))
     ) {
       @unpair(at)
     }
   }
 }
 
-fn Trace.drop_doubtful_moves(edit self, variant: Document, own: [Size]) {
-  places = @places(variant, _ => true)
-  for at in own {
-    if @doubtful_source(variant, at) is some(source) and not places[at].has(source) { @unpair(at) }
+fn Trace.drop_doubtful_moves(edit self) {
+  places = @places(_ => true)
+  for at in copy @own {
+    if @doubtful_source(at) is some(source) and not places[at].has(source) { @unpair(at) }
   }
 }
 
 // An original of a whole book has lines in other chapters that look like this one's.
-fn Trace.drop_isolated(edit self, variant: Document, own: [Size]) {
+fn Trace.drop_isolated(edit self) {
   if @made.size <= @sources.size { return }
-  for at in own {
-    source = @doubtful_source(variant, at) else continue
-    if not @beside(source).any(other => @is_used(other)) { @unpair(at) }
+  for at in copy @own {
+    source = @doubtful_source(at) else continue
+    if not @neighbors(source).any(other => @is_used(other)) { @unpair(at) }
   }
 }
 
 // This paragraph's source, if they may only be alike by chance.
-fn Trace.doubtful_source(self, variant: Document, at: Size) -> Size? {
+fn Trace.doubtful_source(self, at: Size) -> Size? {
   source = try @sources[at]
-  if variant.sample(at).may_match_by_chance(@file.sample(source)) { source } else { none }
+  if @edited.sample(at).may_match_by_chance(@base.sample(source)) { source } else { none }
 }
 
-// A paragraph that the variant still has wasn't edited into this one, however alike they are. But
-// one that's longer than its holder may have been split into the two.
-fn Trace.is_held_from(self, variant: Document, at: Size, source: Size) -> Bool {
+// A paragraph that the edited file still has wasn't edited into this one, however alike they are.
+// But one that's longer than its holder may have been split into the two.
+fn Trace.is_held_from(self, at: Size, source: Size) -> Bool {
   holder = @holders[source] else return false
-  not variant.sample(at).is_surely_piece_of(@file.sample(source), variant.sample(holder))
+  not @edited.sample(at).is_surely_piece_of(@base.sample(source), @edited.sample(holder))
 }
 
-// One paragraph of the variant's own, in the place of just one that it lacks, came from that one.
-fn Trace.follow_places(edit self, variant: Document, own: [Size]) {
-  for at in @loose(variant, own) {
+// One paragraph of the edited file's own, in the place of just one that it lacks, came from that
+// one.
+fn Trace.follow_places(edit self) {
+  for at in @loose() {
     if @lone_gap(at) is some(source) { @pair(at, source) }
   }
 }
 
-// Where each of the variant's paragraphs stands, going by the sources of those that `counts`.
-fn Trace.places(self, variant: Document, counts: fn(Size) -> Bool) -> List<Place> {
+// Where each of the edited file's paragraphs stands, going by the sources of those that `counts`.
+fn Trace.places(self, counts: fn(Size) -> Bool) -> List<Place> {
   var matches = List<Match>()
   for at, found in @sources {
     if found is some(source) and counts(at) {
       likeness = if @holders[source] == at {
         1.0
       } else {
-        variant.sample(at).closeness(@file.sample(source))
+        @edited.sample(at).closeness(@base.sample(source))
       }
 
       matches.push(Match { at, source, likeness })
@@ -388,28 +398,28 @@ fn letters_of(file: Document) -> List<List<u8>> {
   file.paragraphs.map(paragraph => paragraph.letters)
 }
 
-pub fn Trace.source_of(self, at: Size) -> Source? { Source { file: @file, at: try @sources[at] } }
+pub fn Trace.source_of(self, at: Size) -> Source? { Source { file: @base, at: try @sources[at] } }
 
 pub fn Trace.is_used(self, source: Size) -> Bool {
   not @made[source].is_empty() or @holders[source] is not none
 }
 
-// The variant's own paragraphs that have no source to themselves, and weren't split off another.
-fn Trace.loose(self, variant: Document, own: [Size]) -> List<Size> {
-  own.filter(at => {
-    not (@sources[at] is some(source) and @made[source].size == 1)
-      and @split_from(variant, at) is none
+// The edited file's own paragraphs that have no source to themselves, and weren't split off
+// another.
+fn Trace.loose(self) -> List<Size> {
+  @own.filter(at => {
+    not (@sources[at] is some(source) and @made[source].size == 1) and @split_from(at) is none
   })
 }
 
-// Finds a neighbor's source that this paragraph of the variant is a piece of.
-pub fn Trace.split_from(self, variant: Document, at: Size) -> Size? {
+// Finds a neighbor's source that this paragraph of the edited file is a piece of.
+pub fn Trace.split_from(self, at: Size) -> Size? {
   (above, below) = @traced_neighbors(at)
   for neighbor in [above, below] {
     if neighbor is some(rest)
         and @sources[rest] is some(whole)
-        and variant.sample(at).is_piece_of(@file.sample(whole), variant.sample(rest))
-        and not @is_held_from(variant, at, whole) {
+        and @edited.sample(at).is_piece_of(@base.sample(whole), @edited.sample(rest))
+        and not @is_held_from(at, whole) {
       return whole
     }
   }
@@ -419,16 +429,16 @@ pub fn Trace.split_from(self, variant: Document, at: Size) -> Size? {
 
 // Finds this paragraph inside a much longer one, next to its neighbors' sources, and returns that
 // part of it. The longer one was split into many, or its file marks no paragraphs.
-pub fn Trace.excerpt_for(self, variant: Document, at: Size) -> Paragraph? {
+pub fn Trace.excerpt_for(self, at: Size) -> Paragraph? {
   (above, below) = @traced_neighbors(at)
   first = if above is some(neighbor) { (try @sources[neighbor]) + 1 } else { 0 }
   last = if below is some(neighbor) { (try @sources[neighbor]) - 1 } else { @made.size - 1 }
-  size = variant.paragraphs[at].letters.size
+  size = @edited.paragraphs[at].letters.size
   for whole in Set.of([first, last]) {
     if 0 <= whole < @made.size
         and not @is_used(whole)
-        and variant.sample(at).find_in(@file.sample(whole)) is some(start) {
-      return @file.paragraphs[whole].excerpt(start - size, start + 2 * size)
+        and @edited.sample(at).find_in(@base.sample(whole)) is some(start) {
+      return @base.paragraphs[whole].excerpt(start - size, start + 2 * size)
     }
   }
 
