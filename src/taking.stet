@@ -5,7 +5,7 @@ import ./edits { Passage }
 import ./merging { Piece }
 import ./paragraphs { Paragraph }
 import ./tokens
-import ./tracing { Traces }
+import ./tracing { Bridge, Traces }
 
 // `at` and `before` are positions of the working chapter's paragraphs.
 pub type Outcome =
@@ -80,16 +80,12 @@ fn Comparison.lacks(self, source: Int) -> Bool {
 // If the editor joined the two instead, its words are still there.
 fn Comparison.was_dropped(self, at: Size, source: Size) -> Bool {
   mine = @kept.working.sample(source)
-  for which, original in @kept.originals {
-    if (@traces.originals[which].sources[at], @traces.editors[which].sources[source])
-          is (some(one), some(other))
-        and original.paragraphs[one].letters != original.paragraphs[other].letters
-        and not original.sample(one).is_piece_of(mine, original.sample(other)) {
-      return true
-    }
-  }
-
-  false
+  @traces.bridges().any(bridge => {
+    original = bridge.editor.base
+    (bridge.variant.sources[at], bridge.editor.sources[source]) is (some(one), some(other))
+      and original.paragraphs[one].letters != original.paragraphs[other].letters
+      and not original.sample(one).is_piece_of(mine, original.sample(other))
+  })
 }
 
 // Whether the variant joined this to a paragraph of the author's, which the editor's doesn't
@@ -152,15 +148,15 @@ fn Comparison.merge(self, at: Size, source: Size) -> Outcome {
 // pass for its edits, and could undo the editor's.
 fn Comparison.base_of(self, at: Size, source: Size) -> Paragraph? {
   var found = List<Paragraph>()
-  for which, original in @traces.originals {
-    editor = @traces.editors[which]
-    place = original.sources[at]
+  for bridge in @traces.bridges() {
+    Bridge { variant, editor } = bridge
+    place = variant.sources[at]
       else editor.sources[source]
-      else original.split_from(at)
+      else variant.split_from(at)
       else editor.split_from(source)
     if place is some(position) {
-      found.push(original.base.paragraphs[position])
-    } else if (original.excerpt_for(at) else editor.excerpt_for(source)) is some(excerpt) {
+      found.push(variant.base.paragraphs[position])
+    } else if (variant.excerpt_for(at) else editor.excerpt_for(source)) is some(excerpt) {
       found.push(excerpt)
     }
   }

@@ -22,52 +22,81 @@ pub data Trace {
   holders: List<Size?>,    // for each source, the one that has it in place, in any kept wording
 }
 
-// `editors` traces the working chapter to each original, if the variant has a paragraph of its own.
+// The variant, traced to the working chapter and to each original. `editors` traces the working
+// chapter to each original, and is empty unless the variant has a paragraph of its own.
 pub data Traces { working: Trace, originals: List<Trace>, editors: List<Trace> }
 
+// An original links the variant to the working chapter, since both are traced to it.
+pub data Bridge { variant: read Trace, editor: read Trace }
+
+// Which two files a trace is between.
+type Route = chapter_to_original | variant_to_original | variant_to_chapter(bridges: [Bridge])
+
+// Each route is traced with the help of those before it. The chapter and the variant may each be
+// one round of edits from the original, but two from each other, so that route comes last.
 pub fn Traces.new(variant: Document, kept: Kept) -> Traces {
   own = positions_where(variant, paragraph => not kept.has(paragraph))
-  var traces = Traces {
-    working: Trace(variant, kept.working, own),
-    originals: kept.originals.map(original => Trace(variant, original, own)),
-    editors: if own.is_empty() {
-      []
-    } else {
-      kept.originals.map(original => trace_editor(kept.working, original))
-    },
+  editors: List<Trace> = if own.is_empty() {
+    []
+  } else {
+    kept.originals.map(original => trace_editor(kept.working, original))
   }
 
-  traces.hold_other_wordings()
-  for edit original in traces.originals {
-    original.follow_words()
-    original.drop_isolated()
-    original.follow_places()
-  }
+  var working = Trace(variant, kept.working, own)
+  var originals = kept.originals.map(original => Trace(variant, original, own))
+  hold_other_wordings(edit working, edit originals, editors)
+  for edit original in originals { original.complete(:variant_to_original) }
 
-  traces.follow_originals()
-  traces.working.follow_words()
-  traces.drop_lookalikes()
-  for at in traces.working.loose() {
-    if traces.replaced_by(at) is some(source) { traces.working.pair(at, source) }
-  }
+  bridges = bridges_of(originals, editors)
+  for bridge in bridges { working.follow(bridge) }
+  working.complete(:variant_to_chapter(bridges))
+  Traces { working, originals, editors }
+}
 
-  traces
+fn trace_editor(working: Document, original: Frozen<Document>) -> Trace {
+  own = positions_where(working, paragraph => not original.has(paragraph))
+  var editor = Trace(working, original, own)
+  editor.complete(:chapter_to_original)
+  editor
+}
+
+// Traces the paragraphs that were changed, by the same steps on every route.
+fn Trace.complete(edit self, route: Route) {
+  // Words come first, since a paragraph's place is only known from its neighbors' sources.
+  guessed = @own.filter(at => @sources[at] is none)
+  @pair_by_words()
+
+  // Places then correct them. A wrong match is mended if it can be, and else taken back.
+  @realign(guessed, route)
+  for at in @chance_matches(guessed, route) { @unpair(at) }
+
+  // Place alone is the last resort, and can use the gaps that were just opened.
+  for at in @loose() {
+    if @replaced_by(at, route) is some(source) { @pair(at, source) }
+  }
+}
+
+pub fn Traces.bridges(self) -> List<Bridge> { bridges_of(@originals, @editors) }
+
+fn bridges_of(originals: [Trace], editors: [Trace]) -> List<Bridge> {
+  List.filled_by(editors.size, at => Bridge { variant: originals[at], editor: editors[at] })
+}
+
+// Whether the variant lacks this paragraph of the working chapter. If the original lacks it too,
+// then the variant is just older than the working chapter.
+pub fn Traces.is_cut(self, source: Size) -> Bool {
+  not @working.is_used(source)
+    and (@originals.is_empty()
+      or @originals.any(original => original.lacks_version_of(@working.base, source)))
+}
+
+// Whether the base has a version of this paragraph of a third file, and the edited file doesn't.
+fn Trace.lacks_version_of(self, file: Document, position: Size) -> Bool {
+  file.counterpart(position, @base, near: position) is some(source) and not @is_used(source)
 }
 
 fn positions_where(file: Document, is_wanted: fn(Paragraph) -> Bool) -> List<Size> {
   List.filled_by(file.paragraphs.size, at => Size(at)).filter(at => is_wanted(file.paragraphs[at]))
-}
-
-// Other traces go by this one, so it takes more to count a paragraph as moved, and less to find one
-// in its place.
-fn trace_editor(working: Document, original: Frozen<Document>) -> Trace {
-  own = positions_where(working, paragraph => not original.has(paragraph))
-  var traced = Trace(working, original, own)
-  traced.follow_words(finds_rewrites: true)
-  traced.drop_isolated()
-  traced.drop_doubtful_moves()
-  traced.follow_places()
-  traced
 }
 
 // A paragraph of the working chapter, and the original's that it's the editor's wording of. If the
@@ -84,11 +113,11 @@ fn Link.is_belied(self, variant: Document, working: Document, original: Document
 
 // A variant that has a paragraph in one kept file's wording has the other files' versions of it
 // too.
-fn Traces.hold_other_wordings(edit self) {
-  links = @editors.map(editor => editor.links())
+fn hold_other_wordings(edit working: Trace, edit originals: List<Trace>, editors: [Trace]) {
+  links = editors.map(editor => editor.links())
   for which, found in links {
     for link in found {
-      if @originals[which].holders[link.authors] is some(at) { @working.hold(at, link.mine) }
+      if originals[which].holders[link.authors] is some(at) { working.hold(at, link.mine) }
     }
   }
 
@@ -97,13 +126,13 @@ fn Traces.hold_other_wordings(edit self) {
   for which, found in links {
     lacked = found.filter(
       link => link.is_guess
-        or @working.holders[link.mine] is none
-        or link.is_belied(@working.edited, @working.base, @originals[which].base)
+        or working.holders[link.mine] is none
+        or link.is_belied(working.edited, working.base, originals[which].base)
     )
     partial = Set.of(lacked.map(link => link.authors))
     for link in found {
-      if not partial.has(link.authors) and @working.holders[link.mine] is some(at) {
-        @originals[which].hold(at, link.authors)
+      if not partial.has(link.authors) and working.holders[link.mine] is some(at) {
+        originals[which].hold(at, link.authors)
       }
     }
   }
@@ -118,7 +147,7 @@ fn Trace.links(self) -> List<Link> {
     if not @surely_joins(mine, authors) { found.push(Link { mine, authors }) }
   }
 
-  places = @places(_ => true)
+  places = @places()
   untraced = @loose().filter(at => @sources[at] is none)
   for run in untraced.chunks_by(at => places[at]) {
     gone = places[run[0]].inside().filter(at => not @is_used(at))
@@ -157,82 +186,44 @@ fn Trace.neighbors(self, source: Size) -> List<Int> {
 
 // An edit to a paragraph of the author's belongs to the editor's version of that one, though
 // another of the editor's may look a little more like it.
-fn Traces.follow_originals(edit self) {
-  (variant, working) = (@working.edited, @working.base)
-  for which, editor in @editors {
-    for at in copy @working.own {
-      authors = @originals[which].sources[at] else continue
-      ([_], [mine]) = (@originals[which].made[authors], editor.made[authors]) else continue
-      is_free = @working.sources[at] is none
-        and not @working.is_used(mine)
-        and not variant.has(working.paragraphs[mine])
-      if is_free
-          and not (variant.counterpart(at, working, near: mine) is some(found)
-            and variant.sample(at).clearly_prefers(working.sample(found), working.sample(mine))) {
-        @working.pair(at, mine)
-      }
+fn Trace.follow(edit self, bridge: Bridge) {
+  for at in bridge.variant.own {
+    authors = bridge.variant.sources[at] else continue
+    ([_], [mine]) = (bridge.variant.made[authors], bridge.editor.made[authors]) else continue
+    is_free =
+      @sources[at] is none and not @is_used(mine) and not @edited.has(@base.paragraphs[mine])
+    if is_free
+        and not (@edited.counterpart(at, @base, near: mine) is some(found)
+          and @edited.sample(at).clearly_prefers(@base.sample(found), @base.sample(mine))) {
+      @pair(at, mine)
     }
   }
 }
 
-// If the originals don't tie a paragraph to the editor's that it looks like, it's only a version of
-// that one if it stands in the same place.
-fn Traces.drop_lookalikes(edit self) {
-  if @editors.all(editor => editor.base.is_empty()) { return }
-  variant = @working.edited
-  var doubtful = Map<Size, Size>()
-  for at in positions_where(variant, paragraph => not @working.base.has(paragraph)) {
-    source = @working.sources[at] else continue
-    if @working.holders[source] != at and not @originals_allow(at, source) { doubtful[at] = source }
-  }
-
-  if doubtful.is_empty() { return }
-  places = @working.places(at => not doubtful.has(at))
-  for at, source in doubtful {
-    is_edit = places[at].has(source) and variant.sample(at).is_like(@working.base.sample(source))
-    if not is_edit { @working.unpair(at) }
+// Whether the original has the passage of the working chapter's `mine`, and no paragraph of the
+// variant came from that instead of `at`.
+fn Bridge.allows(self, at: Size, mine: Size) -> Bool {
+  if @editor.sources[mine] is some(authors) {
+    @variant.sources[at] == authors or not @variant.is_used(authors)
+  } else {
+    @editor.split_from(mine) is not none or @editor.excerpt_for(mine) is not none
   }
 }
 
-// Whether an original has the passage of the working chapter's `source`, and no other paragraph of
-// the variant came from that instead.
-fn Traces.originals_allow(self, at: Size, source: Size) -> Bool {
-  for which, editor in @editors {
-    original = @originals[which]
-    is_allowed = if editor.sources[source] is some(authors) {
-      original.sources[at] == authors or not original.is_used(authors)
-    } else {
-      editor.split_from(source) is not none or editor.excerpt_for(source) is not none
-    }
-
-    if is_allowed { return true }
-  }
-
-  false
-}
-
-// Finds the working chapter's paragraph that the variant's replaces, however unlike they are. It's
+// Finds the paragraph that this one replaces, however unlike they are. In the working chapter it's
 // never one that the editor added, since the variant may have added its own in the same place.
-fn Traces.replaced_by(self, at: Size) -> Size? {
-  which = @originals.find_where(original => original.sources[at] is not none) else {
-    place = try @working.lone_gap(at)
-    return if @is_cut(place) { place } else { none }
+fn Trace.replaced_by(self, at: Size, route: Route) -> Size? {
+  :variant_to_chapter(bridges) = route else return @lone_gap(at)
+  for bridge in bridges {
+    authors = bridge.variant.sources[at] else continue
+    if bridge.editor.made[authors] is [mine] and not @is_used(mine) { return mine }
+    gap = try @lone_gap(at)
+    return if bridge.editor.sources[gap] is none { gap } else { none }
   }
 
-  authors = try @originals[which].sources[at]
-  if @editors[which].made[authors] is [edited] and not @working.is_used(edited) { return edited }
-  place = try @working.lone_gap(at)
-  if @editors[which].sources[place] is none { place } else { none }
-}
-
-// Whether the variant lacks this paragraph of the working chapter. If the original lacks it too,
-// then the variant is just older than the working chapter.
-pub fn Traces.is_cut(self, at: Size) -> Bool {
-  if @working.is_used(at) { return false }
-  @originals.is_empty() or @originals.any(original => {
-    @working.base.counterpart(at, original.base, near: at) is some(source)
-      and not original.is_used(source)
-  })
+  gap = try @lone_gap(at)
+  is_cut = bridges.is_empty() or bridges.any(bridge => bridge.variant.lacks_version_of(@base, gap))
+  if is_cut { gap } else { none }
 }
 
 // Traces just the paragraphs that are unchanged and in order.
@@ -265,34 +256,30 @@ fn Trace.hold(edit self, at: Size, source: Size) {
   if @sources[at] is none or @sources[at] == source - 1 { @pair(at, source) }
 }
 
-// Traces each other paragraph to the one that's most like it, unless their places say otherwise.
-fn Trace.follow_words(edit self, finds_rewrites: Bool = false) {
-  untraced = @own.filter(at => @sources[at] is none)
+// Traces each paragraph that has no source yet to the one that's most like it, wherever that is.
+fn Trace.pair_by_words(edit self) {
   var next = 0
-  for at, paragraph in @edited.paragraphs {
+  for at in 0..@sources.size {
     if @sources[at] is none
         and @edited.counterpart(at, @base, near: next) is some(found)
-        and (@base.has(paragraph) or not @is_held_from(at, found)) {
+        and (@base.has(@edited.paragraphs[at]) or not @is_held_from(at, found)) {
       @pair(at, found)
     }
 
     if @sources[at] is some(source) { next = source + 1 }
   }
+}
 
-  if untraced.is_empty() { return }
-  unsure = untraced.filter(
+// Lines up the guesses that aren't sure, in order, with the paragraphs that the base has in their
+// place.
+fn Trace.realign(edit self, guessed: [Size], route: Route) {
+  unsure = guessed.filter(
     at => not (@sources[at] is some(source)
       and @edited.sample(at).is_much_like(@base.sample(source)))
   )
-  @realign(unsure, finds_rewrites)
-  @drop_false_moves(untraced)
-}
+  if unsure.is_empty() { return }
 
-// Lines these paragraphs up, in order, with those that the file has in their place. Unless it
-// `finds_rewrites`, it only mends matches, and doesn't pair two that have none.
-fn Trace.realign(edit self, unsure: [Size], finds_rewrites: Bool) {
-  ignored = Set.of(unsure)
-  places = @places(at => not ignored.has(at))
+  places = @places(ignoring: unsure)
   for run in unsure.chunks_by(at => places[at]) {
     inside = places[run[0]].inside()
     if run.size * inside.size > most_comparisons { continue }
@@ -302,7 +289,7 @@ fn Trace.realign(edit self, unsure: [Size], finds_rewrites: Bool) {
       for _, source in reverse inside {
         (made, from) = (@edited.sample(at), @base.sample(source))
         if (is_lone or made.is_like(from) or made.has_like_words(from))
-            and (finds_rewrites or @sources[at] is not none or @is_used(source))
+            and @may_realign(at, source, route)
             and not @belong_elsewhere(at, source) {
           matches.push(Match { at, source, likeness: made.closeness(from) })
         }
@@ -311,6 +298,12 @@ fn Trace.realign(edit self, unsure: [Size], finds_rewrites: Bool) {
 
     for found in ordering.unmoved(matches) { @pair(found.at, found.source) }
   }
+}
+
+// The other routes go by the chapter's, so that one has to find even heavy rewrites. A variant's
+// matches are only mended, since two paragraphs that have none may be an addition and a cut.
+fn Trace.may_realign(self, at: Size, source: Size, route: Route) -> Bool {
+  route is :chapter_to_original or @sources[at] is not none or @is_used(source)
 }
 
 // Whether either of these two has a match that's clearly better than the other.
@@ -322,43 +315,78 @@ fn Trace.belong_elsewhere(self, at: Size, source: Size) -> Bool {
     or (@sources[at] is some(found) and made.clearly_prefers(@base.sample(found), from))
 }
 
-// Nothing was moved from a place where the edited file has another version of it, unless it was
-// split.
-fn Trace.drop_false_moves(edit self, guessed: [Size]) {
-  places = @places(_ => true)
-  for at in guessed {
-    source = @sources[at] else continue
-    if places[at].has(source) { continue }
-    (sample, whole) = (@edited.sample(at), @base.sample(source))
-    if @made[source].any(
-      other => places[other].has(source)
-        and not sample.is_surely_piece_of(whole, @edited.sample(other))
-    ) {
-      @unpair(at)
+// The paragraphs whose sources should be taken back.
+fn Trace.chance_matches(self, guessed: [Size], route: Route) -> List<Size> {
+  echoes = @echoes(guessed)
+  match route {
+    :variant_to_original => echoes + @in_other_chapters()
+
+    // The other routes go by this one, so a weak match isn't enough to show a move.
+    :chapter_to_original => {
+      wrong = echoes + @in_other_chapters()
+      weak = @matched_where(@own, (at, source) => @is_weak(at, source))
+      wrong + @out_of_place(weak, ignoring: wrong)
+    }
+
+    // A match that no original allows has to be both alike and in place.
+    :variant_to_chapter(bridges) => {
+      doubtful = @unbridged(bridges)
+      unlike = @matched_where(
+        doubtful,
+        (at, source) => not @edited.sample(at).is_like(@base.sample(source)),
+      )
+      echoes + unlike + @out_of_place(doubtful, ignoring: echoes + doubtful)
     }
   }
 }
 
-fn Trace.drop_doubtful_moves(edit self) {
-  places = @places(_ => true)
-  for at in copy @own {
-    if @doubtful_source(at) is some(source) and not places[at].has(source) { @unpair(at) }
-  }
+// These seem to be moved from a place where the edited file still has a version of their source.
+// Unless that was split into the two, they only echo it.
+fn Trace.echoes(self, guessed: [Size]) -> List<Size> {
+  sharing = @matched_where(guessed, (_, source) => @made[source].size > 1)
+  if sharing.is_empty() { return [] }
+
+  places = @places()
+  @matched_where(sharing, (at, source) => {
+    not places[at].has(source) and @made[source].any(other => {
+      places[other].has(source)
+        and not @edited.sample(at).is_surely_piece_of(@base.sample(source), @edited.sample(other))
+    })
+  })
 }
 
-// An original of a whole book has lines in other chapters that look like this one's.
-fn Trace.drop_isolated(edit self) {
-  if @made.size <= @sources.size { return }
-  for at in copy @own {
-    source = @doubtful_source(at) else continue
-    if not @neighbors(source).any(other => @is_used(other)) { @unpair(at) }
-  }
+// An original of a whole book has lines in other chapters that look like this one's. Nothing comes
+// from their neighbors.
+fn Trace.in_other_chapters(self) -> List<Size> {
+  if @base.paragraphs.size <= @edited.paragraphs.size { return [] }
+  @matched_where(@own, (at, source) => {
+    @is_weak(at, source) and not @neighbors(source).any(other => @is_used(other))
+  })
 }
 
-// This paragraph's source, if they may only be alike by chance.
-fn Trace.doubtful_source(self, at: Size) -> Size? {
-  source = try @sources[at]
-  if @edited.sample(at).may_match_by_chance(@base.sample(source)) { source } else { none }
+// The variant's paragraphs that were matched with one of the editor's, though no original allows
+// it.
+fn Trace.unbridged(self, bridges: [Bridge]) -> List<Size> {
+  if bridges.all(bridge => bridge.editor.base.is_empty()) { return [] }
+  changed = positions_where(@edited, paragraph => not @base.has(paragraph))
+  @matched_where(changed, (at, source) => {
+    @holders[source] != at and not bridges.any(bridge => bridge.allows(at, source))
+  })
+}
+
+fn Trace.out_of_place(self, suspects: [Size], ignoring: [Size]) -> List<Size> {
+  if suspects.is_empty() { return [] }
+  places = @places(ignoring)
+  @matched_where(suspects, (at, source) => not places[at].has(source))
+}
+
+fn Trace.is_weak(self, at: Size, source: Size) -> Bool {
+  @edited.sample(at).may_match_by_chance(@base.sample(source))
+}
+
+// Those of these paragraphs that have a source, and pass this test with it.
+fn Trace.matched_where(self, positions: [Size], passes: fn(Size, Size) -> Bool) -> List<Size> {
+  positions.filter(at => @sources[at] is some(source) and passes(at, source))
 }
 
 // A paragraph that the edited file still has wasn't edited into this one, however alike they are.
@@ -368,19 +396,12 @@ fn Trace.is_held_from(self, at: Size, source: Size) -> Bool {
   not @edited.sample(at).is_surely_piece_of(@base.sample(source), @edited.sample(holder))
 }
 
-// One paragraph of the edited file's own, in the place of just one that it lacks, came from that
-// one.
-fn Trace.follow_places(edit self) {
-  for at in @loose() {
-    if @lone_gap(at) is some(source) { @pair(at, source) }
-  }
-}
-
-// Where each of the edited file's paragraphs stands, going by the sources of those that `counts`.
-fn Trace.places(self, counts: fn(Size) -> Bool) -> List<Place> {
+// Where each paragraph stands in the base, going by the sources of the others.
+fn Trace.places(self, ignoring: [Size] = []) -> List<Place> {
+  ignored = Set.of(ignoring)
   var matches = List<Match>()
   for at, found in @sources {
-    if found is some(source) and counts(at) {
+    if found is some(source) and not ignored.has(at) {
       likeness = if @holders[source] == at {
         1.0
       } else {
