@@ -9,6 +9,8 @@ import ./rereading
 // The files that the editor has named, whatever their names would suggest.
 pub data Choices { working: List<Text> = [], originals: List<Text> = [] }
 
+pub fn Choices.all(self) -> List<Text> { @working + @originals }
+
 pub data Chapter { kept: Kept, variants: List<Frozen<Document>> = [] }
 
 // Why a file that's named like a variant isn't in any chapter.
@@ -163,9 +165,9 @@ pub fn align(edit files: List<Frozen<Document>>, choices: Choices) {
 }
 
 fn sure_seams(files: [Frozen<Document>], choices: Choices) -> Seams {
-  named = choices.working + choices.originals
+  chosen = choices.all()
   documents.seams_of(files.filter(file => {
-    not file.name.is_marked() or named.has(file.file_name) or is_original(file, files)
+    not file.name.is_marked() or chosen.has(file.file_name) or is_original(file, files)
   }))
 }
 
@@ -207,9 +209,7 @@ pub fn unread_original(kept: Kept, files: [Frozen<Document>], unread: [Text]) ->
 // Whether a file that couldn't be read is named like a variant.
 pub fn may_be_variant(file_name: Str, files: [Frozen<Document>]) -> Bool {
   name = names.parse(file_name)
-  name.is_marked()
-    and (not name.is_original
-      or files.any(other => other.name.is_original and name.derives_from(other.name)))
+  name.is_marked() and (not name.is_original or copies_an_original(name, files))
 }
 
 // A stray is named like a variant, and has yet to be placed.
@@ -256,23 +256,31 @@ fn roles_of(
   roles
 }
 
+// A copy of the original is a variant like any other.
 fn is_original(file: Frozen<Document>, files: [Frozen<Document>]) -> Bool {
-  is_named_original(file, files) or (file.name.is_original and is_no_mere_copy(file, files))
+  is_first_original(file, files) or (file.name.is_original and is_no_mere_copy(file, files))
 }
 
-// A copy of the original is a variant like any other.
-fn is_named_original(file: Document, files: [Frozen<Document>]) -> Bool {
+fn is_first_original(file: Document, files: [Frozen<Document>]) -> Bool {
   claim result == is_original_by_name(file, files)
 
-  file.name.is_original
-    and not files.any(other => other.name.is_original and file.name.derives_from(other.name))
+  file.name.is_original and not copies_an_original(file.name, files)
+}
+
+// The originals that this name says it's a copy of, as "one original (2)" does of "one original".
+fn copied_originals(name: Name, files: [Frozen<Document>]) -> List<Frozen<Document>> {
+  files.filter(other => other.name.is_original and name.derives_from(other.name))
+}
+
+fn copies_an_original(name: Name, files: [Frozen<Document>]) -> Bool {
+  not copied_originals(name, files).is_empty()
 }
 
 // "Final Notice original" is named as a copy of "Notice original", but its text may show that it's
 // an original in its own right. If there's a "Final Notice", only a nearly whole copy counts as
 // one.
 fn is_no_mere_copy(file: Frozen<Document>, files: [Frozen<Document>]) -> Bool {
-  sources = files.filter(other => other.name.is_original and file.name.derives_from(other.name))
+  sources = copied_originals(file.name, files)
   if files.first_where(other => file.name.is_original_of(other.name)) is some(chapter) {
     text = if file.is_empty() { chapter } else { file }
     return not text.is_empty()
@@ -389,7 +397,7 @@ fn is_for_another(
 ) -> Bool {
   if original.name.is_original_of(working.name) { return false }
   is_spoken_for = named.any(name => original.name.is_original_of(name))
-    or originals.any(other => other.name.is_original and original.name.derives_from(other.name))
+    or copies_an_original(original.name, originals)
   if not is_spoken_for { return false }
   if working.is_empty() {
     return originals.any(other => other.name.is_original_of(working.name))
@@ -470,18 +478,18 @@ fn homes_of(
   choices: Choices,
 ) -> List<Int> {
   positions = List.filled_by(chapters.size, at => at)
-  named = positions.filter(at => choices.working.has(chapters[at].kept.working.file_name))
+  chosen = positions.filter(at => choices.working.has(chapters[at].kept.working.file_name))
   var homes = positions.filter(at => fits_by_name(stray, chapters[at].kept))
   if homes.all(at => chapters[at].kept.working.is_empty()) {
     // An empty chapter keeps the copies of its title, unless the editor names another to go by.
     is_held = not homes.is_empty() or awaits_empty_stand_in(stray.name.title, strays, chapters)
-    for at in if is_held { named } else { positions } {
+    for at in if is_held { chosen } else { positions } {
       if fits(stray, chapters[at].kept, file => is_mostly(stray, file)) { homes.push_unique(at) }
     }
   }
 
-  chosen = homes.filter(at => named.has(at))
-  if chosen.is_empty() { homes } else { chosen }
+  preferred = homes.filter(at => chosen.has(at))
+  if preferred.is_empty() { homes } else { preferred }
 }
 
 // Whether no chapter has this title yet, and an empty file may stand in for one: for its own

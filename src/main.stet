@@ -163,7 +163,7 @@ fn run(options: Options) -> Report {
     none
   }
 
-  var found = reading.read_all(folder, choices.working + choices.originals, gathered)
+  var found = reading.read_all(folder, choices.all(), gathered)
   grouping.align(edit found.files, choices)
   unread = found.unread.map(file => file.file_name)
   plan = grouping.group(found.files, unread, choices)

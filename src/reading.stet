@@ -7,13 +7,13 @@ import ./names
 pub data Unread { file_name: Text, reason: Text }
 pub data Found { files: List<Frozen<Document>> = [], unread: List<Unread> = [] }
 
-// Reads the plain text files that are directly in the folder, and the `named` ones. It fails if one
-// of those can't be read, since the editor is relying on it. `gathered` is a path to read as if it
-// were in the folder.
-pub fn read_all(folder: io.Folder, named: [Text], gathered: Str?) -> Found {
+// Reads the plain text files that are directly in the folder, and the `chosen` ones. It fails if
+// one of those can't be read, since the editor is relying on it. `gathered` is a path to read as if
+// it were in the folder.
+pub fn read_all(folder: io.Folder, chosen: [Text], gathered: Str?) -> Found {
   claim if succeeds { documents.have_own_names(result.files) }
 
-  var file_names = Set.of(named)
+  var file_names = Set.of(chosen)
   for entry in folder.list() {
     if is_looked_at(entry.name, entry.stat) { file_names.add(entry.name) }
   }
@@ -28,7 +28,7 @@ pub fn read_all(folder: io.Folder, named: [Text], gathered: Str?) -> Found {
       and every file in found.files { not _rest.has(file.file_name) }
 
     file = read_document(folder, file_name) catch e {
-      if named.has(file_name) { fail e }
+      if chosen.has(file_name) { fail e }
       found.unread.push(Unread { file_name, reason: describe(e) })
       continue
     }
