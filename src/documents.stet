@@ -97,6 +97,10 @@ pub spec fn have_own_names(files: [Frozen<Document>]) -> Bool {
   files.all_distinct(file => file.file_name)
 }
 
+pub spec fn has_name(files: [Frozen<Document>], file_name: Str) -> Bool {
+  any file in files { file.file_name == file_name }
+}
+
 pub spec fn is_among(file: Document, files: [Frozen<Document>]) -> Bool {
   any other in files { identical(other, file) }
 }

@@ -1,44 +1,12 @@
 // Sorts a folder's files into chapters, each with its working file, its originals and its variants.
 part proofs/grouping
 
-import ./documents { Document, Kept, have_own_names, is_among }
-import ./layout { Known, Seams }
+import ./documents { Document, Kept, has_name, have_own_names, is_among }
 import ./names { Name }
+import ./overlapping { is_mostly, overlaps, resembles }
+import ./plans { Chapter, Choices, Doubt, Plan, Unplaced }
 import ./rereading
-
-// The files that the editor has named, whatever their names would suggest.
-pub data Choices { working: List<Text> = [], originals: List<Text> = [] }
-
-pub fn Choices.all(self) -> List<Text> { @working + @originals }
-
-pub data Chapter { kept: Kept, variants: List<Frozen<Document>> = [] }
-
-// Why a file that's named like a variant isn't in any chapter.
-pub type Doubt =
-  | no_chapter
-  | several(working: List<Text>)  // any of these could be its working chapter
-  | unread(source: Text)          // it's named as a copy of a file that couldn't be read
-
-pub data Unplaced { file_name: Text, doubt: Doubt }
-
-// Only chapters that have variants are listed.
-pub data Plan { chapters: List<Chapter>, unplaced: List<Unplaced> }
-
-// Its name says that it's an original, and not that it's a copy of another.
-spec fn is_original_by_name(file: Document, files: [Frozen<Document>]) -> Bool {
-  file.name.is_original and every other in files {
-    not (other.name.is_original and file.name.derives_from(other.name))
-  }
-}
-
-// Only a file whose name has a mark can be a variant, and never an original or one that the editor
-// has named.
-pub spec fn may_move(file: Document, files: [Frozen<Document>], choices: Choices) -> Bool {
-  file.name.marks.size > 0
-    and not choices.working.has(file.file_name)
-    and not choices.originals.has(file.file_name)
-    and not is_original_by_name(file, files)
-}
+import ./roles { Roles, is_plainly_working, may_move }
 
 // No chapter relies on the file of this name, as its working file or as an original.
 pub spec fn is_spare(file_name: Str, chapters: [Chapter]) -> Bool {
@@ -70,13 +38,6 @@ spec fn is_unclaimed(original: Document, chapters: [Chapter]) -> Bool {
   }
 }
 
-spec fn is_plainly_working(file: Document, choices: Choices) -> Bool {
-  choices.working.has(file.file_name)
-    or (file.name.marks.size == 0
-      and not file.name.is_original
-      and not choices.originals.has(file.file_name))
-}
-
 // It uses no port, so it can't look up a timestamp.
 pub fn group(files: [Frozen<Document>], unread: [Text], choices: Choices) -> Plan uses nothing {
   proved require have_own_names(files)
@@ -93,7 +54,7 @@ pub fn group(files: [Frozen<Document>], unread: [Text], choices: Choices) -> Pla
   }
 
   var unplaced = List<Unplaced>()
-  Roles { working, originals, strays } = take roles_of(files, unread, choices, edit unplaced)
+  Roles { working, originals, strays } = take roles.assign(files, unread, choices, edit unplaced)
 
   // Any stray may yet stand in for a chapter, so for now its title counts as one's.
   titles = Set.of((working + strays).map(file => file.name.title))
@@ -150,50 +111,6 @@ fn is_edited_book(file: Frozen<Document>, original: Frozen<Document>) -> Bool {
     and not repeats_original(file, [original])
 }
 
-// Splits each file again, where a file that's sure to stay has a paragraph on each line. A
-// variant's own breaks aren't used, or they could be read into the files that it's compared with.
-pub fn align(edit files: List<Frozen<Document>>, choices: Choices) {
-  proved require have_own_names(files)
-  claim have_own_names(files)
-
-  seams = sure_seams(files, choices)
-  if seams.is_empty() { return }
-  known = Known.seams(seams)
-  for edit file in files {
-    file = Frozen.of(Document(file.file_name, file.contents, known))
-  }
-}
-
-fn sure_seams(files: [Frozen<Document>], choices: Choices) -> Seams {
-  chosen = choices.all()
-  documents.seams_of(files.filter(file => {
-    not file.name.is_marked() or chosen.has(file.file_name) or is_original(file, files)
-  }))
-}
-
-// Reads a variant and its kept files as a later run would, once the working chapter holds `text`.
-// They're all split again, since the chapter's seams may have changed.
-pub fn after_take(
-  text: Str,
-  variant: Document,
-  kept: Kept,
-  files: [Frozen<Document>],
-  choices: Choices,
-) -> (Frozen<Document>, Kept) {
-  claim documents.is_same_file(result.0, variant)
-  claim documents.is_revision_of(result.1, kept) and result.1.working.contents == text
-
-  working = Frozen.of(Document(kept.working.file_name, text))
-  later = files.map(file => if file.file_name == working.file_name { working } else { file })
-  known = Known.seams(sure_seams(later, choices))
-  revised = Kept {
-    working: Frozen.of(working.split_again(known)),
-    originals: kept.originals.map(original => Frozen.of(original.split_again(known))),
-  }
-
-  (rereading.against(Frozen.of(variant.split_again(known)), revised), revised)
-}
-
 // If a chapter has no original, this finds a file that may be it, but couldn't be read.
 pub fn unread_original(kept: Kept, files: [Frozen<Document>], unread: [Text]) -> Text? {
   if not kept.originals.is_empty() { return none }
@@ -204,93 +121,6 @@ pub fn unread_original(kept: Kept, files: [Frozen<Document>], unread: [Text]) ->
       and (name.title == kept.working.name.title
         or not all_names.any(other => other.title == name.title and not other.is_marked()))
   })
-}
-
-// Whether a file that couldn't be read is named like a variant.
-pub fn may_be_variant(file_name: Str, files: [Frozen<Document>]) -> Bool {
-  name = names.parse(file_name)
-  name.is_marked() and (not name.is_original or copies_an_original(name, files))
-}
-
-// A stray is named like a variant, and has yet to be placed.
-data Roles {
-  working: List<Frozen<Document>> = [],
-  originals: List<Frozen<Document>> = [],
-  strays: List<Frozen<Document>> = [],
-}
-
-fn roles_of(
-  files: [Frozen<Document>],
-  unread: [Text],
-  choices: Choices,
-  edit unplaced: List<Unplaced>,
-) -> Roles {
-  proved require have_own_names(files)
-  claim are_apart(result) and every stray in result.strays { may_move(stray, files, choices) }
-  claim every file in files {
-    if is_plainly_working(file, choices) { is_among(file, result.working) }
-  }
-
-  var roles = Roles {}
-  for at, file in files {
-    invariant every later in at..files.size {
-      not has_name(roles.working, files[later].file_name)
-        and not has_name(roles.originals, files[later].file_name)
-        and not has_name(roles.strays, files[later].file_name)
-    }
-
-    if choices.working.has(file.file_name) {
-      roles.working.push(file)
-    } else if choices.originals.has(file.file_name) or is_original(file, files) {
-      roles.originals.push(file)
-    } else if not file.name.is_marked() {
-      roles.working.push(file)
-    } else if unread.first_where(name => file.name.derives_from(names.parse(name)))
-        is some(source) {
-      unplaced.push(Unplaced { file_name: file.file_name, doubt: :unread(source) })
-    } else {
-      roles.strays.push(file)
-    }
-  }
-
-  roles
-}
-
-// A copy of the original is a variant like any other.
-fn is_original(file: Frozen<Document>, files: [Frozen<Document>]) -> Bool {
-  is_first_original(file, files) or (file.name.is_original and is_no_mere_copy(file, files))
-}
-
-fn is_first_original(file: Document, files: [Frozen<Document>]) -> Bool {
-  claim result == is_original_by_name(file, files)
-
-  file.name.is_original and not copies_an_original(file.name, files)
-}
-
-// The originals that this name says it's a copy of, as "one original (2)" does of "one original".
-fn copied_originals(name: Name, files: [Frozen<Document>]) -> List<Frozen<Document>> {
-  files.filter(other => other.name.is_original and name.derives_from(other.name))
-}
-
-fn copies_an_original(name: Name, files: [Frozen<Document>]) -> Bool {
-  not copied_originals(name, files).is_empty()
-}
-
-// "Final Notice original" is named as a copy of "Notice original", but its text may show that it's
-// an original in its own right. If there's a "Final Notice", only a nearly whole copy counts as
-// one.
-fn is_no_mere_copy(file: Frozen<Document>, files: [Frozen<Document>]) -> Bool {
-  sources = copied_originals(file.name, files)
-  if files.first_where(other => file.name.is_original_of(other.name)) is some(chapter) {
-    text = if file.is_empty() { chapter } else { file }
-    return not text.is_empty()
-      and not sources.any(
-        source => resembles(text, source) and 4 * length(text) > 3 * length(source)
-      )
-  }
-
-  not sources.any(source => source.is_empty() or resembles(file, source))
-    and files.any(other => not other.name.is_original and overlaps(file, other))
 }
 
 // With no plainly named chapter, the file that the others were copied from stands in for one.
@@ -397,7 +227,7 @@ fn is_for_another(
 ) -> Bool {
   if original.name.is_original_of(working.name) { return false }
   is_spoken_for = named.any(name => original.name.is_original_of(name))
-    or copies_an_original(original.name, originals)
+    or roles.copies_an_original(original.name, originals)
   if not is_spoken_for { return false }
   if working.is_empty() {
     return originals.any(other => other.name.is_original_of(working.name))
@@ -543,35 +373,3 @@ fn ties(original: Document, stray: Document, kept: Kept) -> Bool {
       or not stray.name.may_be_own_title()
       or not kept.originals.any(file => overlaps(kept.working, file)))
 }
-
-// Whether the two overlap, however `file` is wrapped.
-fn resembles(file: Frozen<Document>, other: Frozen<Document>) -> Bool {
-  overlaps(file, other)
-    or overlaps(rereading.against(file, Kept { working: other, originals: [] }), other)
-}
-
-// Whether shared paragraphs make up a quarter of the shorter file.
-fn overlaps(one: Document, other: Document) -> Bool {
-  shared = shared_length(one, other)
-  shared > 0 and 4 * shared >= min(length(one), length(other))
-}
-
-// Whether shared paragraphs make up most of both files. So a chapter isn't a variant of its book.
-fn is_mostly(one: Document, other: Document) -> Bool {
-  longer = max(length(one), length(other))
-  2 * min(length(one), length(other)) > longer and 2 * shared_length(one, other) > longer
-}
-
-// How much of `one` is in paragraphs that `other` has too, with or without edits.
-fn shared_length(one: Document, other: Document) -> Int {
-  var shared = 0
-  for at, paragraph in one.paragraphs {
-    if other.has(paragraph) or one.counterpart(at, other, near: at) is not none {
-      shared += paragraph.letters.size
-    }
-  }
-
-  shared
-}
-
-fn length(file: Document) -> Int { file.paragraphs.sum(paragraph => paragraph.letters.size) }

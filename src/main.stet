@@ -5,12 +5,14 @@ import io
 import system
 import zone
 import ./documents { Document, Kept }
-import ./grouping { Chapter, Choices, Plan }
+import ./grouping
 import ./moving { Mover }
+import ./plans { Chapter, Choices, Plan }
 import ./reading { Found }
 import ./report { Report }
 import ./rereading
 import ./revising
+import ./roles
 import ./settling { Request }
 import ./taking { Decision }
 
@@ -140,7 +142,7 @@ fn run(options: Options) -> Report {
   claim grouping.group.calls.size <= 1
   claim before Mover.move(_, variant, kept, _) {
     any grouping.group(files, _, choices) returned plan {
-      grouping.may_move(variant, files, choices)
+      roles.may_move(variant, files, choices)
         and grouping.is_spare(variant.file_name, plan.chapters)
         and any chapter in plan.chapters {
           identical(chapter.kept, kept)
@@ -164,7 +166,7 @@ fn run(options: Options) -> Report {
   }
 
   var found = reading.read_all(folder, choices.all(), gathered)
-  grouping.align(edit found.files, choices)
+  rereading.at_sure_seams(edit found.files, choices)
   unread = found.unread.map(file => file.file_name)
   plan = grouping.group(found.files, unread, choices)
 
@@ -290,7 +292,7 @@ fn take_from(
       and unplaced.doubt is not :no_chapter {
     outcome.unplaced(unplaced)
   } else if found.unread.first_where(file => file.file_name == name) is some(unread)
-      and grouping.may_be_variant(name, found.files) {
+      and roles.may_be_variant(name, found.files) {
     outcome.unread(unread)
   } else {
     fail Mistake.no_variant(name)
@@ -359,7 +361,7 @@ fn take_edits(
   for decision in decisions { outcome.decided(decision) }
   if not options.and_sweep { return }
   if revised is some(text) {
-    (reread, now_kept) = grouping.after_take(text, variant, kept, files, choices)
+    (reread, now_kept) = rereading.after_take(text, variant, kept, files, choices)
     sweep_taken(reread, now_kept, decisions, mover, options.dry_run, edit outcome)
   } else {
     sweep_taken(variant, kept, decisions, mover, options.dry_run, edit outcome)

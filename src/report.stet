@@ -2,10 +2,10 @@
 import printf
 import ./documents { Document, Kept }
 import ./edits
-import ./grouping { Unplaced }
 import ./merging
 import ./moving { Obstacle }
 import ./names
+import ./plans { Unplaced }
 import ./reading { Unread }
 import ./taking { Decision }
 

@@ -1,9 +1,54 @@
-// Reads a variant's single line breaks again, once it's known which files are kept for it. A break
-// is no edit where a kept file has a line that ends early, as one does under a heading.
-import ./documents { Document, Kept }
-import ./layout { Break }
+// Splits files into paragraphs again, where another file shows what a single line break means. A
+// run does that twice: `at_sure_seams` before the files are grouped, and `against` once it's known
+// which are kept for a variant. `after_take` does both for a chapter's new text.
+import ./documents { Document, Kept, have_own_names }
+import ./layout { Break, Known, Seams }
 import ./paragraphs { Paragraph }
+import ./plans { Choices }
+import ./roles
 
+// Splits each file again, where a file that's sure to stay has a paragraph on each line. A
+// variant's own breaks aren't used, or they could be read into the files that it's compared with.
+pub fn at_sure_seams(edit files: List<Frozen<Document>>, choices: Choices) {
+  proved require have_own_names(files)
+  claim have_own_names(files)
+
+  seams = sure_seams(files, choices)
+  if seams.is_empty() { return }
+  known = Known.seams(seams)
+  for edit file in files {
+    file = Frozen.of(Document(file.file_name, file.contents, known))
+  }
+}
+
+fn sure_seams(files: [Frozen<Document>], choices: Choices) -> Seams {
+  documents.seams_of(files.filter(file => roles.is_sure_to_stay(file, files, choices)))
+}
+
+// Reads a variant and its kept files as a later run would, once the working chapter holds `text`.
+// They're all split again, since the chapter's seams may have changed.
+pub fn after_take(
+  text: Str,
+  variant: Document,
+  kept: Kept,
+  files: [Frozen<Document>],
+  choices: Choices,
+) -> (Frozen<Document>, Kept) {
+  claim documents.is_same_file(result.0, variant)
+  claim documents.is_revision_of(result.1, kept) and result.1.working.contents == text
+
+  working = Frozen.of(Document(kept.working.file_name, text))
+  later = files.map(file => if file.file_name == working.file_name { working } else { file })
+  known = Known.seams(sure_seams(later, choices))
+  revised = Kept {
+    working: Frozen.of(working.split_again(known)),
+    originals: kept.originals.map(original => Frozen.of(original.split_again(known))),
+  }
+
+  (against(Frozen.of(variant.split_again(known)), revised), revised)
+}
+
+// A variant's break is no edit where a kept file has a line that ends early, as under a heading.
 pub fn against(variant: Frozen<Document>, kept: Kept) -> Frozen<Document> {
   claim documents.is_same_file(result, variant)
 

@@ -1,8 +1,9 @@
 // Makes sure that repeating a take changes nothing more. A take alters the chapter that paragraphs
 // are traced through, so a second one could read the same variant differently.
 import ./documents { Document, Kept }
-import ./grouping { Choices }
 import ./merging
+import ./plans { Choices }
+import ./rereading
 import ./revising
 import ./taking { Decision }
 
@@ -67,5 +68,5 @@ fn Request.after(
   kept: Kept,
 ) -> (Frozen<Document>, Kept) {
   text = revising.revise(kept.working, variant, decisions)
-  grouping.after_take(text, variant, kept, @files, @choices)
+  rereading.after_take(text, variant, kept, @files, @choices)
 }

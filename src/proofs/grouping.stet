@@ -1,16 +1,6 @@
 // The facts that each step of grouping hands on to the next.
 part of grouping
 
-spec fn has_name(files: [Frozen<Document>], file_name: Str) -> Bool {
-  any file in files { file.file_name == file_name }
-}
-
-spec fn are_apart(roles: Roles) -> Bool {
-  have_own_names(roles.strays) and every stray in roles.strays {
-    not has_name(roles.working, stray.file_name) and not has_name(roles.originals, stray.file_name)
-  }
-}
-
 // The variants and the homeless are all strays, and none is both.
 spec fn are_parted(
   strays: [Frozen<Document>],
