@@ -2,11 +2,11 @@
 part proofs/grouping
 
 import ./documents { Document, Kept, has_name, have_own_names, is_among }
-import ./names { Name }
 import ./overlapping { is_mostly, overlaps, resembles }
 import ./plans { Chapter, Choices, Doubt, Plan, Unplaced }
 import ./rereading
-import ./roles { Roles, is_plainly_working, may_move }
+import ./roles { Roles, is_plainly_working, may_move, repeats_original }
+import ./serving { Pool, is_unclaimed, respect_titles }
 
 // No chapter relies on the file of this name, as its working file or as an original.
 pub spec fn is_spare(file_name: Str, chapters: [Chapter]) -> Bool {
@@ -31,13 +31,6 @@ spec fn keeps_to_its_title(
     })
 }
 
-spec fn is_unclaimed(original: Document, chapters: [Chapter]) -> Bool {
-  every chapter in chapters {
-    chapter.kept.working.name.title != original.name.title
-      or chapter.kept.working.name.derives_from(original.name)
-  }
-}
-
 // It uses no port, so it can't look up a timestamp.
 pub fn group(files: [Frozen<Document>], unread: [Text], choices: Choices) -> Plan uses nothing {
   proved require have_own_names(files)
@@ -56,13 +49,12 @@ pub fn group(files: [Frozen<Document>], unread: [Text], choices: Choices) -> Pla
   var unplaced = List<Unplaced>()
   Roles { working, originals, strays } = take roles.assign(files, unread, choices, edit unplaced)
 
-  // Any stray may yet stand in for a chapter, so for now its title counts as one's.
-  titles = Set.of((working + strays).map(file => file.name.title))
-  named = (working + strays).map(file => file.name)
-  var chapters = chapters_of(working, originals, titles, named)
+  // Any stray may yet stand in for a chapter.
+  pool = Pool(originals, contenders: working + strays)
+  var chapters = pool.chapters_of(working)
   homeless = place(strays, originals, edit chapters, edit unplaced, choices)
   prove every chapter in chapters { is_among(chapter.kept.working, working) }
-  stand_ins = stand_in_chapters(homeless, originals, titles, named, edit unplaced, choices)
+  stand_ins = stand_in_chapters(homeless, pool, edit unplaced, choices)
   prove are_from(chapters, strays, originals)
   prove are_from(stand_ins, strays, originals)
   prove are_apart_from(chapters, chapters)
@@ -71,16 +63,16 @@ pub fn group(files: [Frozen<Document>], unread: [Text], choices: Choices) -> Pla
   chapters.append(stand_ins)
 
   // An original whose title turned out to be no chapter's can now serve those that it overlaps.
-  prove every file in working { titles.has(file.name.title) }
-  prove every file in strays { titles.has(file.name.title) }
-  prove every chapter in chapters { titles.has(chapter.kept.working.name.title) }
-  prove respect_titles(chapters, titles)
-  freed = originals.filter(file => titles.has(file.name.title) and is_free(file, working, chapters))
+  prove every file in working { pool.titles.has(file.name.title) }
+  prove every file in strays { pool.titles.has(file.name.title) }
+  prove every chapter in chapters { pool.titles.has(chapter.kept.working.name.title) }
+  prove respect_titles(chapters, pool.titles)
+  freed = pool.freed(working, chapters)
   chapters.retain(chapter => not chapter.variants.is_empty())
   prove are_from(chapters, strays, originals)
-  prove respect_titles(chapters, titles)
+  prove respect_titles(chapters, pool.titles)
   prove every file in freed { is_unclaimed(file, chapters) }
-  share(freed, edit chapters)
+  serving.lend(freed, edit chapters)
   prove every file in freed { is_unclaimed(file, chapters) }
   prove are_from(chapters, strays, originals)
   prove are_apart_from(chapters, chapters)
@@ -89,65 +81,28 @@ pub fn group(files: [Frozen<Document>], unread: [Text], choices: Choices) -> Pla
   Plan { chapters, unplaced }
 }
 
-// Whether no chapter has this original's title. Its own copies don't count, even as stand-ins.
-fn is_free(original: Frozen<Document>, working: [Frozen<Document>], chapters: [Chapter]) -> Bool {
-  claim if result {
-    is_unclaimed(original, chapters)
-      and every file in working { file.name.title != original.name.title }
-  }
-
-  working.all(file => file.name.title != original.name.title) and chapters.all(chapter => {
-    file = chapter.kept.working
-    file.name.title != original.name.title
-      or (file.name.derives_from(original.name) and not is_edited_book(file, original))
-  })
-}
-
-// "manuscript final" is the editor's work on "manuscript", unless it only repeats that.
-fn is_edited_book(file: Frozen<Document>, original: Frozen<Document>) -> Bool {
-  file.name.is_final()
-    and not original.name.is_final()
-    and not file.name.is_original
-    and not repeats_original(file, [original])
-}
-
-// If a chapter has no original, this finds a file that may be it, but couldn't be read.
-pub fn unread_original(kept: Kept, files: [Frozen<Document>], unread: [Text]) -> Text? {
-  if not kept.originals.is_empty() { return none }
-  all_names = files.map(file => file.name) + unread.map(file_name => names.parse(file_name))
-  unread.first_where(file_name => {
-    name = names.parse(file_name)
-    name.is_original
-      and (name.title == kept.working.name.title
-        or not all_names.any(other => other.title == name.title and not other.is_marked()))
-  })
-}
-
 // With no plainly named chapter, the file that the others were copied from stands in for one.
 fn stand_in_chapters(
   homeless: [Frozen<Document>],
-  originals: [Frozen<Document>],
-  titles: Set<Text>,
-  named: [Name],
+  pool: Pool,
   edit unplaced: List<Unplaced>,
   choices: Choices,
 ) -> List<Chapter> {
   proved require have_own_names(homeless)
-  claim respect_titles(result, titles)
+  claim respect_titles(result, pool.titles)
   claim every chapter in result {
     is_among(chapter.kept.working, homeless)
-      and (every original in chapter.kept.originals { is_among(original, originals) })
+      and (every original in chapter.kept.originals { is_among(original, pool.originals) })
       and every variant in chapter.variants {
         is_among(variant, homeless)
           and every other in result { other.kept.working.file_name != variant.file_name }
       }
   }
 
-  sources = names_of_sources(homeless, originals)
-  var stand_ins =
-    chapters_of(homeless.filter(file => sources.has(file.file_name)), originals, titles, named)
+  sources = names_of_sources(homeless, pool.originals)
+  var stand_ins = pool.chapters_of(homeless.filter(file => sources.has(file.file_name)))
   copies = homeless.filter(file => not sources.has(file.file_name))
-  for file in place(copies, originals, edit stand_ins, edit unplaced, choices) {
+  for file in place(copies, pool.originals, edit stand_ins, edit unplaced, choices) {
     unplaced.push(Unplaced { file_name: file.file_name, doubt: :no_chapter })
   }
 
@@ -177,82 +132,8 @@ fn names_of_sources(homeless: [Frozen<Document>], originals: [Frozen<Document>])
   Set.of(left.filter(file => not is_copy(file, left)).map(file => file.file_name))
 }
 
-// Whether it's named as a copy of an original, and has no paragraph beyond the original's.
-fn repeats_original(file: Frozen<Document>, originals: [Frozen<Document>]) -> Bool {
-  sources = originals.filter(original => file.name.derives_from(original.name))
-  if sources.is_empty() { return false }
-  kept = Kept { working: sources[0], originals: sources[1..] }
-  rereading.against(file, kept).adds_nothing_to(kept)
-}
-
 fn is_copy(file: Document, files: [Frozen<Document>]) -> Bool {
   files.any(other => file.name.derives_from(other.name))
-}
-
-// An original goes with the chapter of its own title. If there's none, as for a whole book in one
-// file, it goes with each chapter that it shares paragraphs with. `named` has the names of all the
-// files that may be chapters.
-fn chapters_of(
-  working: [Frozen<Document>],
-  originals: [Frozen<Document>],
-  titles: Set<Text>,
-  named: [Name],
-) -> List<Chapter> {
-  claim result.size == working.size and respect_titles(result, titles)
-  claim every at, chapter in result {
-    identical(chapter.kept.working, working[at])
-      and chapter.variants.size == 0
-      and every original in chapter.kept.originals { is_among(original, originals) }
-  }
-
-  working.map(file => {
-    own = originals.filter(original => if titles.has(original.name.title) {
-      original.name.title == file.name.title
-        and not is_for_another(original, file, originals, named)
-    } else {
-      overlaps(file, original)
-    })
-
-    Chapter { kept: Kept { working: file, originals: own } }
-  })
-}
-
-// Whether this original of the chapter's title shares nothing with it, and is named for another
-// file or was told from another original by its text.
-fn is_for_another(
-  original: Frozen<Document>,
-  working: Frozen<Document>,
-  originals: [Frozen<Document>],
-  named: [Name],
-) -> Bool {
-  if original.name.is_original_of(working.name) { return false }
-  is_spoken_for = named.any(name => original.name.is_original_of(name))
-    or roles.copies_an_original(original.name, originals)
-  if not is_spoken_for { return false }
-  if working.is_empty() {
-    return originals.any(other => other.name.is_original_of(working.name))
-  }
-
-  not resembles(working, original)
-}
-
-// Adds each of these originals to the chapters of other titles that it overlaps.
-fn share(originals: [Frozen<Document>], edit chapters: List<Chapter>) {
-  claim chapters.size == old chapters.size
-  claim every at, chapter in chapters {
-    identical(chapter.kept.working, (old chapters)[at].kept.working)
-      and identical(chapter.variants, (old chapters)[at].variants)
-      and every original in chapter.kept.originals {
-        is_among(original, (old chapters)[at].kept.originals) or is_among(original, originals)
-      }
-  }
-
-  for edit chapter in chapters {
-    working = chapter.kept.working
-    chapter.kept.originals.append(
-      originals.filter(file => file.name.title != working.name.title and overlaps(working, file))
-    )
-  }
 }
 
 // Adds each stray to the one chapter that it fits, and returns those that fit none.

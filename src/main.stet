@@ -13,6 +13,7 @@ import ./report { Report }
 import ./rereading
 import ./revising
 import ./roles
+import ./serving
 import ./settling { Request }
 import ./taking { Decision }
 
@@ -178,7 +179,7 @@ fn run(options: Options) -> Report {
   }
 
   for chapter in plan.chapters {
-    unread_original = grouping.unread_original(chapter.kept, found.files, unread)
+    unread_original = serving.unread_original(chapter.kept, found.files, unread)
     tidy(chapter, unread_original, mover, options.dry_run, edit outcome)
   }
 
@@ -272,7 +273,7 @@ fn take_from(
     check_lines(variant, options.lines)
     report.print_heading(kept)
     unread_original =
-      grouping.unread_original(kept, found.files, found.unread.map(file => file.file_name))
+      serving.unread_original(kept, found.files, found.unread.map(file => file.file_name))
     take_edits(
       variant,
       kept,

@@ -1,8 +1,9 @@
 // Tells the working chapters and the originals from the files that may be variants.
-import ./documents { Document, has_name, have_own_names, is_among }
+import ./documents { Document, Kept, has_name, have_own_names, is_among }
 import ./names { Name }
 import ./overlapping { length, overlaps, resembles }
 import ./plans { Choices, Unplaced }
+import ./rereading
 
 // A stray is named like a variant, and has yet to be placed.
 pub data Roles {
@@ -127,4 +128,13 @@ fn copied_originals(name: Name, files: [Frozen<Document>]) -> List<Frozen<Docume
 
 pub fn copies_an_original(name: Name, files: [Frozen<Document>]) -> Bool {
   not copied_originals(name, files).is_empty()
+}
+
+// Whether it's named as a copy of one of these, and has no paragraph beyond that one's. Unlike
+// those above, it counts an original that the editor chose, whatever its name.
+pub fn repeats_original(file: Frozen<Document>, originals: [Frozen<Document>]) -> Bool {
+  sources = originals.filter(original => file.name.derives_from(original.name))
+  if sources.is_empty() { return false }
+  kept = Kept { working: sources[0], originals: sources[1..] }
+  rereading.against(file, kept).adds_nothing_to(kept)
 }

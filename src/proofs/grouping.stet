@@ -35,12 +35,3 @@ spec fn are_apart_from(chapters: [Chapter], others: [Chapter]) -> Bool {
     }
   }
 }
-
-// No chapter has an original of another title that's one of these.
-spec fn respect_titles(chapters: [Chapter], titles: Set<Text>) -> Bool {
-  every chapter in chapters {
-    every original in chapter.kept.originals {
-      original.name.title == chapter.kept.working.name.title or not titles.has(original.name.title)
-    }
-  }
-}
