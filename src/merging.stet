@@ -1,4 +1,5 @@
-// Carries a variant's changes to one paragraph over to the editor's version of it.
+// Merges the editor's and a variant's changes to one paragraph, word by word and mark by mark. It
+// knows nothing of earlier takes, so a take goes through `carrying.carry_over`.
 import ./aligning { Column }
 import ./paragraphs { Gap, Paragraph }
 import ./tokens { Token }
@@ -18,60 +19,8 @@ pub fn text_of(pieces: [Piece]) -> Text {
   text
 }
 
-// Returns none if the two clash, or would leave nothing of the paragraph between them. They also
-// clash if merging again would change the result, as it can where a word is repeated.
+// Returns none if the two clash, or would leave nothing of the paragraph between them.
 pub fn merge(base: Paragraph, mine: Paragraph, theirs: Paragraph) -> List<Piece>? {
-  pieces = try carry_over(base, mine, theirs)
-  text = text_of(pieces)
-  if text == mine.text() or text == theirs.text() { return pieces }
-  again = carry_over(base, paragraph_of(pieces), theirs) else return pieces
-  if text_of(again) == text { pieces } else { none }
-}
-
-fn paragraph_of(pieces: [Piece]) -> Paragraph { paragraphs.split(text_of(pieces))[0] }
-
-fn pieces_of(paragraph: Paragraph) -> List<Piece> {
-  tokens.split(paragraph)
-    .map(token => Piece { text: token.text, gap: token.before else :nothing, in_mine: token.start })
-}
-
-// Once it's taken, a word beside the editor's cut passes for their replacement. The variant's then
-// seems to clash with it, or is added a second time.
-fn carry_over(base: Paragraph, mine: Paragraph, theirs: Paragraph) -> List<Piece>? {
-  pieces = combine(base, mine, theirs) else {
-    is_in = word_count(theirs) > word_count(base) and was_taken(base, mine, theirs)
-    return if is_in { pieces_of(mine) } else { none }
-  }
-
-  if [mine.text(), theirs.text()].has(text_of(pieces)) { return pieces }
-
-  // A change that's made for the first time brings the editor's paragraph closer to the variant's.
-  merged = paragraph_of(pieces)
-  (changes, apart) = (difference(mine, merged), difference(mine, theirs))
-  progress = apart - difference(merged, theirs)
-  if progress == changes { return pieces }
-  if progress == -changes and word_count(merged) > word_count(mine) {
-    has_all_changes = difference(base, mine) == difference(base, theirs) + apart
-    return if has_all_changes { pieces_of(mine) } else { none }
-  }
-
-  if was_taken(base, mine, theirs) { pieces_of(mine) } else { pieces }
-}
-
-// Whether undoing the variant's changes in `mine`, and then making them, gives `mine` again.
-fn was_taken(base: Paragraph, mine: Paragraph, theirs: Paragraph) -> Bool {
-  combine(theirs, mine, base) is some(undone)
-    and combine(base, paragraph_of(undone), theirs) is some(redone)
-    and text_of(redone) == mine.text()
-}
-
-fn word_count(paragraph: Paragraph) -> Int { tokens.split(paragraph).count(token => token.is_word) }
-
-fn difference(one: Paragraph, other: Paragraph) -> Int {
-  aligning.difference(tokens.split(one), tokens.split(other))
-}
-
-fn combine(base: Paragraph, mine: Paragraph, theirs: Paragraph) -> List<Piece>? {
   lined_up = try aligning.columns(tokens.split(base), tokens.split(mine), tokens.split(theirs))
   columns = try settle_additions(lined_up)
   var pieces = List<Piece>(), previous: Choice? = none

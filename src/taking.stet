@@ -1,5 +1,6 @@
 // Decides what a take does with each of a variant's paragraphs.
 import ./aligning
+import ./carrying
 import ./documents { Document, Kept }
 import ./edits { Passage }
 import ./merging { Piece }
@@ -122,26 +123,32 @@ fn Comparison.is_split(self, at: Size, source: Size) -> Bool {
 
 fn Comparison.merge(self, at: Size, source: Size) -> Outcome {
   mine = @kept.working.paragraphs[source]
-  theirs = @variant.paragraphs[at]
   base = @base_of(at, source) else mine
-  pieces = merging.merge(base, mine, theirs) else return :clashes
-  text = merging.text_of(pieces)
-  if text == mine.text() { return :nothing }
+  match carrying.carry_over(base, mine, @variant.paragraphs[at]) {
+    :already_in => :nothing
+    :clashes => :clashes
+    :changed(pieces) if @spills_over(at, source, base, pieces) => :reshapes
+    :changed(pieces) => :edited(source, pieces)
+  }
+}
 
-  // The variant's paragraph may cover several of the editor's. Then what it adds at either end must
-  // belong to this one, and not be there already.
+// The variant's paragraph may cover several of the editor's. Then merging it with them all must
+// give the same text as putting `pieces` in place of just `source`.
+fn Comparison.spills_over(self, at: Size, source: Size, base: Paragraph, pieces: [Piece]) -> Bool {
   covered = @traces.working.joined_into(at, source)
-  if not covered.is_empty() {
-    above = if covered.has(source - 1) { @kept.working.paragraphs[source - 1].text() } else { "" }
-    below = if covered.has(source + 1) { @kept.working.paragraphs[source + 1].text() } else { "" }
-    joined = paragraphs.split("{above} {mine.text()} {below}")
-    whole = merging.merge(base, joined[0], theirs) else return :reshapes
-    if merging.text_of(whole).replace(" ", "") != "{above}{text}{below}".replace(" ", "") {
-      return :reshapes
-    }
+  if covered.is_empty() { return false }
+
+  mine = @kept.working.paragraphs
+  above = if covered.has(source - 1) { mine[source - 1].text() } else { "" }
+  below = if covered.has(source + 1) { mine[source + 1].text() } else { "" }
+  joined = paragraphs.split("{above} {mine[source].text()} {below}")
+  whole = match carrying.carry_over(base, joined[0], @variant.paragraphs[at]) {
+    :already_in => joined[0].text()
+    :clashes => return true
+    :changed(all) => merging.text_of(all)
   }
 
-  :edited(source, pieces)
+  whole.replace(" ", "") != "{above}{merging.text_of(pieces)}{below}".replace(" ", "")
 }
 
 // Of several originals, it goes by the closest to the variant. Otherwise their differences would

@@ -1,6 +1,12 @@
+// These test merging.stet too, in the way that a take uses it.
+
 fn merged(base: Str, mine: Str, theirs: Str) -> Text? {
   (b, m, t) = (paragraphs.split(base), paragraphs.split(mine), paragraphs.split(theirs))
-  text_of(try merge(b[0], m[0], t[0]))
+  match carry_over(b[0], m[0], t[0]) {
+    :changed(pieces) => text_of(pieces)
+    :already_in => m[0].text()
+    :clashes => none
+  }
 }
 
 // The original, two versions of it, and what they make.
