@@ -8,6 +8,7 @@ import ./documents { Document, Kept }
 import ./grouping
 import ./moving { Mover }
 import ./plans { Chapter, Choices, Plan }
+import ./proposing { Decision }
 import ./reading { Found }
 import ./report { Report }
 import ./rereading
@@ -15,7 +16,6 @@ import ./revising
 import ./roles
 import ./serving
 import ./settling { Request }
-import ./taking { Decision }
 
 // Sweeps away the copies of a chapter that add nothing, and gathers the rest for review.
 data Options {
@@ -384,21 +384,6 @@ fn sweep_taken(
   } else if variant.adds_nothing_to(kept) {
     outcome.swept(variant, kept, if is_dry_run { none } else { mover.sweep(variant, kept) })
   } else {
-    report.print_kept(variant.file_name, remaining(variant, kept, decisions))
+    report.print_kept(variant.file_name, settling.are_all_in(decisions, variant, kept))
   }
-}
-
-// What another take would decide, of the paragraphs that this one didn't take. The others are in,
-// even if one now looks like a clash with the editor's change.
-fn remaining(variant: Document, kept: Kept, decisions: [Decision]) -> List<Decision> {
-  var taken = Set<Int>()
-  for decision in decisions {
-    if decision.is_taken() { taken.add(decision.paragraph.line) }
-  }
-
-  if variant.paragraphs.all(paragraph => taken.has(paragraph.line) or kept.has(paragraph)) {
-    return []
-  }
-
-  taking.decide(variant, kept, []).filter(decision => not taken.has(decision.paragraph.line))
 }

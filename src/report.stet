@@ -6,8 +6,8 @@ import ./merging
 import ./moving { Obstacle }
 import ./names
 import ./plans { Unplaced }
+import ./proposing { Decision }
 import ./reading { Unread }
-import ./taking { Decision }
 
 // `needs_attention` is whether a variant had to be left for a reason that the editor can mend.
 pub type Report {
@@ -125,9 +125,9 @@ fn Report.not_taken(edit self, line: Int, reason: Str) {
   print("  left line {line}: {reason}")
 }
 
-// Says why a variant isn't swept after a take. `remaining` is what another take would decide.
-pub fn print_kept(file_name: Str, remaining: [Decision]) {
-  reason = if remaining.all(decision => decision.outcome is :nothing) {
+// Says why a variant isn't swept after a take.
+pub fn print_kept(file_name: Str, are_edits_in: Bool) {
+  reason = if are_edits_in {
     "its edits are in, but it has a paragraph found in no kept file"
   } else {
     "it has edits that weren't taken"

@@ -4,8 +4,8 @@ import ./documents { Document }
 import ./layout { widest_wrapped_line }
 import ./merging { Piece }
 import ./paragraphs
+import ./proposing { Decision }
 import ./spacing { Separator, Spacing }
-import ./taking { Decision }
 
 // Puts `text` in place of the chapter's bytes from `start` to `end`.
 data Splice { start: Size, end: Size, text: Text }

@@ -7,7 +7,7 @@ const hush = "Nobody slept."
 // The chapter once all of the variant's own paragraphs are taken.
 fn revised(chapter: Str, copied: Str) -> Text {
   (working, variant) = (Frozen.of(Document("a", chapter)), Document("a copy", copied))
-  revise(working, variant, taking.decide(variant, Kept { working, originals: [] }, []))
+  revise(working, variant, proposing.propose(variant, Kept { working, originals: [] }, []))
 }
 
 test "an edited paragraph keeps the editor's line breaks and spaces" {
@@ -126,7 +126,8 @@ test "whatever the texts, a take has the reported letters, and each other paragr
   versions: [List<Bit>; 3],
 ) {
   (working, variant) = (document_of(versions[0]), document_of(versions[1]))
-  decisions = taking.decide(variant, Kept { working, originals: [document_of(versions[2])] }, [])
+  decisions =
+    proposing.propose(variant, Kept { working, originals: [document_of(versions[2])] }, [])
   text = revise(working, variant, decisions)
   var rest = text.bytes
   for at in 0..=working.paragraphs.size {

@@ -9,7 +9,7 @@ fn document(texts: [Str]) -> Frozen<Document> { Frozen.of(Document("a", texts.jo
 
 fn outline_against(variant: [Str], kept: Kept) -> List<Text> {
   copied = document(variant)
-  decide(copied, kept, []).map(decision => match decision.outcome {
+  propose(copied, kept, []).map(decision => match decision.outcome {
     :edited(at, pieces) => "{at}: {merging.text_of(pieces)}"
     :added(before) => "before {before}"
     :clashes => "clashes"
@@ -123,7 +123,7 @@ test "an original that marks no paragraphs still has their passages" {
 fn after_taking(variant: [Text], working: [Text], original: [Text]) -> List<Text>? {
   files = [variant, working, original].map(texts => document(texts.map(text => text[..])))
   var texts = copy working
-  decisions = decide(files[0], Kept { working: files[1], originals: [files[2]] }, [])
+  decisions = propose(files[0], Kept { working: files[1], originals: [files[2]] }, [])
   for decision in decisions {
     if decision.outcome is :clashes | :reshapes { return none }
     if decision.outcome is :edited(at, pieces) { texts[at] = merging.text_of(pieces) }

@@ -1,4 +1,5 @@
-// Decides what a take does with each of a variant's paragraphs.
+// Proposes what a take should do with each of a variant's paragraphs. A proposal may not be safe to
+// repeat, so a take acts on `settling.decide`, which checks that.
 import ./aligning
 import ./carrying
 import ./documents { Document, Kept }
@@ -21,8 +22,8 @@ pub data Decision { at: Size, paragraph: read Paragraph, outcome: Outcome }
 
 pub fn Decision.is_taken(self) -> Bool { @outcome is :edited(_, _) | :added(_) }
 
-// Decides on the paragraphs that start at these lines, or with no lines, on all the variant's own.
-pub fn decide(variant: Document, kept: Kept, lines: [Int]) -> List<Decision> {
+// It covers the paragraphs that start at these lines, or with no lines, all the variant's own.
+pub fn propose(variant: Document, kept: Kept, lines: [Int]) -> List<Decision> {
   claim every decision in result {
     (lines.size == 0 or lines.has(decision.paragraph.line))
       and (decision.outcome is :nothing or not documents.is_kept(decision.paragraph, kept))
