@@ -3,46 +3,25 @@
 import unicode
 import ./paragraphs
 import ./sentences
+import ./spots { Letters, Spot, Spots }
 
 // No editor wraps text this wide, so a longer line is a whole paragraph that was never wrapped.
 pub const widest_wrapped_line = 200
 
-// This many letters tell one place in a book from another.
-const seam_size = 40
-
-// Places in a text, by the letters on either side.
-type Spots { before: Set<List<u8>> = Set(), after: Set<List<u8>> = Set() }
-
-fn Spots.add(edit self, letters: Letters, line: Int) {
-  @before.add(letters.before(line))
-  @after.add(letters.after(line))
-}
-
-// The lines that start at one of these. One side is enough, since the other may have been edited.
-// But if the text marks most of them with a blank line or an indent, it has joined the rest.
-fn Spots.unmarked_in(self, lines: [Str], letters: Letters, shapes: [Shape]) -> Set<Int> {
-  found = List.filled_by(lines.size, at => at).filter(at => {
-    not lines[at].is_blank() and (@before.has(letters.before(at)) or @after.has(letters.after(at)))
-  })
-
-  are_marked = 2 * found.count(at => shapes[at].cue is :blank_line | :indent) >= found.size
-  if are_marked { Set() } else { Set.of(found) }
-}
-
 // A seam is where two paragraphs meet with nothing but a line break between them. Once the text is
 // wrapped, or loses its indents, only the letters on either side can tell it from any other break.
-pub type Seams { unwrapped: Spots = Spots {}, indented: Spots = Spots {} }
+pub type Seams { unwrapped: Spots = Spots(), indented: Spots = Spots() }
 
 pub fn Seams.new() -> Seams { Seams {} }
 
-pub fn Seams.is_empty(self) -> Bool { @unwrapped.before.is_empty() and @indented.before.is_empty() }
+pub fn Seams.is_empty(self) -> Bool { @unwrapped.is_empty() and @indented.is_empty() }
 
 pub fn Seams.add(edit self, lines: [Str]) {
   letters = Letters(lines)
   for at, shape in shapes_of(lines) {
     if shape.set_off is not :clearly { continue }
-    if shape.cue is :line_of_its_own { @unwrapped.add(letters, at) }
-    if shape.cue is :shared_indent { @indented.add(letters, at) }
+    if shape.cue is :line_of_its_own { @unwrapped.add(letters.spot(at)) }
+    if shape.cue is :shared_indent { @indented.add(letters.spot(at)) }
   }
 }
 
@@ -66,8 +45,8 @@ fn set_off_by_layout(lines: [Str], known: Seams) -> List<SetOff> {
   shapes = shapes_of(lines)
   var set_off = shapes.map(shape => shape.set_off)
   letters = Letters(lines)
-  seams = known.unwrapped.unmarked_in(lines, letters, shapes)
-  indented = known.indented.unmarked_in(lines, letters, shapes)
+  seams = unmarked_seams(known.unwrapped, lines, letters, shapes)
+  indented = unmarked_seams(known.indented, lines, letters, shapes)
   if seams.is_empty() and indented.is_empty() { return set_off }
 
   var first = 0
@@ -83,8 +62,8 @@ fn set_off_by_layout(lines: [Str], known: Seams) -> List<SetOff> {
     // above.
     are_seams = List.filled_by(block.size, at => at > 0 and seams.has(first + at))
     if are_seams.has(true) {
-      by_bytes = early_breaks(block, text => text.size)
-      by_chars = early_breaks(block, text => text.char_count())
+      by_bytes = deliberate_breaks(block, text => text.size)
+      by_chars = deliberate_breaks(block, text => text.char_count())
       for at, is_seam in are_seams {
         if is_seam or (by_bytes[at] and by_chars[at]) { set_off[first + at] = :clearly }
       }
@@ -96,9 +75,21 @@ fn set_off_by_layout(lines: [Str], known: Seams) -> List<SetOff> {
   set_off
 }
 
-// Whether each line's first word would have fit on the line above, even after two spaces. Some
-// programs leave that much room anyway, which shows in the breaks that are inside sentences.
-fn early_breaks(block: [Str], width_of: fn(Str) -> Int) -> List<Bool> {
+// The lines that start at one of these seams. But if the text marks most of them with a blank line
+// or an indent, it has joined the rest.
+fn unmarked_seams(seams: Spots, lines: [Str], letters: Letters, shapes: [Shape]) -> Set<Int> {
+  if seams.is_empty() { return Set() }
+  found = List
+    .filled_by(lines.size, at => at)
+    .filter(at => not lines[at].is_blank() and seams.has(letters.spot(at)))
+  are_marked = 2 * found.count(at => shapes[at].cue is :blank_line | :indent) >= found.size
+  if are_marked { Set() } else { Set.of(found) }
+}
+
+// For each line, whether no wrapping program would have broken the text just above it, since its
+// first word would have fit even after two spaces. Some programs leave that much room anyway, which
+// shows in the breaks that are inside sentences.
+fn deliberate_breaks(block: [Str], width_of: fn(Str) -> Int) -> List<Bool> {
   needed = List.filled_by(
     block.size - 1,
     at => width_of(block[at]) + 2 + width_of(first_word(block[at + 1])),
@@ -112,7 +103,7 @@ fn early_breaks(block: [Str], width_of: fn(Str) -> Int) -> List<Bool> {
 }
 
 // A line break with text on both sides, above `line`. `offset` letters come before it in the text.
-pub data Break { line: Int, offset: Size, before: List<u8>, after: List<u8>, is_early: Bool }
+pub data Break { line: Int, offset: Size, spot: Spot, is_early: Bool }
 
 pub fn single_breaks(lines: [Str]) -> List<Break> {
   letters = Letters(lines)
@@ -124,8 +115,7 @@ pub fn single_breaks(lines: [Str]) -> List<Break> {
       breaks.push(Break {
         line: first + at + 1,
         offset: letters.starts[first + at],
-        before: letters.before(first + at),
-        after: letters.after(first + at),
+        spot: letters.spot(first + at),
         is_early: ends_early(block[at - 1], block[at], longest),
       })
     }
@@ -136,8 +126,8 @@ pub fn single_breaks(lines: [Str]) -> List<Break> {
   breaks
 }
 
-// A line ends early if the next word would have fit, going by its block's longest line. Unlike
-// `early_breaks`, this leaves no slack.
+// A line ends early if the next word would have fit, going by its block's longest line. That's too
+// little to show that a break is deliberate.
 fn ends_early(above: Str, below: Str, longest: Int) -> Bool {
   above.trim_end().char_count() + 1 + first_word(below).char_count() <= longest
 }
@@ -236,20 +226,3 @@ fn indent_after_bullet(line: Str) -> Int? {
 fn indent_of(line: Str) -> Int {
   line[..line.size - line.trim_start().size].replace("\t", "    ").size
 }
-
-// A text without its white space, and where each of its lines starts in that.
-type Letters { bytes: List<u8>, starts: List<Size> }
-
-fn Letters.new(lines: [Str]) -> Letters {
-  var bytes = List<u8>(), starts = List<Size>()
-  for line in lines {
-    starts.push(bytes.size)
-    for word in line.words() { bytes.extend(word) }
-  }
-
-  Letters { bytes, starts }
-}
-
-fn Letters.before(self, line: Int) -> [u8] { @bytes[..@starts[line]].last_items(seam_size) }
-
-fn Letters.after(self, line: Int) -> [u8] { @bytes[@starts[line]..].first_items(seam_size) }

@@ -6,6 +6,7 @@ import ./layout { Break, Known, Seams }
 import ./paragraphs { Paragraph }
 import ./plans { Choices }
 import ./roles
+import ./spots { Spots }
 
 // Splits each file again, where a file that's sure to stay has a paragraph on each line. A
 // variant's own breaks aren't used, or they could be read into the files that it's compared with.
@@ -129,11 +130,7 @@ fn hides_split(group: Group, kept: Kept, guides: [EarlyEnds]) -> Bool {
 
 // The places inside a file's paragraphs where a line ends early. `offsets` has them by the letters
 // of each paragraph, as the number of those that come first.
-type EarlyEnds {
-  before: Set<List<u8>> = Set(),
-  after: Set<List<u8>> = Set(),
-  offsets: Map<List<u8>, Set<Int>> = Map(),
-}
+type EarlyEnds { spots: Spots = Spots(), offsets: Map<List<u8>, Set<Int>> = Map() }
 
 fn EarlyEnds.new(file: Document) -> EarlyEnds {
   early = file.single_breaks().filter(found => found.is_early)
@@ -143,8 +140,7 @@ fn EarlyEnds.new(file: Document) -> EarlyEnds {
     first = early.partition_point(found => found.offset <= start)
     inside = early[first..early.partition_point(found => found.offset < end)]
     if not inside.is_empty() {
-      ends.before.extend(inside.map(found => found.before))
-      ends.after.extend(inside.map(found => found.after))
+      for found in inside { ends.spots.add(found.spot) }
       ends.offsets.get_or_insert(paragraph.letters, Set())
         .extend(inside.map(found => found.offset - start))
     }
@@ -155,8 +151,7 @@ fn EarlyEnds.new(file: Document) -> EarlyEnds {
   ends
 }
 
-// Whether one of them is at the break above this line. One side is enough, since the other may have
-// been edited.
+// Whether one of them is at the break above this line.
 fn EarlyEnds.are_at(self, breaks: Map<Int, Break>, line: Int) -> Bool {
-  breaks.get(line) is some(found) and (@before.has(found.before) or @after.has(found.after))
+  breaks.get(line) is some(found) and @spots.has(found.spot)
 }
