@@ -16,7 +16,10 @@ pub type Document {
 }
   claim is_indexed(@paragraphs, @by_letters)
   claim paragraphs.all_letters(@paragraphs)
-    == paragraphs.without_white_space(@contents.trim_prefix("\u{feff}").bytes)
+    == paragraphs.without_white_space(text_in(@contents).bytes)
+
+// All that a file says. The claims use this, so that they share no helper with the code.
+spec fn text_in(contents: Str) -> Str { contents.trim_prefix("\u{feff}") }
 
 spec fn is_indexed(found: [Paragraph], by_letters: Map<List<u8>, List<Size>>) -> Bool {
   every at in 0..found.size {
@@ -26,9 +29,9 @@ spec fn is_indexed(found: [Paragraph], by_letters: Map<List<u8>, List<Size>>) ->
 
 pub fn Document.new(file_name: Str, contents: Str, known: Known = :seams(Seams())) -> Document {
   claim result.file_name == file_name and result.contents == contents
-  claim identical(result.paragraphs, paragraphs.split(contents.trim_prefix("\u{feff}"), known))
+  claim identical(result.paragraphs, paragraphs.split(text_in(contents), known))
 
-  found = paragraphs.split(contents.trim_prefix("\u{feff}"), known)
+  found = paragraphs.split(without_byte_order_mark(contents), known)
   var by_letters = Map<List<u8>, List<Size>>()
   for at, paragraph in found {
     invariant is_indexed(found[..at], by_letters)
@@ -47,28 +50,28 @@ pub fn Document.new(file_name: Str, contents: Str, known: Known = :seams(Seams()
   }
 }
 
+pub fn Document.text(self) -> Str { without_byte_order_mark(@contents) }
+
+fn without_byte_order_mark(contents: Str) -> Str { contents.trim_prefix("\u{feff}") }
+
 pub spec fn is_same_file(one: Document, other: Document) -> Bool {
   one.file_name == other.file_name and one.name == other.name and one.contents == other.contents
 }
 
 pub fn Document.split_again(self, known: Known) -> Document {
   claim is_same_file(result, self)
-  claim identical(result.paragraphs, paragraphs.split(@contents.trim_prefix("\u{feff}"), known))
+  claim identical(result.paragraphs, paragraphs.split(text_in(@contents), known))
 
   Document { ..Document(@file_name, @contents, known), name: @name }
 }
 
-pub fn Document.single_breaks(self) -> List<Break> {
-  paragraphs.single_breaks(@contents.trim_prefix("\u{feff}"))
-}
+pub fn Document.single_breaks(self) -> List<Break> { paragraphs.single_breaks(@text()) }
 
 pub fn Document.is_empty(self) -> Bool { @paragraphs.is_empty() }
 
 pub fn seams_of(files: [Frozen<Document>]) -> Seams {
   var seams = Seams()
-  for file in files {
-    paragraphs.add_seams(file.contents.trim_prefix("\u{feff}"), edit seams)
-  }
+  for file in files { paragraphs.add_seams(file.text(), edit seams) }
 
   seams
 }

@@ -13,7 +13,7 @@ pub type Spacing { text: Str, start: Size, pub readonly spans: List<Span> }
 // A Document's paragraphs have all its letters, in order, so counting them finds each one.
 pub fn Spacing.new(file: Document) -> Spacing {
   text = file.contents
-  start = text.size - text.trim_prefix("\u{feff}").size
+  start = text.size - file.text().size
   var spans = List<Span>(), at: Size = start
   for paragraph in file.paragraphs {
     while text[at].is_space() { at += 1 }
