@@ -113,6 +113,11 @@ pub data Kept { working: Frozen<Document>, originals: List<Frozen<Document>> }
 
 pub fn Kept.all(self) -> List<Frozen<Document>> { [@working] + @originals }
 
+// While the working chapter is empty, any text in a variant may be the only current one.
+pub fn Kept.holds_back(self, variant: Document) -> Bool {
+  @working.is_empty() and not variant.is_empty()
+}
+
 // They're the same files, though the working chapter may hold another text.
 pub spec fn is_revision_of(kept: Kept, earlier: Kept) -> Bool {
   kept.working.file_name == earlier.working.file_name

@@ -212,7 +212,7 @@ fn tidy(
     invariant every waiting in to_review { is_variant_of(waiting, chapter) }
 
     variant = rereading.against(listed, kept)
-    if kept.working.is_empty() and not variant.is_empty() {
+    if kept.holds_back(variant) {
       outcome.held_back(variant.file_name)
       continue
     }
@@ -339,9 +339,7 @@ fn take_edits(
     }
   }
 
-  if kept.working.is_empty() and not variant.is_empty() {
-    return outcome.held_back(variant.file_name)
-  }
+  if kept.holds_back(variant) { return outcome.held_back(variant.file_name) }
 
   mover.check_take(variant, kept)
   if unread_original is some(original) { return outcome.undecided(variant.file_name, original) }
@@ -379,7 +377,7 @@ fn sweep_taken(
   is_dry_run: Bool,
   edit outcome: Report,
 ) {
-  if kept.working.is_empty() and not variant.is_empty() {
+  if kept.holds_back(variant) {
     outcome.held_back(variant.file_name)
   } else if variant.adds_nothing_to(kept) {
     outcome.swept(variant, kept, if is_dry_run { none } else { mover.sweep(variant, kept) })

@@ -52,6 +52,13 @@ fn moved(planned: Str, done: Str, variant: Document, to: Text?) -> Text {
   }
 }
 
+// Every file or paragraph that's left alone is counted and reported here.
+fn Report.leave(edit self, line: Str, needs_attention: Bool = true) {
+  @left_count += 1
+  if needs_attention { @needs_attention = true }
+  print(line)
+}
+
 pub fn Report.stuck(edit self, file_name: Str, obstacle: Obstacle) {
   reason = match obstacle {
     :being_written(name) => "another program is writing {name}"
@@ -68,21 +75,15 @@ pub fn Report.stuck(edit self, file_name: Str, obstacle: Obstacle) {
       "the take may have been made, so compare its working chapter with {other}"
   }
 
-  @left_count += 1
-  @needs_attention = true
-  print("  left {file_name}: {reason}")
+  @leave("  left {file_name}: {reason}")
 }
 
 pub fn Report.undecided(edit self, file_name: Str, unread_original: Str) {
-  @left_count += 1
-  @needs_attention = true
-  print("  left {file_name}: its original may be {unread_original}, which wasn't read")
+  @leave("  left {file_name}: its original may be {unread_original}, which wasn't read")
 }
 
 pub fn Report.held_back(edit self, file_name: Str) {
-  @left_count += 1
-  @needs_attention = true
-  print("  left {file_name}: its working chapter is empty")
+  @leave("  left {file_name}: its working chapter is empty")
 }
 
 pub fn Report.unplaced(edit self, file: Unplaced) {
@@ -92,15 +93,14 @@ pub fn Report.unplaced(edit self, file: Unplaced) {
     :unread(source) => "its chapter may be {source}, which wasn't read"
   }
 
-  @left_count += 1
-  if file.doubt is not :no_chapter { @needs_attention = true }
-  print("left {file.file_name}: {reason}")
+  @leave("left {file.file_name}: {reason}", needs_attention: file.doubt is not :no_chapter)
 }
 
 pub fn Report.unread(edit self, file: Unread) {
-  @left_count += 1
-  if names.parse(file.file_name).is_marked() { @needs_attention = true }
-  print("left {file.file_name}: {file.reason}")
+  @leave(
+    "left {file.file_name}: {file.reason}",
+    needs_attention: names.parse(file.file_name).is_marked(),
+  )
 }
 
 pub fn Report.decided(edit self, decision: Decision) {
@@ -108,8 +108,8 @@ pub fn Report.decided(edit self, decision: Decision) {
   match decision.outcome {
     :edited(_, pieces) => @taken(line, merging.text_of(pieces))
     :added(_) => @taken(line, decision.paragraph.text())
-    :clashes => @not_taken(line, "it clashes with the working chapter")
-    :reshapes => @not_taken(line, "it splits, joins or cuts paragraphs")
+    :clashes => @leave("  left line {line}: it clashes with the working chapter")
+    :reshapes => @leave("  left line {line}: it splits, joins or cuts paragraphs")
     :nothing => print("  nothing to take at line {line}")
   }
 }
@@ -117,12 +117,6 @@ pub fn Report.decided(edit self, decision: Decision) {
 fn Report.taken(edit self, line: Int, text: Str) {
   @taken_count += 1
   print("  {if @is_dry_run { "would take" } else { "took" }} line {line}: {text}")
-}
-
-fn Report.not_taken(edit self, line: Int, reason: Str) {
-  @left_count += 1
-  @needs_attention = true
-  print("  left line {line}: {reason}")
 }
 
 // Says why a variant isn't swept after a take.
