@@ -4,18 +4,17 @@ import cli
 import io
 import system
 import zone
-import ./documents { Document, Kept }
+import ./documents
 import ./grouping
 import ./moving { Mover }
-import ./plans { Chapter, Choices, Plan }
-import ./proposing { Decision }
-import ./reading { Found }
+import ./plans { Choices }
+import ./reading
 import ./report { Report }
 import ./rereading
-import ./revising
 import ./roles
 import ./serving
-import ./settling { Request }
+import ./taking
+import ./tidying
 
 // Sweeps away the copies of a chapter that add nothing, and gathers the rest for review.
 data Options {
@@ -48,17 +47,6 @@ fn Options.choices(self) -> Choices {
   Choices {
     working: @working.map(name => Text(name)),
     originals: @original.map(name => Text(name)),
-  }
-}
-
-type Mistake = no_variant(name: Text) | no_paragraph(line: Int)
-
-Mistake is Shown {
-  fn text(self) -> LogLine {
-    match self {
-      :no_variant(name) => "--take: {name} isn't a variant of any chapter here"
-      :no_paragraph(line) => "--line: no paragraph of the variant starts at line {line}"
-    }
   }
 }
 
@@ -174,214 +162,23 @@ fn run(options: Options) -> Report {
   mover = Mover(folder, today)
   var outcome = Report(options.dry_run, is_take: options.variant is not none)
   if options.variant is some(name) {
-    take_from(name, options, found, plan, mover, edit outcome)
+    asked = taking.Options {
+      lines: options.lines,
+      choices,
+      and_sweep: options.and_sweep,
+      dry_run: options.dry_run,
+    }
+
+    taking.take_from(name, asked, found, plan, mover, edit outcome)
     return outcome
   }
 
   for chapter in plan.chapters {
     unread_original = serving.unread_original(chapter.kept, found.files, unread)
-    tidy(chapter, unread_original, mover, options.dry_run, edit outcome)
+    tidying.tidy(chapter, unread_original, mover, options.dry_run, edit outcome)
   }
 
   for file in plan.unplaced { outcome.unplaced(file) }
   for file in found.unread { outcome.unread(file) }
   outcome
-}
-
-spec fn is_variant_of(file: Document, chapter: Chapter) -> Bool {
-  any listed in chapter.variants { documents.is_same_file(file, listed) }
-}
-
-fn tidy(
-  chapter: Chapter,
-  unread_original: Text?,
-  mover: Mover,
-  is_dry_run: Bool,
-  edit outcome: Report,
-) {
-  claim before Mover.move(_, variant, kept, _) {
-    is_variant_of(variant, chapter)
-      and identical(kept, chapter.kept)
-      and (kept.working.paragraphs.size > 0 or variant.paragraphs.size == 0)
-  }
-
-  kept = chapter.kept
-  report.print_heading(kept)
-  var to_review = List<Frozen<Document>>()
-  for listed in chapter.variants {
-    invariant every waiting in to_review { is_variant_of(waiting, chapter) }
-
-    variant = rereading.against(listed, kept)
-    if kept.holds_back(variant) {
-      outcome.held_back(variant.file_name)
-      continue
-    }
-
-    {
-      mover.check(variant, kept)
-      if variant.adds_nothing_to(kept) {
-        outcome.swept(variant, kept, if is_dry_run { none } else { mover.sweep(variant, kept) })
-      } else if unread_original is some(original) {
-        // Its wording may be the author's, so a note couldn't say which edits are its own.
-        outcome.undecided(variant.file_name, original)
-      } else {
-        to_review.push(variant)
-      }
-    } catch obstacle {
-      outcome.stuck(variant.file_name, obstacle)
-    }
-  }
-
-  if is_dry_run {
-    for variant in to_review { outcome.gathered(variant, kept, to: none) }
-  } else if not to_review.is_empty() {
-    gather(to_review, kept, mover, edit outcome)
-  }
-}
-
-fn gather(variants: [Frozen<Document>], kept: Kept, mover: Mover, edit outcome: Report) {
-  claim before io.Folder.rename_new(_, _, _, _, _) { io.Folder.save_new returned _ }
-  claim before Mover.move(_, variant, against, to) { moving.was_noted(variant, against, to) }
-
-  review = mover.start_review(variants, kept) catch obstacle {
-    for variant in variants { outcome.stuck(variant.file_name, obstacle) }
-    return
-  }
-
-  for variant in variants {
-    mover.gather(variant, kept, review) catch obstacle {
-      outcome.stuck(variant.file_name, obstacle)
-      continue
-    }
-
-    outcome.gathered(variant, kept, review.path)
-  }
-}
-
-fn take_from(
-  name: Str,
-  options: Options,
-  found: Found,
-  plan: Plan,
-  mover: Mover,
-  edit outcome: Report,
-) {
-  for chapter in plan.chapters {
-    listed = chapter.variants.first_where(file => file.file_name == name) else continue
-    kept = chapter.kept
-    variant = rereading.against(listed, kept)
-    check_lines(variant, options.lines)
-    report.print_heading(kept)
-    unread_original =
-      serving.unread_original(kept, found.files, found.unread.map(file => file.file_name))
-    take_edits(
-      variant,
-      kept,
-      unread_original,
-      found.files,
-      options,
-      mover,
-      edit outcome,
-    ) catch obstacle {
-      outcome.stuck(name, obstacle)
-    }
-
-    return
-  }
-
-  if plan.unplaced.first_where(file => file.file_name == name) is some(unplaced)
-      and unplaced.doubt is not :no_chapter {
-    outcome.unplaced(unplaced)
-  } else if found.unread.first_where(file => file.file_name == name) is some(unread)
-      and roles.may_be_variant(name, found.files) {
-    outcome.unread(unread)
-  } else {
-    fail Mistake.no_variant(name)
-  }
-}
-
-fn check_lines(variant: Document, lines: [Int]) {
-  starts = Set.of(variant.paragraphs.map(paragraph => paragraph.line))
-  if lines.first_where(line => not starts.has(line)) is some(line) {
-    fail Mistake.no_paragraph(line)
-  }
-}
-
-fn take_edits(
-  variant: Document,
-  kept: Kept,
-  unread_original: Text?,
-  files: [Frozen<Document>],
-  options: Options,
-  mover: Mover,
-  edit outcome: Report,
-) {
-  // Nothing is written unless something is taken, nor while the chapter is empty or its original in
-  // doubt.
-  claim before Mover.replace_chapter(_, _, _, _) {
-    kept.working.paragraphs.size > 0
-      and unread_original is none
-      and any settling.decide(_, _, _) returned decisions {
-        any decision in decisions { decision.is_taken() }
-      }
-  }
-
-  // The variant is only swept once what's taken is in the chapter. `Mover.sweep` then syncs that,
-  // and finds that it still holds this text.
-  claim Mover.gather never called
-  claim before Mover.move(_, _, against, _) {
-    unread_original is none and any settling.decide(_, _, _) returned decisions {
-      if decisions.any(decision => decision.is_taken()) {
-        Mover.replace_chapter(text: against.working.contents) returned _
-      } else {
-        identical(against, kept)
-      }
-    }
-  }
-
-  if kept.holds_back(variant) { return outcome.held_back(variant.file_name) }
-
-  mover.check_take(variant, kept)
-  if unread_original is some(original) { return outcome.undecided(variant.file_name, original) }
-
-  choices = options.choices()
-  decisions = settling.decide(variant, kept, Request { lines: options.lines, files, choices })
-  needs_text = options.and_sweep or not options.dry_run
-  revised: Text? = if needs_text and decisions.any(decision => decision.is_taken()) {
-    revising.revise(kept.working, variant, decisions)
-  } else {
-    none
-  }
-
-  if not options.dry_run and revised is some(text) {
-    outcome.replaced(mover.replace_chapter(text, variant, kept))
-  }
-
-  for decision in decisions { outcome.decided(decision) }
-  if not options.and_sweep { return }
-  if revised is some(text) {
-    (reread, now_kept) = rereading.after_take(text, variant, kept, files, choices)
-    sweep_taken(reread, now_kept, decisions, mover, options.dry_run, edit outcome)
-  } else {
-    sweep_taken(variant, kept, decisions, mover, options.dry_run, edit outcome)
-  }
-}
-
-// `kept` has the chapter as the take leaves it. It isn't enough that there's nothing more to take,
-// since a paragraph that was merged with the editor's is still in no kept file.
-fn sweep_taken(
-  variant: Document,
-  kept: Kept,
-  decisions: [Decision],
-  mover: Mover,
-  is_dry_run: Bool,
-  edit outcome: Report,
-) {
-  if kept.holds_back(variant) {
-    outcome.held_back(variant.file_name)
-  } else if variant.adds_nothing_to(kept) {
-    outcome.swept(variant, kept, if is_dry_run { none } else { mover.sweep(variant, kept) })
-  } else {
-    report.print_kept(variant.file_name, settling.are_all_in(decisions, variant, kept))
-  }
 }
