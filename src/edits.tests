@@ -1,15 +1,12 @@
+import ./helpers { document, kept_files }
+
 const rain = "The rain fell on the harbour all night."
 const lamps = "Mara counted the lamps along the quay."
 const ferry = "By morning a ferry had gone."
 const crew = "Nobody would say who paid its crew."
 
-fn document(paragraphs: [Str]) -> Frozen<Document> {
-  Frozen.of(Document("a", paragraphs.join("\n\n")))
-}
-
 fn outline(variant: [Str], working: [Str], original: [Str] = []) -> List<Text> {
-  originals: List<Frozen<Document>> = if original.is_empty() { [] } else { [document(original)] }
-  find(document(variant), Kept { working: document(working), originals }).map(found => {
+  find(document(variant), kept_files(working, original)).map(found => {
     change = match found.change {
       :wording(at, some(source)) => "wording {at} from {source.at}"
       :wording(at, none) => "wording {at}"

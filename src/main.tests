@@ -5,6 +5,7 @@ import server/scenarios {
   CommandResult, check_concurrent, main_host, power_loss, read_file, remove_file, run_command,
   write_file,
 }
+import ./helpers { with_edits_made }
 
 const original =
   "The rain fell on the harbour all nite.\n\nMara counted the lamps along the quay.\n"
@@ -22,19 +23,23 @@ const today = "2027-03-01"  // The simulated clock starts on this day.
 
 fn files() -> Map<Text, List<u8>> { main_host().edit_disk(disk => disk.files) }
 
-// Runs a scene on a machine with a folder, book, that has one chapter and two variants of it.
+// Runs a scene on a machine whose folder, book, has just these files.
+fn with_folder(held: [(Str, Str)], scene: fn()) {
+  paths = held.map(((name, _)) => "book/{name}")
+  contents = List.filled_by(held.size, at => (paths[at][..], held[at].1.bytes))
+  scenarios.run(main, autostart: false, files: contents, scene)
+}
+
+// The folder has one chapter, with its original and two variants.
 fn with_book(scene: fn()) {
-  scenarios.run(
-    main,
-    autostart: false,
-    files: [
-      ("book/one.txt", working),
-      ("book/one original.txt", original),
-      ("book/one copy.txt", rewrapped),
-      ("book/one final.txt", edited),
-    ],
-    scene,
-  )
+  held: List<(Str, Str)> = [
+    ("one.txt", working),
+    ("one original.txt", original),
+    ("one copy.txt", rewrapped),
+    ("one final.txt", edited),
+  ]
+
+  with_folder(held, scene)
 }
 
 test "a dry run says what would become of each variant" with scenarios {
@@ -306,10 +311,7 @@ test "a file that stands in as the working chapter stays, with its original, run
 
 // Does a dry run on a folder that has just these files.
 fn expect_dry_run(held: [(Str, Str)], expected: CommandResult, options: Str = "") {
-  scenarios.run(main, autostart: false, () => {
-    for (name, text) in held { write_file("book/{name}", text) }
-    expect run_command("book --dry-run {options}") == expected
-  })
+  with_folder(held, () => { expect run_command("book --dry-run {options}") == expected })
 }
 
 const rain = "The rain fell all night on the harbour.\n\nMara counted the lamps and went home.\n"
@@ -393,10 +395,8 @@ test "every copy of an empty working chapter stays if it has text, whatever that
   is_stand_in: Bool,
   has_original: Bool,
 ) with scenarios {
-  scenarios.run(main, autostart: false, () => {
-    chapter = if is_stand_in { "one final.txt" } else { "one.txt" }
-    write_file("book/{chapter}", blank.text)
-    write_file("book/two.txt", unwrapped)
+  chapter = if is_stand_in { "one final.txt" } else { "one.txt" }
+  with_folder([(chapter, blank.text), ("two.txt", unwrapped)], () => {
     if has_original { write_file("book/one original.txt", authors_rain) }
     for at, held in copies { write_file("book/one final ({at}).txt", held.text) }
 
@@ -466,8 +466,7 @@ table Guide | file_name: Str     | working: Str {
 }
 
 fn expect_swept(copied: Str, kept: Str, guide: Guide, is_swept: Bool = true) {
-  scenarios.run(main, autostart: false, () => {
-    write_file("book/{guide.working}", "A letter came by the early road.")
+  with_folder([(guide.working, "A letter came by the early road.")], () => {
     write_file("book/{guide.file_name}", kept)
     write_file("book/two final copy.txt", copied)
     expect run_command("book").stdout.contains("  swept two final copy.txt") == is_swept
@@ -522,7 +521,7 @@ fn section(number: Int, gap: Str, night: Str) -> Text {
 
 test "a copy may follow either kept file in each section, however they set off the headings"
     with scenarios {
-  scenarios.run(main, autostart: false, () => {
+  with_folder([], () => {
     for (name, night) in [("two.txt", "night"), ("two original.txt", "nite")] {
       sections = [1, 2].map(number => section(number, each("\n", "\n\n"), night))
       write_file("book/{name}", sections.join("\n\n"))
@@ -687,20 +686,24 @@ test "a variant stays for any of its Vim swap files, and not for another file's"
   })
 }
 
-const last_operation = 200
-
-// Runs the command, and `meanwhile` just before its nth file operation, for each n in turn.
-fn run_interrupted(meanwhile: concurrent fn()) {
-  operation = each(1..=last_operation)
-  (_, interrupted) =
-    sim.pause_at_file_operation(operation, 1m, () => run_command("book"), _ => meanwhile())
-  if operation == last_operation { expect interrupted is none }  // So no operation was left out.
+// Runs the command, and `meanwhile` just before its nth file operation, for each n up to `last`. It
+// also returns whether the command got that far.
+fn run_interrupted(
+  command: Str,
+  last: Int = 200,
+  meanwhile: concurrent fn(),
+) -> (CommandResult, Bool) {
+  operation = each(1..=last)
+  (ran, interrupted) =
+    sim.pause_at_file_operation(operation, 1m, () => run_command(command), _ => meanwhile())
+  if operation == last { expect interrupted is none }  // So no operation was left out.
+  (ran, interrupted is not none)
 }
 
 test "wording that's saved to a variant during the run is never swept" with scenarios {
   with_book(() => {
     fresh = working + "\nThe end."
-    run_interrupted(() => write_file("book/one copy.txt", fresh))
+    _ = run_interrupted("book", () => write_file("book/one copy.txt", fresh))
     expect read_file("book/swept/{today}/one copy.txt") != fresh
   })
 }
@@ -709,7 +712,7 @@ test "a variant that's saved during the run is only gathered if its note shows w
     with scenarios {
   with_book(() => {
     fresh = edited + "\nThe end."
-    run_interrupted(() => write_file("book/one final.txt", fresh))
+    _ = run_interrupted("book", () => write_file("book/one final.txt", fresh))
     if read_file("book/review/{today}/one/one final.txt") == fresh {
       expect read_file("book/review/{today}/one/NOTE.txt") is some(text)
         and text.contains("The end.")
@@ -724,7 +727,7 @@ test "a variant stays if any kept file loses its wording before the move" with s
     ending = working + "\nThe end."
     write_file(kept, ending)
     write_file("book/one copy.txt", ending)
-    run_interrupted(() => {
+    _ = run_interrupted("book", () => {
       if read_file("book/one copy.txt") is not none { write_file(kept, working) }
     })
 
@@ -737,7 +740,7 @@ test "a variant stays if it's opened in an editor before the move" with scenario
   set_time_limit(120s)
   name = each("one copy.txt", "one final.txt")
   with_book(() => {
-    run_interrupted(() => {
+    _ = run_interrupted("book", () => {
       if read_file("book/{name}") is not none { write_file("book/.{name}.swp", "") }
     })
 
@@ -800,12 +803,6 @@ table Line    | text: Str                                 | is_own: Bool {
   added       | "Nobody slept."                           | true
 }
 
-// A note as it reads with all its marked edits made.
-fn with_edits_made(note: Str) -> Text {
-  parts = note.split_text("[-").map(part => Text(part.cut_text("-]").1 else part))
-  parts.join("").replace(`{+`, "").replace(`+}`, "")
-}
-
 table Variant | file_name: Str {
   copied      | "one copy.txt"
   final       | "one final.txt"
@@ -843,9 +840,9 @@ test "each variant ends up where a simple model says" (drafts: [Draft; 3]) with 
 }
 
 test "a gathered variant's edits can be taken one at a time" with scenarios {
-  scenarios.run(main, autostart: false, () => {
-    write_file(
-      "book/one original.txt",
+  held: List<(Str, Str)> = [
+    (
+      "one original.txt",
       """
         Chapter One
 
@@ -854,9 +851,9 @@ test "a gathered variant's edits can be taken one at a time" with scenarios {
         The boat lay on its side in the mud.
 
         """,
-    )
-    write_file(
-      "book/one.txt",
+    ),
+    (
+      "one.txt",
       """
         Chapter One
 
@@ -866,9 +863,9 @@ test "a gathered variant's edits can be taken one at a time" with scenarios {
         The boat lay on its side in the mud.
 
         """,
-    )
-    write_file(
-      "book/review/2027-01-05/one/one final.txt",
+    ),
+    (
+      "review/2027-01-05/one/one final.txt",
       """
         Chapter One
 
@@ -879,8 +876,10 @@ test "a gathered variant's edits can be taken one at a time" with scenarios {
         The boat lay on its side in the mud.
 
         """,
-    )
+    ),
+  ]
 
+  with_folder(held, () => {
     before = files()
     expect run_command("book --take 'review/2027-01-05/one/one final.txt' --dry-run")
       == CommandResult {
@@ -930,9 +929,9 @@ test "a gathered variant's edits can be taken one at a time" with scenarios {
 }
 
 test "a take leaves a clash and a join" with scenarios {
-  scenarios.run(main, autostart: false, () => {
-    write_file(
-      "book/one original.txt",
+  held: List<(Str, Str)> = [
+    (
+      "one original.txt",
       """
         The rain fell all nite on the roofs of the town.
 
@@ -945,9 +944,9 @@ test "a take leaves a clash and a join" with scenarios {
         It stayed there for a week, and then for another.
 
         """,
-    )
-    write_file(
-      "book/one.txt",
+    ),
+    (
+      "one.txt",
       """
         The rain fell all night on the roofs of the town.
 
@@ -960,9 +959,9 @@ test "a take leaves a clash and a join" with scenarios {
         It stayed there for a week, and then for another.
 
         """,
-    )
-    write_file(
-      "book/one final.txt",
+    ),
+    (
+      "one final.txt",
       """
         The rain fell all evening on the roofs of the town.
 
@@ -973,8 +972,10 @@ test "a take leaves a clash and a join" with scenarios {
         She put the letter on the table by the window. It stayed there for a week, and then for another.
 
         """,
-    )
+    ),
+  ]
 
+  with_folder(held, () => {
     expect run_command("book --take 'one final.txt' --dry-run") == CommandResult {
       exit_code: 1,
       stdout: """
@@ -1001,9 +1002,7 @@ const tom_said = """
 const said_tom: Text = tom_said.replace("Tom said", "said Tom").replace("\n", "\r\n")
 
 test "an unlike paragraph is taken in its place, and its variant can then be swept" with scenarios {
-  scenarios.run(main, autostart: false, () => {
-    write_file("book/one.txt", said_tom)
-    write_file("book/one copy.txt", tom_said)
+  with_folder([("one.txt", said_tom), ("one copy.txt", tom_said)], () => {
     expect run_command("book --take 'one copy.txt'") == CommandResult {
       stdout: """
         one.txt (no original found)
@@ -1026,10 +1025,13 @@ test "an unlike paragraph is taken in its place, and its variant can then be swe
 }
 
 test "nothing is taken into a chapter that's open in an editor" with scenarios {
-  scenarios.run(main, autostart: false, () => {
-    write_file("book/one.txt", said_tom)
-    write_file("book/one copy.txt", tom_said)
-    write_file("book/.one.txt.swp", "swap\n")
+  held: List<(Str, Str)> = [
+    ("one.txt", said_tom),
+    ("one copy.txt", tom_said),
+    (".one.txt.swp", "swap\n"),
+  ]
+
+  with_folder(held, () => {
     before = files()
     expect run_command("book --take 'one copy.txt'") == CommandResult {
       exit_code: 1,
@@ -1127,20 +1129,11 @@ test "if nothing is taken, nothing is written" with scenarios {
   })
 }
 
-// Runs a take, and `meanwhile` just before one of its file operations.
-fn take_interrupted(operation: Int, meanwhile: concurrent fn()) -> (CommandResult, Bool) {
-  (ran, interrupted) =
-    sim.pause_at_file_operation(operation, 1m, () => run_command(take_final), _ => meanwhile())
-  if operation == last_operation { expect interrupted is none }  // So no operation was left out.
-  (ran, interrupted is not none)
-}
-
 test "a chapter that's saved during a take keeps what was saved" with scenarios {
   set_time_limit(120s)
   with_book(() => {
     fresh = working + "\nThe end."
-    (ran, was_saved) =
-      take_interrupted(each(1..=last_operation), () => write_file("book/one.txt", fresh))
+    (ran, was_saved) = run_interrupted(take_final, () => write_file("book/one.txt", fresh))
     (chapter, earlier) = (read_file("book/one.txt"), read_file("book/earlier/1/one.txt"))
     if not was_saved {
       expect ran.exit_code == 0 and chapter == edited and earlier == working
@@ -1197,47 +1190,77 @@ data Fate { mine: Mine, theirs: Theirs, is_chosen: Bool }
 
 fn passage(at: Int, word: Str) -> Text { "Day{at} came{at} to{at} {word} and{at} went{at} on{at}." }
 
+fn Fate.my_word(self) -> Str {
+  if @mine is :respells { "harbour" } else { "harbor" }
+}
+
+fn Fate.their_word(self) -> Str { ["harbor", "harbour", "port", "harbor,"][Int(@theirs)] }
+
+fn Fate.has_edit(self) -> Bool { @theirs is not :keeps_it and @their_word() != @my_word() }
+
+fn Fate.would_clash(self) -> Bool {
+  @mine is :cuts or (@mine is :respells and @theirs is :rewords)
+}
+
+// What the working chapter has for this passage, with the gap above it.
+fn Fate.in_chapter(self, at: Int, word: Str) -> Text {
+  if @mine is :cuts { return "" }
+  "\n\n{passage(at, word)}" + if @mine is :adds_after { "\n\nHush{at}." } else { "" }
+}
+
+data Versions { authors: Text = "Two", mine: Text = "Two", theirs: Text = "Two" }
+
+fn Versions.new(fates: [Fate]) -> Versions {
+  var versions = Versions {}
+  for at, fate in fates {
+    versions.authors.add("\n\n{passage(at, "harbor")}")
+    versions.mine.add(fate.in_chapter(at, fate.my_word()))
+    versions.theirs.add("\n\n{passage(at, fate.their_word())}")
+  }
+
+  versions
+}
+
+fn Versions.save_in(self, folder: Str) {
+  write_file("{folder}/two original.txt", @authors)
+  write_file("{folder}/two.txt", @mine)
+  write_file("{folder}/two copy.txt", @theirs)
+}
+
 test "a take gives the chapter and the report that a simple model says" (fates: [Fate; 4])
     with scenarios {
-  var authors: List<Text> = ["Two"], mine = authors, theirs = authors, expected = copy authors
-  var options = "--line 1", results = "  nothing to take at line 1\n"
+  var expected = "Two", options = "--line 1", results = "  nothing to take at line 1\n"
   for at, fate in fates {
-    my_word = if fate.mine is :respells { "harbour" } else { "harbor" }
-    their_word = ["harbor", "harbour", "port", "harbor,"][Int(fate.theirs)]
-    both = if fate.theirs is :adds_comma { "{my_word}," } else { Text(their_word) }
-    var word = Text(my_word)
+    var word = Text(fate.my_word())
     if fate.is_chosen {
       line = 2 * at + 3
       options = "--line {line} {options}"
-      if fate.theirs is :keeps_it or their_word == my_word {
+      if not fate.has_edit() {
         results.add("  nothing to take at line {line}\n")
-      } else if fate.mine is :cuts or (fate.mine is :respells and fate.theirs is :rewords) {
+      } else if fate.would_clash() {
         results.add("  left line {line}: it clashes with the working chapter\n")
       } else {
-        word = both
+        word = if fate.theirs is :adds_comma {
+          "{fate.my_word()},"
+        } else {
+          Text(fate.their_word())
+        }
+
         results.add("  took line {line}: {passage(at, word)}\n")
       }
     }
 
-    authors.push(passage(at, "harbor"))
-    theirs.push(passage(at, their_word))
-    if fate.mine is :cuts { continue }
-    added = if fate.mine is :adds_after { "\n\nHush{at}." } else { "" }
-    mine.push(passage(at, my_word) + added)
-    expected.push(passage(at, word) + added)
+    expected.add(fate.in_chapter(at, word))
   }
 
   with_book(() => {
-    for (name, texts) in [("two original", authors), ("two", mine), ("two copy", theirs)] {
-      write_file("book/{name}.txt", texts.join("\n\n"))
-    }
-
+    Versions(fates).save_in("book")
     ran = run_command("book --take 'two copy.txt' {options}")
     (taken, left) = (results.count("  took"), results.count("  left"))
     expect ran.stdout.starts_with(
       "two.txt (original: two original.txt)\n{results}{taken} taken, {left} left alone."
     )
-    expect ran.exit_code == min(left, 1) and read_file("book/two.txt") == expected.join("\n\n")
+    expect ran.exit_code == min(left, 1) and read_file("book/two.txt") == expected
   })
 }
 
@@ -1254,14 +1277,13 @@ const grey_boat: Text = gray_boat.replace("gray", "grey")
 const gathered = "review/2027-01-05/one/one final.txt"
 
 test "a variant is only swept with its take once all its edits are in" with scenarios {
-  scenarios.run(main, autostart: false, () => {
-    write_file("book/one original.txt", gray_boat)
-    write_file("book/one.txt", grey_boat)
-    write_file(
-      "book/{gathered}",
-      gray_boat.replace("always did.", "often did.\n\nOne of them was out."),
-    )
+  held: List<(Str, Str)> = [
+    ("one original.txt", gray_boat),
+    ("one.txt", grey_boat),
+    (gathered, gray_boat.replace("always did.", "often did.\n\nOne of them was out.")),
+  ]
 
+  with_folder(held, () => {
     before = files()
     expect run_command("book --take '{gathered}' --and-sweep --dry-run") == CommandResult {
       stdout: """
@@ -1306,10 +1328,13 @@ test "a variant is only swept with its take once all its edits are in" with scen
 }
 
 test "a variant with a clash is kept" with scenarios {
-  scenarios.run(main, autostart: false, () => {
-    write_file("book/one original.txt", gray_boat)
-    write_file("book/one.txt", grey_boat)
-    write_file("book/one final.txt", gray_boat.replace("always", "often").replace("gray", "green"))
+  held: List<(Str, Str)> = [
+    ("one original.txt", gray_boat),
+    ("one.txt", grey_boat),
+    ("one final.txt", gray_boat.replace("always", "often").replace("gray", "green")),
+  ]
+
+  with_folder(held, () => {
     expect run_command("{take_final} --and-sweep") == CommandResult {
       exit_code: 1,
       stdout: """
@@ -1355,12 +1380,15 @@ test "a variant whose edit was merged with the editor's is kept, as no kept file
 }
 
 test "a sweep after a take points out a cut paragraph" with scenarios {
-  scenarios.run(main, autostart: false, () => {
-    bell = "{grey_boat}\nIn the morning the bell rang twice.\n"
-    (mother, end) =
-      ("\nHer mother was at the door with bread and a letter.\n", "\nShe did not open it.\n")
-    write_file("book/one.txt", bell + mother + end)
-    write_file("book/one copy.txt", bell.replace("always", "often") + end)
+  bell = "{grey_boat}\nIn the morning the bell rang twice.\n"
+  (mother, end) =
+    ("\nHer mother was at the door with bread and a letter.\n", "\nShe did not open it.\n")
+  held: List<(Str, Str)> = [
+    ("one.txt", bell + mother + end),
+    ("one copy.txt", bell.replace("always", "often") + end),
+  ]
+
+  with_folder(held, () => {
     expect run_command("book --take 'one copy.txt' --line 3 --and-sweep --dry-run")
       == CommandResult {
         stdout: """
@@ -1376,9 +1404,7 @@ test "a sweep after a take points out a cut paragraph" with scenarios {
 
 test "a variant isn't swept without --take, or while its chapter is open in an editor"
     with scenarios {
-  scenarios.run(main, autostart: false, () => {
-    write_file("book/one.txt", grey_boat)
-    write_file("book/one copy.txt", grey_boat)
+  with_folder([("one.txt", grey_boat), ("one copy.txt", grey_boat)], () => {
     ran = run_command("book --and-sweep")
     expect ran.exit_code == 2 and ran.stdout == "" and ran.stderr.contains("needs --take")
 
@@ -1488,22 +1514,13 @@ test "a variant isn't swept if its chapter can't be replaced" with scenarios {
 
 test "a variant is swept after a take just when a simple model says" (fates: [Fate; 3])
     with scenarios {
-  var authors: List<Text> = ["Two"], mine = authors, theirs = authors
   var options = "--line 1", has_untaken = false, has_merged = false
   for at, fate in fates {
-    my_word = if fate.mine is :respells { "harbour" } else { "harbor" }
-    their_word = ["harbor", "harbour", "port", "harbor,"][Int(fate.theirs)]
     if fate.is_chosen { options.add(" --line {2 * at + 3}") }
-    if fate.theirs is not :keeps_it and their_word != my_word {
-      clashes = fate.mine is :cuts or (fate.mine is :respells and fate.theirs is :rewords)
-      if clashes or not fate.is_chosen { has_untaken = true }
+    if fate.has_edit() {
+      if fate.would_clash() or not fate.is_chosen { has_untaken = true }
       if fate.mine is :respells { has_merged = true }
     }
-
-    authors.push(passage(at, "harbor"))
-    theirs.push(passage(at, their_word))
-    if fate.mine is :cuts { continue }
-    mine.push(passage(at, my_word) + if fate.mine is :adds_after { "\n\nHush{at}." } else { "" })
   }
 
   (planned, done) = if has_untaken or has_merged {
@@ -1518,10 +1535,9 @@ test "a variant is swept after a take just when a simple model says" (fates: [Fa
     ("  would sweep two copy.txt", "  swept two copy.txt to swept/{today}/")
   }
 
-  scenarios.run(main, autostart: false, () => {
-    for (name, texts) in [("two original", authors), ("two", mine), ("two copy", theirs)] {
-      for folder in ["plain", "book"] { write_file("{folder}/{name}.txt", texts.join("\n\n")) }
-    }
+  versions = Versions(fates)
+  with_folder([], () => {
+    for folder in ["plain", "book"] { versions.save_in(folder) }
 
     // The report is that of a plain take, with one more line above the totals.
     for (dry, line) in [("--dry-run", planned), ("", done)] {
@@ -1534,7 +1550,7 @@ test "a variant is swept after a take just when a simple model says" (fates: [Fa
 
     expect read_file("book/two.txt") == read_file("plain/two.txt")
     home = if has_untaken or has_merged { "book" } else { "book/swept/{today}" }
-    expect folders_with("two copy.txt", theirs.join("\n\n")).sorted() == [home, "plain"]
+    expect folders_with("two copy.txt", versions.theirs).sorted() == [home, "plain"]
   })
 }
 
@@ -1561,18 +1577,11 @@ test "a variant stays if it or its chapter is saved at any point before its swee
   set_time_limit(120s)
   (path, fresh) =
     each(("book/{gathered}", edited + "\nThe end.\n"), ("book/one.txt", Text(original)))
-  operation = each(1..=2 * last_operation)
   with_review(() => {
-    (_, interrupted) = sim.pause_at_file_operation(
-      operation,
-      1m,
-      () => run_command(take_and_sweep),
-      _ => {
-        if read_file("book/{gathered}") is not none { write_file(path, fresh) }
-      },
-    )
+    _ = run_interrupted(take_and_sweep, last: 400, () => {
+      if read_file("book/{gathered}") is not none { write_file(path, fresh) }
+    })
 
-    if operation == 2 * last_operation { expect interrupted is none }  // So none was left out.
     if read_file("book/swept/{today}/one final.txt") is some(swept) {
       expect swept == read_file("book/one.txt") and read_file("book/{gathered}") is none
     } else {
@@ -1629,12 +1638,13 @@ fn text_of(texts: [Str]) -> Text { texts.join("\n\n") + "\n" }
 
 // Runs a scene on a folder that has an original, its chapter and one variant.
 fn with_versions(authors: [Str], mine: [Str], theirs: [Str], scene: fn()) {
-  scenarios.run(main, autostart: false, () => {
-    write_file("book/one original.txt", text_of(authors))
-    write_file("book/one.txt", text_of(mine))
-    write_file("book/one final.txt", text_of(theirs))
-    scene()
-  })
+  held: List<(Str, Str)> = [
+    ("one original.txt", text_of(authors)),
+    ("one.txt", text_of(mine)),
+    ("one final.txt", text_of(theirs)),
+  ]
+
+  with_folder(held, () => { scene() })
 }
 
 // The variant is the original with one more paragraph, which a note shows as new and a take adds.
@@ -1722,12 +1732,15 @@ const edits_are_in =
   "kept one final.txt: its edits are in, but it has a paragraph found in no kept file"
 
 test "a second download of the manuscript doesn't turn --original off" with scenarios {
-  scenarios.run(main, autostart: false, () => {
-    manuscript = text_of(["The rain fell all nite.", walked, unseen, spring, sold])
-    write_file("book/manuscript.txt", manuscript)
-    write_file("book/manuscript (1).txt", manuscript)
-    write_file("book/one.txt", text_of([fell, walked]))
-    write_file("book/one final.txt", text_of(["The rain fell, all nite.", walked]))
+  manuscript = text_of(["The rain fell all nite.", walked, unseen, spring, sold])
+  held: List<(Str, Str)> = [
+    ("manuscript.txt", manuscript),
+    ("manuscript (1).txt", manuscript),
+    ("one.txt", text_of([fell, walked])),
+    ("one final.txt", text_of(["The rain fell, all nite.", walked])),
+  ]
+
+  with_folder(held, () => {
     expect run_command("{take_final} --original manuscript.txt --and-sweep") == CommandResult {
       stdout: """
         one.txt (original: manuscript.txt)
@@ -1799,9 +1812,12 @@ test "a copy of indented paragraphs is swept just if it starts them where its ch
   copied = Typing { ..drawn, starts: if only_wraps { chapter.starts } else { drawn.starts } }
   heading = if has_heading { "One\n\n" } else { "" }
   own = copied.paragraphs(" ").count(text => not chapter.paragraphs(" ").has(text))
-  scenarios.run(main, autostart: false, () => {
-    write_file("book/one.txt", heading + chapter.text())
-    write_file("book/one copy.txt", heading + copied.text())
+  held: List<(Str, Str)> = [
+    ("one.txt", heading + chapter.text()),
+    ("one copy.txt", heading + copied.text()),
+  ]
+
+  with_folder(held, () => {
     expect run_command("book --dry-run").stdout.lines()[1]
       == if own == 0 {
         "  would sweep one copy.txt"
@@ -1818,9 +1834,7 @@ test "short paragraphs may lose all their indents, but one that loses its own is
     (text_of([fell, walked]), "  would sweep one copy.txt"),
     ("\t{fell}\n{walked}\n", "  would gather one copy.txt (1 paragraph of its own)"),
   )
-  scenarios.run(main, autostart: false, () => {
-    write_file("book/one.txt", "\t{fell}\n\t{walked}\n")
-    write_file("book/one copy.txt", copied)
+  with_folder([("one.txt", "\t{fell}\n\t{walked}\n"), ("one copy.txt", copied)], () => {
     expect run_command("book --dry-run").stdout.lines()[1] == line
   })
 }

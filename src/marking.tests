@@ -1,3 +1,5 @@
+import ./helpers { with_edits_made, with_edits_undone }
+
 fn mark(variant: Str, base: Str, other: Text?) -> Text {
   show(compare(Line { text: variant }, Line { text: base }, other.map(text => Line { text })))
 }
@@ -23,17 +25,12 @@ table Piece | text: Str {
   comma     | ","
 }
 
-// Drops what's between each `open` and `close`, along with them.
-fn without(marked: Str, open: Str, close: Str) -> Text {
-  marked.split_text(open).map(part => Text(part.cut_text(close).1 else part)).join("")
-}
-
 test "both texts can be read back from the marks" (before: List<Piece>, after: List<Piece>) {
   (base, variant) =
     (before.map(piece => piece.text).join(""), after.map(piece => piece.text).join(""))
   marked = mark(variant, base, none)
-  expect without(marked, "[-", "-]").replace(`{+`, "").replace(`+}`, "") == variant
-  expect without(marked, `{+`, `+}`).replace("[-", "").replace("-]", "") == base
+  expect with_edits_made(marked) == variant
+  expect with_edits_undone(marked) == base
 }
 
 // One word of a passage. Where the kept files differ on it, the variant follows one or the other.

@@ -1,3 +1,5 @@
+import ./helpers { with_edits_made }
+
 const original = """
   The rain fell on the harbour all nite, and the boats stayed in, and the men who owned them stayed in too.
 
@@ -86,9 +88,7 @@ fn quoted_at(note: Str, place: Str) -> Text? {
     block.any(line => line == "{place} and" or line.starts_with("{place}: "))
   })
 
-  marked = lines.filter_map(line => line.strip_prefix("    ")).join(" ")
-  parts = marked.split_text("[-").map(part => Text(part.cut_text("-]").1 else part))
-  parts.join("").replace(`{+`, "").replace(`+}`, "")
+  with_edits_made(lines.filter_map(line => line.strip_prefix("    ")).join(" "))
 }
 
 test "each paragraph of a variant's own can be read back from under its name and line" (

@@ -1,11 +1,11 @@
+import ./helpers { document, kept_files }
+
 const rain = "The rain fell on the harbour all night."
 const lamps = "Mara counted the lamps along the quay."
 const comma = "Mara counted the lamps, along the quay."
 const ferry = "By morning a ferry had gone."
 const crew = "Nobody would say who paid its crew."
 const short = "It rang."
-
-fn document(texts: [Str]) -> Frozen<Document> { Frozen.of(Document("a", texts.join("\n\n"))) }
 
 fn outline_against(variant: [Str], kept: Kept) -> List<Text> {
   copied = document(variant)
@@ -19,8 +19,7 @@ fn outline_against(variant: [Str], kept: Kept) -> List<Text> {
 }
 
 fn outline(variant: [Str], working: [Str], original: [Str] = []) -> List<Text> {
-  originals: List<Frozen<Document>> = if original.is_empty() { [] } else { [document(original)] }
-  outline_against(variant, Kept { working: document(working), originals })
+  outline_against(variant, kept_files(working, original))
 }
 
 test "a new paragraph goes where a note would put it, even beside one of the editor's" {
