@@ -1,45 +1,23 @@
-// These tests run the real main on a simulated machine.
+// These tests, and those in end_to_end/, run the real main on a simulated machine.
 import sim
-import unicode/wrapping
 import server/scenarios {
   CommandResult, check_concurrent, main_host, power_loss, read_file, remove_file, run_command,
   write_file,
 }
 import ./helpers { with_edits_made }
-
-const original =
-  "The rain fell on the harbour all nite.\n\nMara counted the lamps along the quay.\n"
-
-const working =
-  "The rain fell on the harbour all night.\n\nMara counted the lamps along the quay.\n"
-
-const rewrapped =
-  "The rain fell on the\nharbour all night.\n\nMara counted the lamps\nalong the quay."
-
-const edited =
-  "The rain fell on the harbour all night.\n\nMara counted the lamps, along the quay.\n"
-
-const today = "2027-03-01"  // The simulated clock starts on this day.
-
-fn files() -> Map<Text, List<u8>> { main_host().edit_disk(disk => disk.files) }
+import ./end_to_end/fates { Fate, Versions, passage }
+import ./end_to_end/fixtures {
+  Manuscript, Part, Width, edited, edits_are_in, expect_dry_run, fell, files, folders_with,
+  four_sentences, gathered, harbour, original, rain, rewrapped, sold, spring, stopped,
+  take_and_sweep, take_final, text_of, today, unseen, unwrapped, unwrapped_text, walked, with_book,
+  with_review, with_versions, working, wrap,
+}
 
 // Runs a scene on a machine whose folder, book, has just these files.
-fn with_folder(held: [(Str, Str)], scene: fn()) {
+pub fn with_folder(held: [(Str, Str)], scene: fn()) {
   paths = held.map(((name, _)) => "book/{name}")
   contents = List.filled_by(held.size, at => (paths[at][..], held[at].1.bytes))
   scenarios.run(main, autostart: false, files: contents, scene)
-}
-
-// The folder has one chapter, with its original and two variants.
-fn with_book(scene: fn()) {
-  held: List<(Str, Str)> = [
-    ("one.txt", working),
-    ("one original.txt", original),
-    ("one copy.txt", rewrapped),
-    ("one final.txt", edited),
-  ]
-
-  with_folder(held, scene)
 }
 
 test "a dry run says what would become of each variant" with scenarios {
@@ -97,17 +75,6 @@ test "a variant with wording of its own is gathered beside a note" with scenario
   })
 }
 
-// As a word processor saves it, with a paragraph on each line and no blank lines.
-const unwrapped = """
-  The rain fell on the harbour all night, and the boats stayed in, and the men who owned them stayed in too, and nobody on the wall had seen the ferry leave, though all of them had heard its bell ring out at dawn.
-  “Stop!” said Mara, who had been counting the lamps along the quay since midnight.
-  By morning the crew had been paid, and nobody would say by whom.
-  """
-
-fn wrap(text: Str, width: Int) -> Text {
-  wrapping.at_spaces(text, F64(width), word => F64(word.size)).join("\n")
-}
-
 test "a chapter with no blank lines can be wrapped" with scenarios {
   with_book(() => {
     write_file("book/two.txt", unwrapped)
@@ -126,21 +93,6 @@ test "a variant that starts a new paragraph after broken-off speech isn't swept"
     write_file("book/two copy.txt", unwrapped + " “But I--”\nShe left.")
     expect run_command("book").stdout.contains("  gathered two copy.txt")
   })
-}
-
-type SentenceCount = Int where 1 <= it <= 9
-type Width = Int where 20 <= it <= 120
-data Part { sentences: SentenceCount, has_blank_line: Bool }
-type Manuscript = List<Part> where 1 <= it.size <= 8
-
-fn unwrapped_text(parts: Manuscript) -> Text {
-  var text = ""
-  for at, part in parts {
-    sentences = List.filled_by(part.sentences, n => "Then lamp {n} of quay {at} went out.")
-    text.add(sentences.join(" ") + if part.has_blank_line { "\n\n" } else { "\n" })
-  }
-
-  text
 }
 
 test "a wrapped copy of any manuscript is swept" (
@@ -309,13 +261,6 @@ test "a file that stands in as the working chapter stays, with its original, run
   })
 }
 
-// Does a dry run on a folder that has just these files.
-fn expect_dry_run(held: [(Str, Str)], expected: CommandResult, options: Str = "") {
-  with_folder(held, () => { expect run_command("book --dry-run {options}") == expected })
-}
-
-const rain = "The rain fell all night on the harbour.\n\nMara counted the lamps and went home.\n"
-
 const authors_rain =
   "The rain fell all nite on the harbour.\n\nMara counted the lamps and went home.\n"
 
@@ -415,12 +360,6 @@ test "every copy of an empty working chapter stays if it has text, whatever that
     }
   })
 }
-
-const harbour = """
-  It was late when Mara came down to the harbour, and the lamps along the
-  quay had already been lit. She counted them, as she always did, and
-  found one missing, and stood for a long time under it in the rain.
-  """
 
 test "unwrapping the paragraph under a heading isn't an edit" with scenarios {
   copied = "# Chapter One\n{harbour.replace("\n", " ")}\n\nShe went home.\n"
@@ -759,13 +698,6 @@ test "two runs at once act as if one ran after the other" with scenarios {
   with_book(() => check_concurrent(each(Concurrent.all).arguments, each(Concurrent.all).arguments))
 }
 
-// The folders that hold a file of this name and contents.
-fn folders_with(name: Str, contents: Str) -> List<Text> {
-  files().filter_map((path, bytes) => {
-    if bytes == contents.bytes { Text(try path.strip_suffix("/{name}")) } else { none }
-  })
-}
-
 fn expect_nothing_lost() {
   expect read_file("book/one.txt") == working and read_file("book/one original.txt") == original
   expect not folders_with("one copy.txt", rewrapped).is_empty()
@@ -1047,9 +979,6 @@ test "nothing is taken into a chapter that's open in an editor" with scenarios {
   })
 }
 
-const take_final = "book --take 'one final.txt'"
-const stopped = "0 taken, 1 left alone.\n"
-
 test "a name that's no variant, or a line that starts no paragraph, stops a take" with scenarios {
   (options, message) = each(
     ("--take 'one final.txt' --line 3 --line 2", "starts at line 2"),
@@ -1183,50 +1112,6 @@ test "a crash or a failing disk in a take loses nothing, and a later take finish
   })
 }
 
-// What the editor and the variant each do to one of the original's paragraphs.
-type Mine = keeps_it | respells | cuts | adds_after
-type Theirs = keeps_it | respells | rewords | adds_comma
-data Fate { mine: Mine, theirs: Theirs, is_chosen: Bool }
-
-fn passage(at: Int, word: Str) -> Text { "Day{at} came{at} to{at} {word} and{at} went{at} on{at}." }
-
-fn Fate.my_word(self) -> Str {
-  if @mine is :respells { "harbour" } else { "harbor" }
-}
-
-fn Fate.their_word(self) -> Str { ["harbor", "harbour", "port", "harbor,"][Int(@theirs)] }
-
-fn Fate.has_edit(self) -> Bool { @theirs is not :keeps_it and @their_word() != @my_word() }
-
-fn Fate.would_clash(self) -> Bool {
-  @mine is :cuts or (@mine is :respells and @theirs is :rewords)
-}
-
-// What the working chapter has for this passage, with the gap above it.
-fn Fate.in_chapter(self, at: Int, word: Str) -> Text {
-  if @mine is :cuts { return "" }
-  "\n\n{passage(at, word)}" + if @mine is :adds_after { "\n\nHush{at}." } else { "" }
-}
-
-data Versions { authors: Text = "Two", mine: Text = "Two", theirs: Text = "Two" }
-
-fn Versions.new(fates: [Fate]) -> Versions {
-  var versions = Versions {}
-  for at, fate in fates {
-    versions.authors.add("\n\n{passage(at, "harbor")}")
-    versions.mine.add(fate.in_chapter(at, fate.my_word()))
-    versions.theirs.add("\n\n{passage(at, fate.their_word())}")
-  }
-
-  versions
-}
-
-fn Versions.save_in(self, folder: Str) {
-  write_file("{folder}/two original.txt", @authors)
-  write_file("{folder}/two.txt", @mine)
-  write_file("{folder}/two copy.txt", @theirs)
-}
-
 test "a take gives the chapter and the report that a simple model says" (fates: [Fate; 4])
     with scenarios {
   var expected = "Two", options = "--line 1", results = "  nothing to take at line 1\n"
@@ -1274,7 +1159,6 @@ const gray_boat = """
   """
 
 const grey_boat: Text = gray_boat.replace("gray", "grey")
-const gathered = "review/2027-01-05/one/one final.txt"
 
 test "a variant is only swept with its take once all its edits are in" with scenarios {
   held: List<(Str, Str)> = [
@@ -1422,19 +1306,6 @@ test "a variant isn't swept without --take, or while its chapter is open in an e
     expect read_file("book/one copy.txt") == grey_boat
   })
 }
-
-const note_path = "book/review/2027-01-05/one/NOTE.txt"
-
-// As `with_book`, with the edited variant gathered too.
-fn with_review(scene: fn()) {
-  with_book(() => {
-    write_file("book/{gathered}", edited)
-    write_file(note_path, "A note.")
-    scene()
-  })
-}
-
-const take_and_sweep: Text = "book --take '{gathered}' --and-sweep"
 
 test "a take moves just its variant, to a dated folder where it replaces nothing" with scenarios {
   is_name_taken = each(false, true)
@@ -1630,23 +1501,6 @@ test "no crash or failing disk sweeps a variant before its edit is safely in the
   })
 }
 
-const fell = "The rain fell all night."
-const walked = "Mara walked to the quay."
-const unseen = "Nobody had seen the boat."
-
-fn text_of(texts: [Str]) -> Text { texts.join("\n\n") + "\n" }
-
-// Runs a scene on a folder that has an original, its chapter and one variant.
-fn with_versions(authors: [Str], mine: [Str], theirs: [Str], scene: fn()) {
-  held: List<(Str, Str)> = [
-    ("one original.txt", text_of(authors)),
-    ("one.txt", text_of(mine)),
-    ("one final.txt", text_of(theirs)),
-  ]
-
-  with_folder(held, () => { scene() })
-}
-
 // The variant is the original with one more paragraph, which a note shows as new and a take adds.
 fn expect_new_ending(authors: [Str], mine: [Str], ending: Str) {
   with_versions(authors, mine, authors + [ending], () => {
@@ -1686,9 +1540,6 @@ test "a new line of dialogue doesn't replace a like one that the editor added" w
   )
 }
 
-const spring = "Spring came late."
-const sold = "Tom sold his cow."
-
 test "an original of the whole book doesn't make one chapter a variant of another" with scenarios {
   (first, second) = each(("chapter.txt", "chapter (2).txt"), ("Notice.txt", "Final Notice.txt"))
   expect_dry_run(
@@ -1727,9 +1578,6 @@ test "two chapters with one title each keep their own original" with scenarios {
     },
   )
 }
-
-const edits_are_in =
-  "kept one final.txt: its edits are in, but it has a paragraph found in no kept file"
 
 test "a second download of the manuscript doesn't turn --original off" with scenarios {
   manuscript = text_of(["The rain fell all nite.", walked, unseen, spring, sold])
@@ -1785,8 +1633,6 @@ table Indent  | text: Str {
 // How a file lays out four sentences: whether each after the first starts a paragraph, and whether
 // each is wrapped before its last word.
 data Typing { indent: Indent, starts: [Bool; 3], wraps: [Bool; 4] }
-
-const four_sentences: List<Text> = [fell, walked, unseen, sold]
 
 fn Typing.paragraphs(self, wrap_with: Str) -> List<Text> {
   var found = List<Text>()
