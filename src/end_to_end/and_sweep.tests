@@ -3,8 +3,9 @@ import server/scenarios { CommandResult, read_file, run_command, write_file }
 import ../main { with_folder }
 import ./fates { Fate, Versions }
 import ./fixtures {
-  Manuscript, Width, edited, files, folders_with, gathered, original, stopped, take_and_sweep,
-  take_final, today, unwrapped_text, with_book, with_review, working, wrap,
+  Manuscript, Width, edited, fell, files, folders_with, gathered, original, stopped, take_and_sweep,
+  take_final, today, unseen, unwrapped_text, walked, with_book, with_review, with_versions, working,
+  wrap,
 }
 
 const gray_boat = """
@@ -133,6 +134,23 @@ test "a sweep after a take points out a cut paragraph" with scenarios {
   })
 }
 
+test "like lines that are edited in place don't count as moved" with scenarios {
+  authors: List<Str> = [fell, `"Yes," she said.`, walked, `"No," she said.`, unseen]
+  theirs: List<Str> = [fell, `"No, never," she said.`, walked, `"Yes, please," she said.`, unseen]
+  with_versions(authors, authors, theirs, () => {
+    expect run_command("{take_final} --and-sweep --dry-run") == CommandResult {
+      stdout: """
+        one.txt (original: one original.txt)
+          would take line 3: "No, never," she said.
+          would take line 7: "Yes, please," she said.
+          would sweep one final.txt
+        Dry run: 2 to take, 0 left alone.
+
+        """,
+    }
+  })
+}
+
 test "a wrapped variant is swept with its take, however its chapter's paragraphs are marked" (
   parts: Manuscript,
   widths: [Width; 2],
@@ -168,6 +186,25 @@ test "a variant with a clash is kept" with scenarios {
           left line 5: it clashes with the working chapter
           kept one final.txt: it has edits that weren't taken
         1 taken, 1 left alone. The earlier text is in earlier/1/one.txt.
+
+        """,
+    }
+  })
+}
+
+test "a variant is kept if it edits a paragraph that the editor cut, though that has a twin"
+    with scenarios {
+  nod = "He nodded slowly."
+  mine: List<Str> = [fell, walked, "He nodded, slowly.", unseen]
+  theirs: List<Str> = [fell, "She nodded slowly.", walked, nod, unseen]
+  with_versions([fell, nod, walked, nod, unseen], mine, theirs, () => {
+    expect run_command("{take_final} --and-sweep") == CommandResult {
+      exit_code: 1,
+      stdout: """
+        one.txt (original: one original.txt)
+          left line 3: it clashes with the working chapter
+          kept one final.txt: it has edits that weren't taken
+        0 taken, 1 left alone.
 
         """,
     }

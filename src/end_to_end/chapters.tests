@@ -2,7 +2,8 @@
 import server/scenarios { CommandResult, remove_file, run_command, write_file }
 import ../main { with_folder }
 import ./fixtures {
-  edited, expect_dry_run, files, folders_with, original, rain, today, unwrapped, with_book, working,
+  edited, expect_dry_run, fell, files, folders_with, original, rain, text_of, today, unseen,
+  unwrapped, walked, with_book, working,
 }
 
 const authors_rain =
@@ -33,6 +34,18 @@ test "a tie is reported until the editor settles it" with scenarios {
       "left one copy.txt: choose its chapter with --working: one.md or one.txt\n"
     )
     expect run_command("book --working one.txt").exit_code == 0
+  })
+}
+
+test "only the variant is reported if two chapters fit it" with scenarios {
+  text = text_of([fell, walked, unseen])
+  expect_dry_run([("one.md", text), ("one.txt", text), ("one copy.txt", text)], CommandResult {
+    exit_code: 1,
+    stdout: """
+      left one copy.txt: choose its chapter with --working: one.md or one.txt
+      Dry run: 0 to sweep, 0 to gather, 1 left alone.
+
+      """,
   })
 }
 

@@ -15,6 +15,26 @@ test "the original may be in a folder below" with scenarios {
   })
 }
 
+test "a whole book's original in a folder below serves a stand-in" with scenarios {
+  nite = "The rain fell all nite."
+  expect_dry_run(
+    [
+      ("from author/book.txt", text_of([nite, walked, unseen, spring, sold])),
+      ("one final.txt", text_of([fell, walked, unseen])),
+      ("one final copy.txt", text_of([nite, walked, unseen])),
+    ],
+    CommandResult {
+      stdout: """
+        one final.txt (original: from author/book.txt)
+          would sweep one final copy.txt
+        Dry run: 1 to sweep, 0 to gather, 0 left alone.
+
+        """,
+    },
+    options: "--original 'from author/book.txt'",
+  )
+}
+
 test "an original of the whole book doesn't make one chapter a variant of another" with scenarios {
   (first, second) = each(("chapter.txt", "chapter (2).txt"), ("Notice.txt", "Final Notice.txt"))
   expect_dry_run(

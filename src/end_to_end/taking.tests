@@ -3,7 +3,7 @@ import server/scenarios { CommandResult, main_host, read_file, run_command, writ
 import ../main { with_folder }
 import ./fates { Fate, Versions, passage }
 import ./fixtures {
-  edited, fell, files, stopped, take_final, text_of, today, unseen, walked, with_book,
+  edited, fell, files, spring, stopped, take_final, text_of, today, unseen, walked, with_book,
   with_versions, working,
 }
 
@@ -306,6 +306,14 @@ test "a name that's no variant, or a line that starts no paragraph, stops a take
   })
 }
 
+test "the original is no variant, even if it has a variant's text" with scenarios {
+  same: List<Str> = [fell, walked, unseen]
+  with_versions(same, same, same, () => {
+    ran = run_command("book --take 'one original.txt'")
+    expect ran.exit_code == 2 and ran.stdout == "" and ran.stderr.contains("isn't a variant")
+  })
+}
+
 test "whatever would stop a variant being gathered stops its take, with the same line"
     with scenarios {
   (name, text) = each(
@@ -325,6 +333,23 @@ test "whatever would stop a variant being gathered stops its take, with the same
       else panic("it was gathered")
     ran = run_command(take_final + each("", " --and-sweep"))
     expect ran.exit_code == 1 and ran.stdout.ends_with("{line}\n{stopped}") and files() == before
+  })
+}
+
+test "not even a new paragraph is taken into an empty chapter" with scenarios {
+  with_versions([fell, walked, unseen], [], [fell, walked, unseen, spring], () => {
+    write_file("book/one.txt", "")
+    expect run_command(take_final) == CommandResult {
+      exit_code: 1,
+      stdout: """
+        one.txt (original: one original.txt)
+          left one final.txt: its working chapter is empty
+        0 taken, 1 left alone.
+
+        """,
+    }
+
+    expect read_file("book/one.txt") == ""
   })
 }
 

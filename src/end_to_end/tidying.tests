@@ -1,8 +1,10 @@
 // Where variants go when a folder is tidied, and what keeps one in place.
 import server/scenarios { CommandResult, read_file, run_command, write_file }
 import ../helpers { with_edits_made }
+import ../main { with_folder }
 import ./fixtures {
-  edited, files, folders_with, original, rain, rewrapped, today, with_book, working,
+  edited, expect_dry_run, fell, files, folders_with, original, rain, rewrapped, sold, spring,
+  text_of, today, unseen, walked, with_book, working,
 }
 
 // A variant in the model is a list of these. No kept file has those that are its own.
@@ -65,6 +67,29 @@ test "the report points out a swept variant that cuts a paragraph" with scenario
     expect run_command("book").stdout
       .contains("  swept one copy.txt to swept/{today}/ (it cuts or moves paragraphs)\n")
   })
+}
+
+test "a variant needs a mark and a plain text extension, but not its chapter's title"
+    with scenarios {
+  conflicted = "one.sync-conflict-20270105-101500-ABCDEF7.txt"
+  expect_dry_run(
+    [
+      ("one.txt", text_of([fell, walked, unseen])),
+      ("final.txt", text_of([fell, "Mara walked, to the quay.", unseen])),
+      (conflicted, text_of([fell, unseen])),
+      ("one v2.txt", text_of([spring, sold])),
+      ("one copy.docx", text_of([fell, walked, unseen])),
+    ],
+    CommandResult {
+      stdout: """
+        one.txt (no original found)
+          would sweep {conflicted} (it cuts or moves paragraphs)
+          would gather final.txt (1 paragraph of its own)
+        Dry run: 1 to sweep, 1 to gather, 0 left alone.
+
+        """,
+    },
+  )
 }
 
 test "a variant with wording of its own is gathered beside a note" with scenarios {
@@ -151,6 +176,21 @@ test "a variant that's open in an editor stays" with scenarios {
     ran = run_command("book")
     expect ran.exit_code == 1 and read_file("book/{name}") is not none
     expect ran.stdout.contains("  left {name}: it's open in an editor, going by {marker}\n")
+  })
+}
+
+test "a variant that's open in an editor counts as left alone" with scenarios {
+  (text, marker) = (text_of([fell, walked, unseen]), ".~lock.one copy.txt#")
+  with_folder([("one.txt", text), ("one copy.txt", text), (marker, "lock\n")], () => {
+    expect run_command("book") == CommandResult {
+      exit_code: 1,
+      stdout: """
+        one.txt (no original found)
+          left one copy.txt: it's open in an editor, going by {marker}
+        0 swept, 0 gathered for review, 1 left alone.
+
+        """,
+    }
   })
 }
 
