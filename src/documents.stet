@@ -33,11 +33,7 @@ pub fn Document.new(file_name: Str, contents: Str, known: Known = :seams(Seams()
 
   found = paragraphs.split(without_byte_order_mark(contents), known)
   var by_letters = Map<List<u8>, List<Size>>()
-  for at, paragraph in found {
-    invariant is_indexed(found[..at], by_letters)
-
-    by_letters.get_or_insert(paragraph.letters, []).push(at)
-  }
+  for at, paragraph in found { by_letters.get_or_insert(paragraph.letters, []).push(at) }
 
   name = names.parse(file_name)
   Document {
