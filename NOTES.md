@@ -84,8 +84,8 @@ These are the ones that neither SPEC.md nor README.md gives.
 - Two variants that share an edit are both gathered, since the editor may throw either away after review.
 
 **Line breaks**
-- A list item's later lines may hang under its first word. A break in verse counts as wrapping, unless the
-  verse is indented.
+- A line may be wrapped after a hyphen, and a list item's later lines may hang under its first word. A break
+  in verse counts as wrapping, unless the verse is indented.
 - A single line break starts a paragraph if the next line is indented, or if a line between the same blank
   lines has over 200 characters. If most such breaks are in a sentence that goes on in lower case, only one
   after a sentence counts.
